@@ -1,0 +1,64 @@
+// What the input files have in common: lines of words, names, numbers, and reasons to refuse them.
+
+pub table Problem  | message: LogLine {
+  bad_tag          | "a tag must be two numbers from 0 to 65535, joined by a colon"
+  bad_name         | "a name must be made of letters, digits, '-', '_' and '.'"
+  bad_as_number    | "an AS number must be from 1 to 4294967295"
+  bad_action       | "expected 'discard', 'no-announce [SCOPE]' or 'prepend TIMES [SCOPE]' after the tag"
+  bad_times        | "the number of times to prepend must be 1 or more"
+  bad_scope        | "a scope must be 'region NAME' or 'as NUMBER'"
+  unknown_region   | "the scheme doesn't list this region"
+  repeated_tag     | "this tag is already defined"
+  expected_peer    | "expected 'peer NAME'"
+  repeated_peer    | "a peer with this name is already listed"
+  repeated_address | "a peer with this one's address is already listed"
+  unknown_setting  | "expected 'peer', 'address', 'as', 'region', 'hold-time', 'max-prefixes' or 'password'"
+  repeated_setting | "the peer already has this setting"
+  no_address       | "this peer has no 'address'"
+  no_as_number     | "this peer has no 'as'"
+  no_region        | "this peer has no 'region'"
+  bad_address      | "expected an IPv4 or IPv6 address"
+  bad_hold_time    | "a hold time must be 0, or from 3 to 65535 seconds"
+  bad_prefix_limit | "a prefix limit must be from 1 to 4294967295"
+  empty_password   | "the password is empty"
+}
+
+// A refusal has no room for text from the input, since a password may be on any line by mistake.
+pub data Refusal { line: Int, problem: Problem }
+
+// `text` isn't blank, and has no white space at either end.
+pub data Line { number: Int, text: [u8] }
+
+const byte_order_mark = "\u{feff}"
+
+// Returns the lines that aren't blank or comments. A comment has to be a whole line, because a
+// password may contain '#'.
+pub fn lines(file: [u8]) -> List<Line> {
+  var found = List<Line>()
+  for index, line in (file.strip_prefix(byte_order_mark) else file).lines() {
+    text = line.trim()
+    if not text.is_empty() and not text.starts_with("#") {
+      found.push(Line { number: index + 1, text })
+    }
+  }
+
+  found
+}
+
+pub fn Line.words(self) -> List<[u8]> { @text.words().list() }
+
+pub fn Line.refusal(self, problem: Problem) -> Refusal { Refusal { line: @number, problem } }
+
+// A name can't hold a space, a quote or a brace, so it can't change the shape of a stanza.
+pub type Name = Text where is_name(it)
+
+pub fn is_name(word: [u8]) -> Bool {
+  not word.is_empty()
+    and word.all(byte => byte.is_letter() or byte.is_digit() or byte is '-' | '_' | '.')
+}
+
+pub fn parse_name(word: [u8]) -> Name? { Name.of(try word.utf8()) }
+
+pub type AsNumber = Int where 1 <= it <= 4_294_967_295
+
+pub fn parse_as_number(word: [u8]) -> AsNumber? { AsNumber.of(try word.parse_digits(10)) }

@@ -1,0 +1,114 @@
+// The list of peers, each with its session settings.
+import addr { Addr }
+import ./input { AsNumber, Line, Name }
+import ./password { Password }
+
+// These ranges are BGP's.
+pub type HoldTime = Int where it == 0 or 3 <= it <= 65_535
+pub type PrefixLimit = Int where 1 <= it <= 4_294_967_295
+
+pub data Peer {
+  name: Name,
+  address: Addr,
+  as_number: AsNumber,
+  region: Name,
+  hold_time: HoldTime? = none,
+  max_prefixes: PrefixLimit? = none,
+  password: Password? = none,
+}
+
+pub type Roster {
+  pub readonly peers: List<Peer> = [],
+  names: Set<Text> = Set(),
+  addresses: Set<Addr> = Set(),
+}
+  // No peer is listed twice, under its own name or another.
+  claim every i in 0..@peers.size {
+    every j in 0..i {
+      @peers[i].name != @peers[j].name and @peers[i].address != @peers[j].address
+    }
+  }
+  claim every peer in @peers { @names.has(peer.name) and @addresses.has(peer.address) }
+
+fn Roster.add(edit self, take peer: Peer, heading: Line) {
+  if @names.has(peer.name) { fail heading.refusal(:repeated_peer) }
+  if @addresses.has(peer.address) { fail heading.refusal(:repeated_address) }
+  @names.add(peer.name)
+  @addresses.add(peer.address)
+  @peers.push(peer)
+}
+
+pub fn parse(file: [u8], regions: Set<Text>) -> Roster {
+  lines = input.lines(file)
+  var roster = Roster {}, start = 0
+  while start < lines.size {
+    heading = lines[start]
+    rest = lines[start + 1..]
+    settings = rest[..rest.find_where(line => line.words()[0] == "peer") else rest.size]
+    roster.add(parse_peer(heading, settings, regions), heading)
+    start += 1 + settings.size
+  }
+
+  roster
+}
+
+fn parse_peer(heading: Line, settings: [Line], regions: Set<Text>) -> Peer {
+  ["peer", word] = heading.words() else fail heading.refusal(:expected_peer)
+  name = input.parse_name(word) else fail heading.refusal(:bad_name)
+
+  var draft = Draft {}, seen = Set<List<u8>>()
+  for line in settings {
+    keyword = line.words()[0]
+    if seen.has(keyword) { fail line.refusal(:repeated_setting) }
+    seen.add(keyword)
+    draft.set(line, keyword, regions)
+  }
+
+  Peer {
+    name,
+    address: draft.address else fail heading.refusal(:no_address),
+    as_number: draft.as_number else fail heading.refusal(:no_as_number),
+    region: draft.region else fail heading.refusal(:no_region),
+    hold_time: draft.hold_time,
+    max_prefixes: draft.max_prefixes,
+    password: draft.password.take(),
+  }
+}
+
+// The settings of a peer that have been read so far.
+type Draft {
+  address: Addr? = none,
+  as_number: AsNumber? = none,
+  region: Name? = none,
+  hold_time: HoldTime? = none,
+  max_prefixes: PrefixLimit? = none,
+  password: Password? = none,
+}
+
+fn Draft.set(edit self, line: Line, keyword: [u8], regions: Set<Text>) {
+  value = line.text[keyword.size..].trim()
+  match keyword {
+    "address" => @address = parse_address(value) else fail line.refusal(:bad_address)
+    "as" => @as_number = input.parse_as_number(value) else fail line.refusal(:bad_as_number)
+    "region" => {
+      region = input.parse_name(value) else fail line.refusal(:bad_name)
+      if not regions.has(region) { fail line.refusal(:unknown_region) }
+      @region = region
+    }
+    "hold-time" => @hold_time = parse_hold_time(value) else fail line.refusal(:bad_hold_time)
+    "max-prefixes" =>
+      @max_prefixes = parse_prefix_limit(value) else fail line.refusal(:bad_prefix_limit)
+    "password" => {
+      if value.is_empty() { fail line.refusal(:empty_password) }
+      @password = Password(line.number, value)
+    }
+    else => fail line.refusal(:unknown_setting)
+  }
+}
+
+// ::ffff:192.0.2.1 is another way to write 192.0.2.1, and mustn't pass for a second peer.
+fn parse_address(word: [u8]) -> Addr? { (try addr.parse(word)).unmapped() }
+
+fn parse_hold_time(word: [u8]) -> HoldTime? { HoldTime.of(try word.parse_digits(10)) }
+
+fn parse_prefix_limit(word: [u8]) -> PrefixLimit? { PrefixLimit.of(try word.parse_digits(10)) }

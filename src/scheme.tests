@@ -1,0 +1,37 @@
+import ./input { Problem, Refusal }
+
+fn meaning_of(words: Str) -> Meaning {
+  parse("1:2 {words}\nregions asia europe").meanings[Tag { high: 1, low: 2 }]
+}
+
+test "each action and scope is read" {
+  expect meaning_of("discard") == Meaning { action: :discard, scope: :everywhere }
+  expect meaning_of("no-announce") == Meaning { action: :no_announce, scope: :everywhere }
+  expect meaning_of("no-announce region europe")
+    == Meaning { action: :no_announce, scope: :region("europe") }
+  expect meaning_of("prepend 2") == Meaning { action: :prepend(2), scope: :everywhere }
+  expect meaning_of("prepend\t3  as 64510")
+    == Meaning { action: :prepend(3), scope: :as_number(64510) }
+}
+
+table Mistake       | line: Str                            | problem: Problem {
+  large_tag         | "65536:1 discard"                    | :bad_tag
+  no_tag            | "discard"                            | :bad_tag
+  same_tag          | "01:01 prepend 1"                    | :repeated_tag
+  no_action         | "1:2"                                | :bad_action
+  unknown_action    | "1:2 drop"                           | :bad_action
+  scoped_discard    | "1:2 discard region europe"          | :bad_action
+  no_times          | "1:2 prepend"                        | :bad_action
+  zero_times        | "1:2 prepend 0"                      | :bad_times
+  bare_region       | "1:2 no-announce europe"             | :bad_scope
+  two_scopes        | "1:2 no-announce region europe as 1" | :bad_scope
+  misspelled_region | "1:2 no-announce region eurpoe"      | :unknown_region
+  zero_as           | "1:2 no-announce as 0"               | :bad_as_number
+  odd_region        | "regions asia, africa"               | :bad_name
+}
+
+test "a mistake is refused with its line" {
+  mistake = each(Mistake.all)
+  expect parse("regions europe\n1:1 discard\n\n{mistake.line}\n") fails Refusal { line: 4, problem }
+    and problem == mistake.problem
+}
