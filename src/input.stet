@@ -1,26 +1,29 @@
 // What the input files have in common: lines of words, names, numbers, and reasons to refuse them.
 
-pub table Problem  | message: LogLine {
-  bad_tag          | "a tag must be two numbers from 0 to 65535, joined by a colon"
-  bad_name         | "a name must be made of letters, digits, '-', '_' and '.'"
-  bad_as_number    | "an AS number must be from 1 to 4294967295"
-  bad_action       | "expected 'discard', 'no-announce [SCOPE]' or 'prepend TIMES [SCOPE]' after the tag"
-  bad_times        | "the number of times to prepend must be 1 or more"
-  bad_scope        | "a scope must be 'region NAME' or 'as NUMBER'"
-  unknown_region   | "the scheme doesn't list this region"
-  repeated_tag     | "this tag is already defined"
-  expected_peer    | "expected 'peer NAME'"
-  repeated_peer    | "a peer with this name is already listed"
-  repeated_address | "a peer with this one's address is already listed"
-  unknown_setting  | "expected 'peer', 'address', 'as', 'region', 'hold-time', 'max-prefixes' or 'password'"
-  repeated_setting | "the peer already has this setting"
-  no_address       | "this peer has no 'address'"
-  no_as_number     | "this peer has no 'as'"
-  no_region        | "this peer has no 'region'"
-  bad_address      | "expected an IPv4 or IPv6 address"
-  bad_hold_time    | "a hold time must be 0, or from 3 to 65535 seconds"
-  bad_prefix_limit | "a prefix limit must be from 1 to 4294967295"
-  empty_password   | "the password is empty"
+pub table Problem   | message: LogLine {
+  bad_tag           | "a tag must be two numbers from 0 to 65535, joined by a colon"
+  bad_name          | "a name must be made of letters, digits, '-', '_' and '.'"
+  bad_as_number     | "an AS number must be from 1 to 4294967295"
+  bad_action        | "expected 'discard', 'no-announce [SCOPE]' or 'prepend TIMES [SCOPE]' after the tag"
+  bad_times         | "the number of times to prepend must be 1 or more"
+  bad_scope         | "a scope must be 'region NAME' or 'as NUMBER'"
+  unknown_region    | "the scheme doesn't list this region"
+  repeated_tag      | "this tag is already defined"
+  expected_peer     | "expected 'peer NAME'"
+  repeated_peer     | "a peer with this name is already listed"
+  repeated_address  | "a peer with this one's address is already listed"
+  unknown_setting   | "expected 'peer', 'address', 'as', 'region', 'hold-time', 'max-prefixes' or 'password'"
+  repeated_setting  | "the peer already has this setting"
+  no_address        | "this peer has no 'address'"
+  no_as_number      | "this peer has no 'as'"
+  no_region         | "this peer has no 'region'"
+  bad_address       | "expected an IPv4 or IPv6 address"
+  bad_hold_time     | "a hold time must be 0, or from 3 to 65535 seconds"
+  bad_prefix_limit  | "a prefix limit must be from 1 to 4294967295"
+  empty_password    | "the password is empty"
+  expected_customer | "expected 'customer NAME TAG...'"
+  repeated_customer | "a customer with this name is already listed"
+  unknown_tag       | "a tag on this line isn't in the scheme"
 }
 
 // A refusal has no room for text from the input, since a password may be on any line by mistake.
