@@ -21,6 +21,7 @@ pub table Problem   | message: LogLine {
   bad_hold_time     | "a hold time must be 0, or from 3 to 65535 seconds"
   bad_prefix_limit  | "a prefix limit must be from 1 to 4294967295"
   empty_password    | "the password is empty"
+  exposed_password  | "this password is also part of a name, a number or a word of the output"
   expected_customer | "expected 'customer NAME TAG...'"
   repeated_customer | "a customer with this name is already listed"
   unknown_tag       | "a tag on this line isn't in the scheme"

@@ -4,10 +4,24 @@ import io
 import system
 import ./customers
 import ./input { Refusal }
-import ./peers
+import ./password { Scanner }
+import ./peers { Roster }
 import ./policy
 import ./scheme
 import ./syntax
+
+// Nothing is printed that contains the password of any peer that was read.
+claim before io.write_stdout(output) {
+  any peers.parse(_, _) returned roster { is_free_of_passwords(output, roster) }
+}
+
+claim never uses Stdout except [io.write_stdout, cli.read, cli.report]
+
+spec fn is_free_of_passwords(output: [u8], roster: Roster) -> Bool {
+  every peer in roster.peers {
+    if peer.password is some(secret) { not secret.is_in(output) }
+  }
+}
 
 // Compiles a community scheme into one policy stanza for each peer.
 data Options {
@@ -55,6 +69,13 @@ fn run(options: Options) fails Failure {
 
   stanzas = policy.compile(published, roster, allowed)
   output = syntax.write(stanzas, options.store else options.peers.text())
+
+  // The stanzas are made without looking at a password, but one may have been used as a name too.
+  scanner = Scanner(roster.passwords())
+  if scanner.find(output) is some(line) {
+    fail Failure.refused(:peers, Refusal { line, problem: :exposed_password })
+  }
+
   io.write_stdout(output) catch e { fail Failure.unwritten(e.reason) }
 }
 
@@ -71,7 +92,12 @@ fn report(failure: Failure) -> u8 {
 fn stop(exit_code: u8, message: LogLine) -> u8 { io.report(exit_code, "communities: {message}") }
 
 fn main() -> u8 {
-  options = cli.read<Options>("communities", reject_repeats: true) catch e { return cli.report(e) }
+  options = cli.read<Options>("communities", reject_repeats: true) catch e {
+    // The library's message would repeat an unknown option, which could be a pasted password.
+    if e.reason is :unknown_option { return stop(2, "there's an unknown option (see --help)") }
+    return cli.report(e)
+  }
+
   run(options) catch failure { return report(failure) }
   0
 }

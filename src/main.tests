@@ -77,3 +77,56 @@ test "output that nobody reads exits with 3" with scenarios {
     expect process.wait_for_exit(1m) == 3
   })
 }
+
+const exposed = "this password is also part of a name, a number or a word of the output"
+
+test "a password that would show as other text stops the run" with scenarios {
+  secret = each("ams-1", "64510", "globex", "peers.txt", "2001:db8", "from acme")
+  with_example(() => {
+    append("peers.txt", "password {secret}")
+    expect run_command(inputs) == failed(1, "line 13 of the peers file: {exposed}")
+  })
+}
+
+test "a password is the whole rest of its line" with scenarios {
+  with_example(() => {
+    write_file("peers.txt", example_peers.replace(example_password, "ams-1 #64510"))
+    expect run_command(inputs) == CommandResult { stdout: example_policy }
+  })
+}
+
+// Types the password over one word of one input, or after it.
+test "a password in the wrong place is never repeated" with scenarios {
+  (path, contents) = each(
+    ("scheme.txt", example_scheme),
+    ("peers.txt", example_peers),
+    ("customers.txt", example_customers),
+  )
+  keeps_word = each(false, true)
+  with_example(() => {
+    for word in Set.of(contents.words().list()) {
+      if word == "password" or word == example_password { continue }
+      typed = if keeps_word { "{word} {example_password}" } else { example_password }
+      write_file(path, contents.replace_first(word, typed))
+      ran = run_command(inputs)
+      expect ran.exit_code <= 1
+      expect not ran.stdout.contains(example_password) and not ran.stderr.contains(example_password)
+    }
+  })
+}
+
+test "a password is never repeated from the wrong file or the command line" with scenarios {
+  arguments = each(
+    "--scheme peers.txt --peers peers.txt --customers customers.txt",
+    "--scheme scheme.txt --peers peers.txt --customers peers.txt",
+    "--scheme {example_password} --peers peers.txt --customers customers.txt",
+    "{inputs} --store {example_password}",
+    "{inputs} --password={example_password}",
+    "{inputs} {example_password}",
+    "{inputs} --{example_password}",
+  )
+  with_example(() => {
+    ran = run_command(arguments)
+    expect ran.exit_code != 0 and ran.stdout == "" and not ran.stderr.contains(example_password)
+  })
+}

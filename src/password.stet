@@ -3,8 +3,73 @@
 sealed Hidden
 
 // `line` is where the list of peers has it.
-pub type Password { pub readonly line: Int, bytes: Hidden<List<u8>> }
+pub type Password { pub readonly line: Int, hidden: Hidden<List<u8>> }
 
 pub fn Password.new(line: Int, bytes: [u8]) -> Password {
-  Password { line, bytes: Hidden(copy bytes) }
+  Password { line, hidden: Hidden(copy bytes) }
+}
+
+fn Password.bytes(self) -> [u8] { reveal @hidden }
+
+pub spec fn Password.is_in(self, text: [u8]) -> Bool { text.contains(@bytes()) }
+
+// Searches a text for many passwords in one pass.
+pub type Scanner { pub readonly passwords: List<read Password>, width: Size, hidden: Hidden<Index> }
+  claim every i in 0..@passwords.size { is_indexed(@passwords[i], i, @width, index_in(@hidden)) }
+
+// The positions of the passwords that begin with each prefix. Every prefix is `width` bytes long.
+type Index = Map<List<u8>, List<Size>>
+
+fn index_in(hidden: Hidden<Index>) -> read Index { reveal hidden }
+
+spec fn is_indexed(password: Password, position: Int, width: Size, index: Index) -> Bool {
+  width <= password.bytes().size
+    and index.get(password.bytes()[..width]) is some(positions)
+    and any listed in positions { listed == position }
+}
+
+pub fn Scanner.new(take passwords: List<read Password>) -> Scanner {
+  claim identical(result.passwords, old passwords)
+
+  width = passwords.map(password => password.bytes().size).min() else 0
+  var index: Index = Map()
+  for position, password in passwords {
+    invariant every i in 0..position { is_indexed(passwords[i], i, width, index) }
+
+    index.get_or_insert(password.bytes()[..width], []).push(position)
+  }
+
+  Scanner { passwords, width, hidden: Hidden(index) }
+}
+
+// Returns the line of a password that the text contains, or none if there's no such password.
+pub fn Scanner.find(self, text: [u8]) -> Int? {
+  claim if result is none {
+    every password in @passwords { not password.is_in(text) }
+  }
+
+  claim if result is some(line) {
+    any password in @passwords { password.line == line and password.is_in(text) }
+  }
+
+  index = index_in(@hidden)
+  for at in 0..text.size - @width + 1 {
+    invariant every password in @passwords {
+      every earlier in 0..at { not appears_at(text, password.bytes(), earlier) }
+    }
+
+    prove every password in @passwords {
+      if appears_at(text, password.bytes(), at) {
+        text[at..at + @width] == password.bytes()[..@width]
+      }
+    }
+
+    positions = index.get(text[at..at + @width]) else continue
+    for position in positions {
+      password = @passwords[position]
+      if text[at..].starts_with(password.bytes()) { return password.line }
+    }
+  }
+
+  none
 }

@@ -38,6 +38,21 @@ fn Roster.add(edit self, take peer: Peer, heading: Line) {
   @peers.push(peer)
 }
 
+pub fn Roster.passwords(self) -> List<read Password> {
+  claim every peer in @peers {
+    if peer.password is some(password) {
+      any listed in result { identical(listed, password) }
+    }
+  }
+
+  var passwords = List<read Password>()
+  for peer in @peers {
+    if peer.password is some(password) { passwords.push(password) }
+  }
+
+  passwords
+}
+
 pub fn parse(file: [u8], regions: Set<Text>) -> Roster {
   lines = input.lines(file)
   var roster = Roster {}, start = 0
