@@ -1,4 +1,4 @@
-// The command: it reads the three input files, and prints the policy.
+// The command: it reads the three input files, and prints or saves the policy.
 import cli
 import io
 import system
@@ -10,11 +10,16 @@ import ./policy
 import ./scheme
 import ./syntax
 
-// Nothing is printed that contains the password of any peer that was read.
+// Nothing is printed or saved that contains the password of any peer that was read.
 claim before io.write_stdout(output) {
   any peers.parse(_, _) returned roster { is_free_of_passwords(output, roster) }
 }
 
+claim before io.save(_, output, _) {
+  any peers.parse(_, _) returned roster { is_free_of_passwords(output, roster) }
+}
+
+claim never uses files except [files.read, io.save]
 claim never uses Stdout except [io.write_stdout, cli.read, cli.report]
 
 spec fn is_free_of_passwords(output: [u8], roster: Roster) -> Bool {
@@ -29,6 +34,7 @@ data Options {
   peers: cli.File,      // the peers, with their session settings and passwords
   customers: cli.File,  // the tags that each customer is allowed
   store: Store?,        // where references say that the passwords are, if not in the peers file
+  out: cli.File?,       // save the policy here, and print nothing
 }
 
 type Store = Text where not it.is_empty(), "can't be empty"
@@ -47,16 +53,17 @@ type Failure =
   | refused(Role, Refusal)
   | no_peers
   | unreadable(Role, system.FsError)
+  | would_overwrite(Role)
   | unwritten(system.FsError)
 
-fn read(role: Role, file: cli.File) -> List<u8> {
-  io.read(file.path()) catch e { fail Failure.unreadable(role, e.reason) }
+fn read(role: Role, path: Path) -> List<u8> {
+  io.read(path) catch e { fail Failure.unreadable(role, e.reason) }
 }
 
 fn run(options: Options) fails Failure {
-  scheme_file = read(:scheme, options.scheme)
-  peers_file = read(:peers, options.peers)
-  customers_file = read(:customers, options.customers)
+  scheme_file = read(:scheme, options.scheme.path())
+  peers_file = read(:peers, options.peers.path())
+  customers_file = read(:customers, options.customers.path())
 
   published = scheme.parse(scheme_file) catch e { fail Failure.refused(:scheme, e) }
   roster = peers.parse(peers_file, published.regions) catch e { fail Failure.refused(:peers, e) }
@@ -76,7 +83,20 @@ fn run(options: Options) fails Failure {
     fail Failure.refused(:peers, Refusal { line, problem: :exposed_password })
   }
 
-  io.write_stdout(output) catch e { fail Failure.unwritten(e.reason) }
+  deliver(output, options) catch io.Error(e) { fail Failure.unwritten(e.reason) }
+}
+
+fn deliver(output: [u8], options: Options) {
+  out = options.out else return io.write_stdout(output)
+
+  // The peers file may be the only copy of the passwords.
+  if io.is_same_file(out.path(), options.peers.path()) { fail Failure.would_overwrite(:peers) }
+  if io.is_same_file(out.path(), options.scheme.path()) { fail Failure.would_overwrite(:scheme) }
+  if io.is_same_file(out.path(), options.customers.path()) {
+    fail Failure.would_overwrite(:customers)
+  }
+
+  io.save(out.path(), output)
 }
 
 fn report(failure: Failure) -> u8 {
@@ -85,6 +105,7 @@ fn report(failure: Failure) -> u8 {
       stop(1, "line {refusal.line} of {role.title}: {refusal.problem.message}")
     :no_peers => stop(1, "the peers file lists no peers")
     :unreadable(role, reason) => stop(2, "can't read {role.title}: {reason}")
+    :would_overwrite(role) => stop(2, "--out would overwrite {role.title}")
     :unwritten(reason) => stop(3, "can't write the output: {reason}")
   }
 }

@@ -1,5 +1,8 @@
 // These tests run the real main on a simulated machine, which starts with the example's inputs.
-import server/scenarios { CommandResult, read_file, run_command, start_command, write_file }
+import server/scenarios {
+  CommandResult, check_all_or_nothing, check_concurrent, read_file, run_command, start_command,
+  write_file,
+}
 
 const example_scheme: Str = embed "../example/scheme.txt"
 const example_peers: Str = embed "../example/peers.txt"
@@ -129,4 +132,46 @@ test "a password is never repeated from the wrong file or the command line" with
     ran = run_command(arguments)
     expect ran.exit_code != 0 and ran.stdout == "" and not ran.stderr.contains(example_password)
   })
+}
+
+test "--out saves the policy, and a refused run leaves it alone" with scenarios {
+  mistake = each("as 1", "password globex")
+  with_example(() => {
+    expect run_command("{inputs} --out policy.conf") == CommandResult {}
+    expect read_file("policy.conf") == example_policy
+
+    append("peers.txt", mistake)
+    expect run_command("{inputs} --out policy.conf").exit_code == 1
+    expect read_file("policy.conf") == example_policy
+  })
+}
+
+test "--out can't overwrite an input" with scenarios {
+  (path, title) =
+    each(("scheme.txt", "scheme"), ("peers.txt", "peers file"), ("customers.txt", "customers file"))
+  with_example(() => {
+    before = read_file(path)
+    expect run_command("{inputs} --out ./{path}") == failed(2, "--out would overwrite the {title}")
+    expect read_file(path) == before
+  })
+}
+
+test "a policy that can't be saved exits with 3" with scenarios {
+  with_example(() => {
+    expect run_command("{inputs} --out missing/policy.conf")
+      == failed(3, "can't write the output: no such file or folder")
+  })
+}
+
+test "whatever fails, the saved policy is the old one or the new one" with scenarios {
+  with_example(() => {
+    write_file("policy.conf", "the old policy\n")
+    check_all_or_nothing("{inputs} --out policy.conf")
+  })
+}
+
+test "two runs at once act as if one ran after the other" with scenarios {
+  with_example(
+    () => check_concurrent("{inputs} --out policy.conf", "{inputs} --out policy.conf --store vault")
+  )
 }

@@ -29,6 +29,13 @@ cat peers.txt | expect_exit 0 "$PROGRAM" --scheme scheme.txt --peers /dev/stdin 
   --customers customers.txt --store peers.txt
 diff policy.conf out
 
+expect_exit 0 "$PROGRAM" $inputs --out saved.conf
+diff policy.conf saved.conf
+
+ln -s peers.txt link
+expect_exit 2 "$PROGRAM" $inputs --out link
+expect_text peers.txt tulip-Example-41
+
 echo '64500:65536 discard' >> scheme.txt
 expect_exit 1 "$PROGRAM" $inputs
 expect_text err 'line 8 of the scheme'
