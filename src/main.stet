@@ -1,7 +1,8 @@
-// The command: it reads the three input files, and prints or saves the policy.
+// The command: it reads the three input files, and prints or saves the policy, or prints a diff.
 import cli
 import io
 import system
+import ./changes
 import ./customers
 import ./input { Refusal }
 import ./password { Scanner }
@@ -33,11 +34,12 @@ data Options {
   scheme: cli.File,     // the published tags, and what each one asks for
   peers: cli.File,      // the peers, with their session settings and passwords
   customers: cli.File,  // the tags that each customer is allowed
-  store: Store?,        // where references say that the passwords are, if not in the peers file
+  store: Place?,        // where references say that the passwords are, if not in the peers file
   out: cli.File?,       // save the policy here, and print nothing
-}
+  diff: cli.File?,      // print only what has changed since this previous output
+} where out is none or diff is none, "--out and --diff can't be used together"
 
-type Store = Text where not it.is_empty(), "can't be empty"
+type Place = Text where not it.is_empty(), "can't be empty"
 
 Options is cli.Cli { store as "--store PLACE" }
 
@@ -46,6 +48,7 @@ table Role  | title: LogLine {
   scheme    | "the scheme"
   peers     | "the peers file"
   customers | "the customers file"
+  previous  | "the previous output"
 }
 
 // No case holds any text, so no error can repeat a password.
@@ -74,11 +77,14 @@ fn run(options: Options) fails Failure {
   // This is what a pipe looks like when the command that decrypts the peers has failed.
   if roster.peers.is_empty() { fail Failure.no_peers }
 
-  stanzas = policy.compile(published, roster, allowed)
-  output = syntax.write(stanzas, options.store else options.peers.text())
+  store = syntax.Store(options.store else options.peers.text())
+  scanner = Scanner(roster.passwords())
+  var output = syntax.write(policy.compile(published, roster, allowed), store).into_bytes()
+  if options.diff is some(file) {
+    output = changes.describe(read(:previous, file.path()), output, store, scanner)
+  }
 
   // The stanzas are made without looking at a password, but one may have been used as a name too.
-  scanner = Scanner(roster.passwords())
   if scanner.find(output) is some(line) {
     fail Failure.refused(:peers, Refusal { line, problem: :exposed_password })
   }

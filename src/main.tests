@@ -175,3 +175,88 @@ test "two runs at once act as if one ran after the other" with scenarios {
     () => check_concurrent("{inputs} --out policy.conf", "{inputs} --out policy.conf --store vault")
   )
 }
+
+fn diff_against(previous: Str) -> CommandResult {
+  write_file("policy.conf", previous)
+  run_command("{inputs} --diff policy.conf")
+}
+
+test "the diff is empty if only a password or the line endings have changed" with scenarios {
+  previous = each(copy example_policy, example_policy.replace("\n", "\r\n"))
+  with_example(() => {
+    write_file("peers.txt", example_peers.replace(example_password, "another-Example"))
+    expect diff_against(previous) == CommandResult {}
+  })
+}
+
+test "the diff shows each change under its peer" with scenarios {
+  with_example(() => {
+    write_file("customers.txt", example_customers.replace("globex 64500:2 ", "globex "))
+    expect diff_against(example_policy).stdout == """
+      --- previous
+      +++ new
+      @@ -8,7 +8,6 @@ peer ams-1 \{
+           from acme tag 64500:666 discard
+           from acme tag 64500:110 no-announce
+           from acme tag 64500:2 prepend 2
+      -    from globex tag 64500:2 prepend 2
+           otherwise announce
+         }
+       }
+      @@ -22,7 +21,6 @@ peer sin-1 \{
+           from acme tag 64500:666 discard
+           from globex tag 64500:13 prepend 3
+           from acme tag 64500:2 prepend 2
+      -    from globex tag 64500:2 prepend 2
+           otherwise announce
+         }
+       }
+
+      """
+    expect read_file("policy.conf") == example_policy
+  })
+}
+
+test "the diff withholds a current or retired password in the previous output" with scenarios {
+  edited = each(
+    "password retired-secret",
+    "auth-ref retired-secret",
+    "retired-secret",
+    "auth-ref peers.txt#ams-1 # retired-secret",
+    "from acme tag 64500:2 discard retired-secret",
+    "hold-time retired-secret",
+    "auth-ref peers.txt#{example_password}",
+    "region {example_password}",
+    "peer {example_password} \{",
+  )
+  with_example(() => {
+    ran = diff_against(example_policy.replace("auth-ref peers.txt#ams-1", edited))
+    expect ran.exit_code == 0 and ran.stderr == ""
+    expect ran.stdout.contains("\n-(line 6 withheld)\n+  auth-ref peers.txt#ams-1\n")
+    expect not ran.stdout.contains("retired-secret") and not ran.stdout.contains(example_password)
+  })
+}
+
+test "the diff against the peers file shows no password" with scenarios {
+  with_example(() => {
+    ran = run_command("{inputs} --diff peers.txt")
+    expect ran.exit_code == 0 and ran.stdout.contains("-(line 6 withheld)")
+    expect not ran.stdout.contains(example_password)
+  })
+}
+
+test "a password in the diff's own marks stops the run" with scenarios {
+  with_example(() => {
+    append("peers.txt", "password +peer")
+    expect diff_against("") == failed(1, "line 13 of the peers file: {exposed}")
+  })
+}
+
+test "--diff needs a previous output, and can't go with --out" with scenarios {
+  with_example(() => {
+    expect run_command("{inputs} --diff policy.conf")
+      == failed(2, "can't read the previous output: no such file or folder")
+    expect run_command("{inputs} --diff a --out b")
+      == failed(2, "--out and --diff can't be used together (see --help)")
+  })
+}

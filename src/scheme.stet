@@ -59,7 +59,7 @@ fn parse_meaning(line: Line, words: [[u8]]) -> Meaning {
   }
 }
 
-pub fn parse_times(word: [u8]) -> Times? { Times.of(try word.parse_digits(10)) }
+fn parse_times(word: [u8]) -> Times? { Times.of(try word.parse_digits(10)) }
 
 fn parse_scope(line: Line, words: [[u8]]) -> Scope {
   match words {

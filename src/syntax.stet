@@ -1,23 +1,31 @@
 // The team's configuration syntax.
+import addr
+import ./input
 import ./policy { Stanza }
 import ./scheme { Action }
+import ./tag
 
 const kept_in_reference =
   ascii_set_where(byte => byte.is_letter() or byte.is_digit() or "-._~/:@".has(byte))
 
-// `store` is where the passwords are kept, each under its peer's name.
-pub fn write(stanzas: [Stanza], store: Str) -> Text {
-  escaped_store = store.percent_encode(kept_in_reference)
+// Where the passwords are kept, each under its peer's name. A reference is `prefix` and that name.
+pub type Store { prefix: Text }
+
+pub fn Store.new(place: Str) -> Store {
+  Store { prefix: "{place.percent_encode(kept_in_reference)}#" }
+}
+
+pub fn write(stanzas: [Stanza], store: Store) -> Text {
   var output = ""
   for index, stanza in stanzas {
     if index > 0 { output.add("\n") }
-    write_stanza(edit output, stanza, escaped_store)
+    write_stanza(edit output, stanza, store)
   }
 
   output
 }
 
-fn write_stanza(edit output: Text, stanza: Stanza, store: Str) {
+fn write_stanza(edit output: Text, stanza: Stanza, store: Store) {
   peer = stanza.peer
   output.add("peer {peer.name} \{\n")
   output.add("  address {peer.address}\n")
@@ -25,7 +33,7 @@ fn write_stanza(edit output: Text, stanza: Stanza, store: Str) {
   output.add("  region {peer.region}\n")
   if peer.hold_time is some(seconds) { output.add("  hold-time {seconds}\n") }
   if peer.max_prefixes is some(limit) { output.add("  max-prefixes {limit}\n") }
-  if peer.password is not none { output.add("  auth-ref {store}#{peer.name}\n") }
+  if peer.password is not none { output.add("  auth-ref {store.prefix}{peer.name}\n") }
 
   output.add("  export first-match \{\n")
   for rule in stanza.rules {
@@ -42,3 +50,30 @@ fn action_words(action: Action) -> Text {
     :prepend(times) => "prepend {times}"
   }
 }
+
+// Says whether the line has one of the forms that `write` gives. A reference to another store
+// doesn't count, since it can't be told from a password.
+pub fn is_output_line(line: [u8], store: Store) -> Bool {
+  words = line.words().list()
+  match words {
+    [] | ["}"] | ["export", "first-match", "\{"] | ["otherwise", "announce"] => true
+    ["peer", name, "\{"] | ["region", name] => input.is_name(name)
+    ["address", address] => addr.parse(address) is not none
+    ["as" | "hold-time" | "max-prefixes", number] => is_number(number)
+    ["auth-ref", reference] =>
+      reference.strip_prefix(store.prefix) is some(name) and input.is_name(name)
+    ["from", customer, "tag", text, ..] =>
+      input.is_name(customer) and tag.parse(text) is not none and is_action(words[4..])
+    else => false
+  }
+}
+
+fn is_action(words: [[u8]]) -> Bool {
+  match words {
+    ["discard" | "no-announce"] => true
+    ["prepend", times] => is_number(times)
+    else => false
+  }
+}
+
+fn is_number(word: [u8]) -> Bool { word.parse_digits(10) is not none }

@@ -1,0 +1,55 @@
+// The diff between the previous output and the new one.
+import diff { Row }
+import ./password { Scanner }
+import ./syntax
+
+const context_lines = 3
+
+// Returns a unified diff, which is empty if nothing has changed.
+pub fn describe(previous: [u8], current: [u8], store: syntax.Store, scanner: Scanner) -> List<u8> {
+  shown = without_secrets(previous, store, scanner)
+  rows = diff.lines(shown, current, context_lines)
+
+  var output = List<u8>()
+
+  // A long stanza's first line is seldom in the context, so each hunk's header names its peer.
+  var heading: [u8] = [], hunk_heading: [u8]? = none, hunk_start = 0
+  for index, row in rows {
+    for line in row.text.lines() {
+      if line.starts_with("peer ") { heading = line }
+    }
+
+    if row.kind is :added | :removed and hunk_heading is none { hunk_heading = heading }
+    if row.kind is :collapsed or index == rows.size - 1 {
+      if hunk_heading.take() is some(peer) {
+        write_hunk(edit output, rows[hunk_start..index + 1], peer)
+      }
+
+      hunk_start = index + 1
+    }
+  }
+
+  output
+}
+
+fn write_hunk(edit output: List<u8>, rows: [Row], heading: [u8]) {
+  if output.is_empty() { output.extend("--- previous\n+++ new\n") }
+  diff.write_hunk_with_heading(edit output, rows, heading)
+}
+
+// Somebody may have edited a password into the previous output, and it may be an old one that the
+// scanner doesn't know. So a line is only kept if it has a form that this program writes.
+fn without_secrets(previous: [u8], store: syntax.Store, scanner: Scanner) -> List<u8> {
+  var shown = List<u8>()
+  for index, line in previous.lines() {
+    if syntax.is_output_line(line, store) and scanner.find(line) is none {
+      shown.extend(line)
+    } else {
+      shown.extend("(line {index + 1} withheld)")
+    }
+
+    shown.push('\n')
+  }
+
+  shown
+}
