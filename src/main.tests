@@ -260,3 +260,137 @@ test "--diff needs a previous output, and can't go with --out" with scenarios {
       == failed(2, "--out and --diff can't be used together (see --help)")
   })
 }
+
+// The model below works from these values, and calls none of the program's own functions.
+type Small = Int where 0 <= it <= 3
+
+// These are in order, from the loosest to the strictest.
+table Wish    | words: Str {
+  nothing     | "announce"
+  prepend_2   | "prepend 2"
+  prepend_10  | "prepend 10"
+  no_announce | "no-announce"
+  discard     | "discard"
+}
+
+type Reach = everywhere | region(Small) | as_number(Small)
+data Published { wish: Wish, reach: Reach }
+data Session { region: Small, as_number: Small }
+
+// Tag 1:N is `tags[N]`, peer pN is `sessions[N]`, and a grant is a customer and a tag.
+data Network { tags: [Published; 4], sessions: List<Session>, grants: List<(Small, Small)> }
+  where sessions.size > 0
+
+fn Network.is_granted(self, customer: Small, tag: Small) -> Bool {
+  @tags[tag].wish is not :nothing and @grants.has((customer, tag))
+}
+
+fn Network.write_inputs(self) {
+  var scheme_file = "regions r0 r1 r2 r3\n", peers_file = "", customers_file = ""
+  for tag, published in @tags {
+    scope = match published.reach {
+      :everywhere => ""
+      :region(number) => "region r{number}"
+      :as_number(number) => "as {number + 1}"
+    }
+
+    match published.wish {
+      :nothing => {}
+      :discard => scheme_file.add("1:{tag} discard\n")
+      else => scheme_file.add("1:{tag} {published.wish.words} {scope}\n")
+    }
+  }
+
+  for index, session in @sessions {
+    peers_file.add("peer p{index}\naddress 2001:db8::{index}\npassword Secret{index}\n")
+    peers_file.add("region r{session.region}\nas {session.as_number + 1}\n")
+  }
+
+  for customer in 0..4 {
+    customers_file.add("\ncustomer c{customer}")
+    for (holder, tag) in @grants {
+      if holder == customer and @is_granted(holder, tag) { customers_file.add(" 1:{tag}") }
+    }
+  }
+
+  write_file("scheme.txt", scheme_file)
+  write_file("peers.txt", peers_file)
+  write_file("customers.txt", customers_file)
+}
+
+fn Network.strictest_wish(self, session: Session, customer: Small, route: [Small]) -> Wish {
+  var strictest = Wish.nothing
+  for tag in route {
+    Published { wish, reach } = @tags[tag]
+    reaches = wish is :discard
+      or reach is :everywhere
+      or reach == :region(session.region)
+      or reach == :as_number(session.as_number)
+    if reaches and @is_granted(customer, tag) and Int(wish) > Int(strictest) { strictest = wish }
+  }
+
+  strictest
+}
+
+// Reads a printed stanza from the top, as a router would.
+fn routed(stanza: Str, customer: Small, route: [Small]) -> Str? {
+  for line in stanza.lines() {
+    for tag in route {
+      if line.strip_prefix("    from c{customer} tag 1:{tag} ") is some(action) { return action }
+    }
+
+    if line.strip_prefix("    otherwise ") is some(action) { return action }
+  }
+
+  none
+}
+
+test "a router that reads the printed policy does what the model does" (
+  network: Network,
+  route: List<Small>,
+) with scenarios {
+  with_example(() => {
+    network.write_inputs()
+    ran = run_command(inputs)
+    expect ran.exit_code == 0 and not ran.stdout.contains("Secret")
+
+    stanzas = ran.stdout.split_text("\n\n")
+    expect stanzas.size == network.sessions.size
+    for index, session in network.sessions {
+      expect stanzas[index].starts_with("peer p{index} \{\n")
+      expect stanzas[index].contains("\n  auth-ref peers.txt#p{index}\n")
+      for customer in 0..4 {
+        expect routed(stanzas[index], customer, route)
+          == network.strictest_wish(session, customer, route).words
+      }
+    }
+
+    // No line of the program's own is withheld from a diff.
+    expect diff_against(ran.stdout) == CommandResult {}
+  })
+}
+
+// Changes one byte of one file, or cuts the file off there.
+test "a damaged file is compiled or refused, and shows no password" (
+  file: Small,
+  position: u16,
+  new_byte: u8?,
+) with scenarios {
+  (path, contents) = [
+    ("scheme.txt", example_scheme),
+    ("peers.txt", example_peers),
+    ("customers.txt", example_customers),
+    ("policy.conf", example_policy),
+  ][file]
+  var damaged = copy contents.bytes
+  index = Int(position) % damaged.size
+  if new_byte is some(byte) { damaged[index] = byte } else { damaged.truncate(index) }
+
+  with_example(() => {
+    write_file("policy.conf", "")
+    write_file(path, damaged)
+    ran = run_command("{inputs} --diff policy.conf")
+    expect (ran.exit_code == 0 and ran.stderr == "") or (ran.exit_code == 1 and ran.stdout == "")
+    expect not ran.stdout.contains(example_password) and not ran.stderr.contains(example_password)
+  })
+}
