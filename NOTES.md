@@ -19,3 +19,21 @@
 4. A tag is two numbers from 0 to 65535 joined by a colon. Anything else is refused with its line.
 5. Each peer gets exactly one stanza.
 6. A run that fails leaves no partial policy in the output file, and no run overwrites an input.
+
+## Other rules that a user would notice
+- A run stops at its first refusal. Errors name a file by its role, and never by its path.
+- An error's fixed words don't depend on any password, so one such as `line` can match by chance.
+- These are refused: a tag that's defined twice, a peer or customer that's listed twice, two peers
+  with one address, a setting that's given twice, a region that the scheme doesn't list, a
+  customer's tag that isn't in the scheme, and a peers file with no peers.
+- A scope may name an AS that no peer has. The scheme and the customers file may be empty.
+- Leading zeros are dropped, so 064500:02 is 64500:2. Names are case-sensitive.
+- Addresses are written in their standard form, and ::ffff:192.0.2.1 is 192.0.2.1.
+- A hold time is 0, or from 3 to 65535. An AS number or a prefix limit is from 1 to 4294967295.
+- White space at either end of a password isn't part of it.
+- Stanzas are in the order of the peers file. Equally strict rules go by customer, and then by tag.
+- A reference has the peers file's path as it was typed, unless there's a `--store`. Anything but
+  letters, digits and `-._~/:@` in it is percent-encoded.
+- Changing a password doesn't change the output, so a diff doesn't show it.
+- A diff ignores line endings, exits with 0 even if there are changes, and withholds a reference to
+  another store. It needs the previous output to exist, and can't be combined with `--out`.

@@ -6,6 +6,8 @@ sealed Hidden
 pub type Password { pub readonly line: Int, hidden: Hidden<List<u8>> }
 
 pub fn Password.new(line: Int, bytes: [u8]) -> Password {
+  claim result.line == line and result.bytes() == bytes
+
   Password { line, hidden: Hidden(copy bytes) }
 }
 
