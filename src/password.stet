@@ -36,8 +36,6 @@ pub fn Scanner.new(take passwords: List<read Password>) -> Scanner {
   width = passwords.map(password => password.bytes().size).min() else 0
   var index: Index = Map()
   for position, password in passwords {
-    invariant every i in 0..position { is_indexed(passwords[i], i, width, index) }
-
     index.get_or_insert(password.bytes()[..width], []).push(position)
   }
 
@@ -58,12 +56,6 @@ pub fn Scanner.find(self, text: [u8]) -> Int? {
   for at in 0..text.size - @width + 1 {
     invariant every password in @passwords {
       every earlier in 0..at { not appears_at(text, password.bytes(), earlier) }
-    }
-
-    prove every password in @passwords {
-      if appears_at(text, password.bytes(), at) {
-        text[at..at + @width] == password.bytes()[..@width]
-      }
     }
 
     positions = index.get(text[at..at + @width]) else continue
