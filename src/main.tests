@@ -91,6 +91,31 @@ test "a password that would show as other text stops the run" with scenarios {
   })
 }
 
+test "a password in --store stops the run, though a reference would encode it" with scenarios {
+  (secret, place) = each(
+    ("tu!ip$Example", "https://u:tu!ip$Example@vault/x"),
+    ("tu!ip$Example", "https://u:[REDACTED]@vault/x"),
+    ("tülip", "vault:t%c3%bclip"),
+    ("tu!ip#ams", "tu!ip"),
+  )
+  mode = each("", "--out saved.conf", "--diff policy.conf")
+  with_example(() => {
+    write_file("peers.txt", example_peers.replace(example_password, secret))
+    write_file("policy.conf", example_policy)
+    expect run_command("{inputs} --store {place} {mode}")
+      == failed(1, "line 6 of the peers file: {exposed}")
+    expect read_file("saved.conf") is none
+  })
+}
+
+test "a password in the peers file's name stops the run" with scenarios {
+  with_example(() => {
+    write_file("tu!ip.txt", example_peers.replace(example_password, "tu!ip"))
+    expect run_command(inputs.replace("peers.txt", "tu!ip.txt"))
+      == failed(1, "line 6 of the peers file: {exposed}")
+  })
+}
+
 test "a password is the whole rest of its line" with scenarios {
   with_example(() => {
     write_file("peers.txt", example_peers.replace(example_password, "ams-1 #64510"))

@@ -13,7 +13,20 @@ pub fn Password.new(line: Int, bytes: [u8]) -> Password {
 
 fn Password.bytes(self) -> [u8] { reveal @hidden }
 
-pub spec fn Password.is_in(self, text: [u8]) -> Bool { text.contains(@bytes()) }
+pub spec fn Password.is_in(self, text: [u8]) -> Bool { gives_away(text, @bytes()) }
+
+// The text has the secret as it is, or one of its lines has it percent-encoded.
+pub spec fn gives_away(text: [u8], secret: [u8]) -> Bool {
+  text.contains(secret) or any line in text.parts('\n') { encodes(line, secret) }
+}
+
+// The line has the secret once it has been percent-decoded, one or more times.
+spec fn encodes(line: [u8], secret: [u8]) -> Bool {
+  decreases line.size
+
+  decoded = line.percent_decoded_leniently(false)
+  decoded.size < line.size and (decoded.contains(secret) or encodes(decoded, secret))
+}
 
 // Searches a text for many passwords in one pass.
 pub type Scanner { pub readonly passwords: List<read Password>, width: Size, hidden: Hidden<Index> }
@@ -42,7 +55,7 @@ pub fn Scanner.new(take passwords: List<read Password>) -> Scanner {
   Scanner { passwords, width, hidden: Hidden(index) }
 }
 
-// Returns the line of a password that the text contains, or none if there's no such password.
+// Returns the line of a password that the text gives away, or none if there's no such password.
 pub fn Scanner.find(self, text: [u8]) -> Int? {
   claim if result is none {
     every password in @passwords { not password.is_in(text) }
@@ -50,6 +63,49 @@ pub fn Scanner.find(self, text: [u8]) -> Int? {
 
   claim if result is some(line) {
     any password in @passwords { password.line == line and password.is_in(text) }
+  }
+
+  if @find_exact(text) is some(line) { return line }
+  if not text.has('%') { return none }
+  for text_line in text.split('\n') {
+    if @find_encoded(text_line) is some(line) { return line }
+  }
+
+  none
+}
+
+// One round isn't enough, since a URL has its password encoded already, and a reference to that
+// URL encodes it again.
+fn Scanner.find_encoded(self, text: [u8]) -> Int? {
+  claim if result is none {
+    every password in @passwords { not encodes(text, password.bytes()) }
+  }
+
+  claim if result is some(line) {
+    any password in @passwords { password.line == line and encodes(text, password.bytes()) }
+  }
+
+  if not text.has('%') { return none }
+  var rest = copy text
+  loop {
+    invariant every password in @passwords {
+      encodes(text, password.bytes()) == encodes(rest, password.bytes())
+    }
+
+    decoded = rest.percent_decode_lenient()
+    if decoded.size == rest.size { return none }
+    if @find_exact(decoded) is some(line) { return line }
+    rest = decoded
+  }
+}
+
+fn Scanner.find_exact(self, text: [u8]) -> Int? {
+  claim if result is none {
+    every password in @passwords { not text.contains(password.bytes()) }
+  }
+
+  claim if result is some(line) {
+    any password in @passwords { password.line == line and text.contains(password.bytes()) }
   }
 
   index = index_in(@hidden)

@@ -17,6 +17,13 @@ test "a password is found anywhere in a text" {
   expect find([], "anything") is none
 }
 
+test "a password is found however often it has been percent-encoded" {
+  secrets: List<Text> = ["rose", "tu!ip %41"]
+  line = each("tu%21ip%20%2541", "tu%2521ip%2520%252541", "%74u!ip %2541", "100% tu%21ip %2541%")
+  expect find(secrets, "first\n{line}\nlast") == 2
+  expect find(secrets, each("tu%21ip", "tu%22ip%20%2541", "ro%se", "%", "%2525")) is none
+}
+
 test "matches a search for each password in turn" (
   words: List<List<Letter>>,
   letters: List<Letter>,
