@@ -10,6 +10,10 @@
   since any line of any file may hold a password that was put in the wrong place.
 - **What if a password is also ordinary text of the output,** such as a peer's name or AS number?
   We refuse the run until one of them is changed. A very short password can be refused by chance.
+- **May a diff show a name or a number that's no longer in the inputs?** It can't be told from a
+  retired password, so we withhold it. The price is that a diff hides the name of a removed peer or
+  customer, and an old AS number or prefix limit. It does show old addresses, tags and numbers of up
+  to three digits, so a retired password that has one of those forms could still appear.
 - **Which of two prepends is stricter?** We take the longer one, and don't add them up.
 
 ## Rules that must always hold

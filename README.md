@@ -63,7 +63,9 @@ Those three give this stanza. The first rule that matches a route decides what's
     }
 
 A diff shows `(line N withheld)` for a line of the previous output that contains a current password,
-or that doesn't have a form that this program writes, since it may hold a retired one.
+or that doesn't have a form that this program writes, since it may hold a retired one. For the same
+reason, it shows `(withheld)` for a name or a number that's no longer in the inputs. It does show
+old addresses and tags, and numbers of up to three digits, so a removed peer is known by its address.
 
 ## How sure it is
 

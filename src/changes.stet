@@ -2,12 +2,19 @@
 import diff { Row }
 import ./password { Scanner }
 import ./syntax
+import ./vocabulary { Vocabulary }
 
 const context_lines = 3
 
 // Returns a unified diff, which is empty if nothing has changed.
-pub fn describe(previous: [u8], current: [u8], store: syntax.Store, scanner: Scanner) -> List<u8> {
-  shown = without_secrets(previous, store, scanner)
+pub fn describe(
+  previous: [u8],
+  current: [u8],
+  store: syntax.Store,
+  scanner: Scanner,
+  vocabulary: Vocabulary,
+) -> List<u8> {
+  shown = without_secrets(previous, store, scanner, vocabulary)
   rows = diff.lines(shown, current, context_lines)
 
   var output = List<u8>()
@@ -38,17 +45,41 @@ fn write_hunk(edit output: List<u8>, rows: [Row], heading: [u8]) {
 }
 
 // Somebody may have edited a password into the previous output, and it may be an old one that the
-// scanner doesn't know. So a line is only kept if it has a form that this program writes.
-fn without_secrets(previous: [u8], store: syntax.Store, scanner: Scanner) -> List<u8> {
+// scanner doesn't know. So a line is only kept if it has a form that this program writes, and a
+// word of it only if that's in the vocabulary.
+fn without_secrets(
+  previous: [u8],
+  store: syntax.Store,
+  scanner: Scanner,
+  vocabulary: Vocabulary,
+) -> List<u8> {
   var shown = List<u8>()
+
+  // Most lines are rules that every stanza repeats, so this saves checking them again.
+  var harmless = Set<List<u8>>()
   for index, line in previous.lines() {
-    if syntax.is_output_line(line, store) and scanner.find(line) is none {
+    if harmless.has(line) {
+      shown.extend(line)
+    } else if not syntax.is_output_line(line, store) or scanner.find(line) is not none {
+      shown.extend("(line {index + 1} withheld)")
+    } else if line.words().all(word => vocabulary.has(word)) {
+      harmless.add(line)
       shown.extend(line)
     } else {
-      shown.extend("(line {index + 1} withheld)")
+      shown.extend(without_unknown_words(line, vocabulary))
     }
 
     shown.push('\n')
+  }
+
+  shown
+}
+
+fn without_unknown_words(line: [u8], vocabulary: Vocabulary) -> List<u8> {
+  var shown = List.filled(line.size - line.trim_start().size, u8(' '))
+  for index, word in line.words().list() {
+    if index > 0 { shown.push(' ') }
+    shown.extend(if vocabulary.has(word) { word } else { "(withheld)".bytes })
   }
 
   shown

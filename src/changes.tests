@@ -1,3 +1,7 @@
+import ./customers
+import ./peers
+import ./scheme
+
 table Sample | text: Str {
   peer       | "peer a \{"
   setting    | "  as 1"
@@ -13,7 +17,11 @@ test "apart from its headers, it's the library's unified diff" (
   after: List<Sample>,
 ) {
   (previous, current) = (file_of(before), file_of(after))
-  described = describe(previous, current, syntax.Store("vault"), Scanner([]))
+  store = syntax.Store("vault")
+  published = scheme.parse("regions r")
+  roster = peers.parse("peer a\naddress ::1\nas 1\nregion r", published.regions)
+  vocabulary = Vocabulary(published, roster, customers.parse("customer b", published), store)
+  described = describe(previous, current, store, Scanner([]), vocabulary)
   header = if before == after { "" } else { "--- previous\n+++ new\n" }
   expect described.replace("@@ peer a \{", "@@")
     == concat([header, diff.unified(previous, current, 3)])

@@ -10,6 +10,7 @@ import ./peers { Roster }
 import ./policy
 import ./scheme
 import ./syntax
+import ./vocabulary { Vocabulary }
 
 // Nothing is printed or saved that contains the password of any peer that was read.
 claim before io.write_stdout(output) {
@@ -81,7 +82,8 @@ fn run(options: Options) fails Failure {
   scanner = Scanner(roster.passwords())
   var output = syntax.write(policy.compile(published, roster, allowed), store).into_bytes()
   if options.diff is some(file) {
-    output = changes.describe(read(:previous, file.path()), output, store, scanner)
+    vocabulary = Vocabulary(published, roster, allowed, store)
+    output = changes.describe(read(:previous, file.path()), output, store, scanner, vocabulary)
   }
 
   // The stanzas are made without looking at a password, but one may have been used as a name too.

@@ -262,6 +262,62 @@ test "the diff withholds a current or retired password in the previous output" w
   })
 }
 
+test "the diff withholds a retired password that stands for a name or a number" with scenarios {
+  (original, edited, shown) = each(
+    ("auth-ref peers.txt#ams-1", "auth-ref peers.txt#OldSecret-77", "  auth-ref (withheld)"),
+    ("peer ams-1", "peer OldSecret-77", "peer (withheld) \{"),
+    ("region europe", "region OldSecret-77", "  region (withheld)"),
+    ("from acme", "from OldSecret-77", "    from (withheld) tag 64500:666 discard"),
+    ("as 64510", "as 7777", "  as (withheld)"),
+    ("hold-time 90", "hold-time 7777", "  hold-time (withheld)"),
+    ("max-prefixes 5000", "max-prefixes 7777", "  max-prefixes (withheld)"),
+    ("prepend 3", "prepend 7777", "    from globex tag 64500:13 prepend (withheld)"),
+  )
+  with_example(() => {
+    ran = diff_against(example_policy.replace(original, edited))
+    expect ran.exit_code == 0 and ran.stdout.contains("\n-{shown}\n")
+    expect not ran.stdout.contains("OldSecret") and not ran.stdout.contains("7777")
+  })
+}
+
+test "a retired password is withheld wherever it's typed in the previous output" with scenarios {
+  secret = each("OldSecret-77", "80417733")
+  with_example(() => {
+    for word in Set.of(example_policy.words().list()) {
+      for typed in [copy secret, "{word}{secret}", "{secret}{word}", "{word} {secret}"] {
+        ran = diff_against(example_policy.replace(word, typed))
+        expect ran.exit_code == 0 and ran.stdout != "" and not ran.stdout.contains(secret)
+      }
+    }
+  })
+}
+
+test "the diff still shows a removed peer's address, and an old hold time" with scenarios {
+  with_example(() => {
+    write_file("peers.txt", example_peers.cut_text("peer sin-1").0.replace("90", "180"))
+    shown = diff_against(example_policy).stdout
+    expect shown.contains("\n-  hold-time 90\n+  hold-time 180\n")
+    expect shown.contains("""
+      -peer (withheld) \{
+      -  address 2001:db8::1
+      -  as (withheld)
+      -  region asia
+      -  max-prefixes (withheld)
+      -  export first-match \{
+      -    from acme tag 64500:666 discard
+      -    from globex tag 64500:13 prepend 3
+      """)
+  })
+}
+
+test "the diff is empty when nothing has changed, however large the numbers are" with scenarios {
+  with_example(() => {
+    write_file("scheme.txt", example_scheme.replace("prepend 3", "prepend 3000"))
+    append("peers.txt", "hold-time 65535")
+    expect diff_against(run_command(inputs).stdout) == CommandResult {}
+  })
+}
+
 test "the diff against the peers file shows no password" with scenarios {
   with_example(() => {
     ran = run_command("{inputs} --diff peers.txt")

@@ -5,6 +5,27 @@ import ./policy { Stanza }
 import ./scheme { Action }
 import ./tag
 
+pub const keywords: List<Text> = [
+  "peer",
+  "address",
+  "as",
+  "region",
+  "hold-time",
+  "max-prefixes",
+  "auth-ref",
+  "export",
+  "first-match",
+  "from",
+  "tag",
+  "discard",
+  "no-announce",
+  "prepend",
+  "otherwise",
+  "announce",
+  "\{",
+  "}",
+]
+
 const kept_in_reference =
   ascii_set_where(byte => byte.is_letter() or byte.is_digit() or "-._~/:@".has(byte))
 
@@ -14,6 +35,8 @@ pub type Store { prefix: Text }
 pub fn Store.new(place: Str) -> Store {
   Store { prefix: "{place.percent_encode(kept_in_reference)}#" }
 }
+
+pub fn Store.reference(self, peer_name: Str) -> Text { "{@prefix}{peer_name}" }
 
 pub fn write(stanzas: [Stanza], store: Store) -> Text {
   var output = ""
@@ -33,7 +56,7 @@ fn write_stanza(edit output: Text, stanza: Stanza, store: Store) {
   output.add("  region {peer.region}\n")
   if peer.hold_time is some(seconds) { output.add("  hold-time {seconds}\n") }
   if peer.max_prefixes is some(limit) { output.add("  max-prefixes {limit}\n") }
-  if peer.password is not none { output.add("  auth-ref {store.prefix}{peer.name}\n") }
+  if peer.password is not none { output.add("  auth-ref {store.reference(peer.name)}\n") }
 
   output.add("  export first-match \{\n")
   for rule in stanza.rules {
