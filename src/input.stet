@@ -38,9 +38,35 @@ const byte_order_mark = "\u{feff}"
 // Returns the lines that aren't blank or comments. A comment has to be a whole line, because a
 // password may contain '#'.
 pub fn lines(file: [u8]) -> List<Line> {
+  spec texts = line_texts(file)
+
+  // No line is lost, made up or moved, and each has the number that an editor would show.
+  claim every line in result {
+    1 <= line.number <= texts.size
+      and line.text == texts[line.number - 1].trim()
+      and is_statement(line.text)
+  }
+
+  claim every index in 0..texts.size {
+    if is_statement(texts[index].trim()) {
+      any line in result { line.number == index + 1 }
+    }
+  }
+
+  claim every i in 0..result.size {
+    every j in 0..i { result[j].number < result[i].number }
+  }
+
   var found = List<Line>()
   for index, line in (file.strip_prefix(byte_order_mark) else file).lines() {
+    invariant every earlier in 0..index {
+      if is_statement(texts[earlier].trim()) {
+        any kept in found { kept.number == earlier + 1 }
+      }
+    }
+
     text = line.trim()
+    prove line == texts[index]
     if not text.is_empty() and not text.starts_with("#") {
       found.push(Line { number: index + 1, text })
     }
@@ -49,7 +75,16 @@ pub fn lines(file: [u8]) -> List<Line> {
   found
 }
 
+spec fn line_texts(file: [u8]) -> List<List<u8>> {
+  (if file.starts_with([0xef, 0xbb, 0xbf]) { file[3..] } else { file }).line_list()
+}
+
+spec fn is_statement(text: [u8]) -> Bool { text.size > 0 and text[0] != '#' }
+
 pub fn Line.words(self) -> List<[u8]> { @text.words().list() }
+
+// The line's first word.
+pub spec fn Line.keyword(self) -> [u8] { @text.word_list().first() else [] }
 
 pub fn Line.refusal(self, problem: Problem) -> Refusal { Refusal { line: @number, problem } }
 

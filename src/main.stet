@@ -21,12 +21,34 @@ claim before io.save(_, output, _) {
   any peers.parse(_, _) returned roster { is_free_of_passwords(output, roster) }
 }
 
+// The same goes for each `password` line of the file that --peers names, so none is overlooked.
+claim before io.write_stdout(output) { hides_peers_file(output) }
+claim before io.save(_, output, _) { hides_peers_file(output) }
+
 claim never uses files except [files.read, io.save]
 claim never uses Stdout except [io.write_stdout, cli.read, cli.report]
 
 spec fn is_free_of_passwords(output: [u8], roster: Roster) -> Bool {
   every peer in roster.peers {
     if peer.password is some(secret) { not secret.is_in(output) }
+  }
+}
+
+spec fn hides_peers_file(output: [u8]) -> Bool {
+  any cli.read<Options>(_, _, _, _, _) returned options {
+    any input.lines(file) returned lines {
+      was_read(options.peers, file) and hides_password_lines(output, lines)
+    }
+  }
+}
+
+spec fn was_read(file: cli.File, contents: [u8]) -> Bool {
+  any io.read(path, _) returned bytes { path == file.path() and bytes == contents }
+}
+
+spec fn hides_password_lines(output: [u8], lines: [input.Line]) -> Bool {
+  every line in lines {
+    if line.keyword() == "password" { not password.gives_away(output, peers.value_of(line)) }
   }
 }
 

@@ -116,6 +116,16 @@ test "a password in the peers file's name stops the run" with scenarios {
   })
 }
 
+test "a password is searched for whichever peer has it, and however it's spaced" with scenarios {
+  typed = each("password globex\n", "\tpassword\t globex \r\n")
+  (next_line, number) = each(("  address 192", 2), ("peer sin-1", 8), ("  region asia", 11))
+  peers_file = example_peers.replace("password {example_password}", "")
+  with_example(() => {
+    write_file("peers.txt", peers_file.replace(next_line, "{typed}{next_line}"))
+    expect run_command(inputs) == failed(1, "line {number} of the peers file: {exposed}")
+  })
+}
+
 test "a password is the whole rest of its line" with scenarios {
   with_example(() => {
     write_file("peers.txt", example_peers.replace(example_password, "ams-1 #64510"))

@@ -13,6 +13,8 @@ pub fn Password.new(line: Int, bytes: [u8]) -> Password {
 
 fn Password.bytes(self) -> [u8] { reveal @hidden }
 
+pub spec fn Password.equals(self, secret: [u8]) -> Bool { @bytes() == secret }
+
 pub spec fn Password.is_in(self, text: [u8]) -> Bool { gives_away(text, @bytes()) }
 
 // The text has the secret as it is, or one of its lines has it percent-encoded.

@@ -3,6 +3,8 @@ import addr { Addr }
 import ./input { AsNumber, Line, Name }
 import ./password { Password }
 
+part proofs/peers
+
 // These ranges are BGP's.
 pub type HoldTime = Int where it == 0 or 3 <= it <= 65_535
 pub type PrefixLimit = Int where 1 <= it <= 4_294_967_295
@@ -31,6 +33,8 @@ pub type Roster {
   claim every peer in @peers { @names.has(peer.name) and @addresses.has(peer.address) }
 
 fn Roster.add(edit self, take peer: Peer, heading: Line) {
+  claim if succeeds { identical(@peers, old @peers + [old peer]) }
+
   if @names.has(peer.name) { fail heading.refusal(:repeated_peer) }
   if @addresses.has(peer.address) { fail heading.refusal(:repeated_address) }
   @names.add(peer.name)
@@ -54,13 +58,20 @@ pub fn Roster.passwords(self) -> List<read Password> {
 }
 
 pub fn parse(file: [u8], regions: Set<Text>) -> Roster {
+  claim if succeeds { is_read_from(result.peers, input.lines(file)) }
+
   lines = input.lines(file)
   var roster = Roster {}, start = 0
   while start < lines.size {
+    invariant start <= lines.size and is_read_from(roster.peers, lines[..start])
+
     heading = lines[start]
     rest = lines[start + 1..]
     settings = rest[..rest.find_where(line => line.words()[0] == "peer") else rest.size]
-    roster.add(parse_peer(heading, settings, regions), heading)
+    peer = parse_peer(heading, settings, regions)
+    proof one_more_peer(roster.peers, lines[..start], peer, heading, settings)
+    prove identical(lines[..start + 1 + settings.size], lines[..start] + [heading] + settings)
+    roster.add(peer, heading)
     start += 1 + settings.size
   }
 
@@ -68,11 +79,18 @@ pub fn parse(file: [u8], regions: Set<Text>) -> Roster {
 }
 
 fn parse_peer(heading: Line, settings: [Line], regions: Set<Text>) -> Peer {
+  claim if succeeds { heading.keyword() == "peer" and describes(heading, result) }
+  claim if succeeds {
+    every line in settings { line.keyword() != "peer" and describes(line, result) }
+  }
+
   ["peer", word] = heading.words() else fail heading.refusal(:expected_peer)
   name = input.parse_name(word) else fail heading.refusal(:bad_name)
 
   var draft = Draft {}, seen = Set<List<u8>>()
-  for line in settings {
+  for at, line in settings {
+    invariant every earlier in settings[..at] { seen.has(earlier.keyword()) and draft.has(earlier) }
+
     keyword = line.words()[0]
     if seen.has(keyword) { fail line.refusal(:repeated_setting) }
     seen.add(keyword)
@@ -101,6 +119,12 @@ type Draft {
 }
 
 fn Draft.set(edit self, line: Line, keyword: [u8], regions: Set<Text>) {
+  proved require keyword == line.keyword()
+  claim if succeeds { @has(line) }
+  claim every other: Line {
+    if other.keyword() != keyword and (old self).has(other) { @has(other) }
+  }
+
   value = line.text[keyword.size..].trim()
   match keyword {
     "address" => @address = parse_address(value) else fail line.refusal(:bad_address)
@@ -127,3 +151,35 @@ fn parse_address(word: [u8]) -> Addr? { (try addr.parse(word)).unmapped() }
 fn parse_hold_time(word: [u8]) -> HoldTime? { HoldTime.of(try word.parse_digits(10)) }
 
 fn parse_prefix_limit(word: [u8]) -> PrefixLimit? { PrefixLimit.of(try word.parse_digits(10)) }
+
+// There's one peer for each `peer` line, in order, and each line describes the peer that it's
+// under.
+pub spec fn is_read_from(peers: [Peer], lines: [Line]) -> Bool {
+  peers.size == count_headings(lines) and every i in 0..lines.size {
+    peers.get(count_headings(lines[..i + 1]) - 1) is some(peer) and describes(lines[i], peer)
+  }
+}
+
+spec fn count_headings(lines: [Line]) -> Int { lines.count(line => line.keyword() == "peer") }
+
+// What follows the line's first word.
+pub spec fn value_of(line: Line) -> [u8] {
+  line.text[min(line.keyword().size, line.text.size)..].trim()
+}
+
+// The peer has the name, the setting or the password that the line gives.
+spec fn describes(line: Line, peer: Peer) -> Bool {
+  opaque
+  value = value_of(line)
+  match line.keyword() {
+    "peer" => line.text.word_list() is [_, name] and name == peer.name
+    "address" => addr.parse(value) is some(address) and address.unmapped() == peer.address
+    "as" => value.parse_digits(10) == peer.as_number
+    "region" => value == peer.region
+    "hold-time" => peer.hold_time is some(seconds) and value.parse_digits(10) == seconds
+    "max-prefixes" => peer.max_prefixes is some(limit) and value.parse_digits(10) == limit
+    "password" =>
+      peer.password is some(password) and password.equals(value) and password.line == line.number
+    else => false
+  }
+}

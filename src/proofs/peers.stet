@@ -1,0 +1,43 @@
+// Steps in the proof that the list of peers is read in full.
+part of peers
+
+// The draft has the setting that the line gives.
+spec fn Draft.has(self, line: Line) -> Bool {
+  value = value_of(line)
+  match line.keyword() {
+    "address" => addr.parse(value) is some(address) and @address == address.unmapped()
+    "as" => @as_number is some(number) and value.parse_digits(10) == number
+    "region" => @region is some(region) and value == region
+    "hold-time" => @hold_time is some(seconds) and value.parse_digits(10) == seconds
+    "max-prefixes" => @max_prefixes is some(limit) and value.parse_digits(10) == limit
+    "password" =>
+      @password is some(password) and password.equals(value) and password.line == line.number
+    else => false
+  }
+}
+
+// Reading one more block of lines adds one peer, and leaves the earlier lines with their peers.
+proof fn one_more_peer(peers: [Peer], lines: [Line], peer: Peer, heading: Line, settings: [Line]) {
+  require is_read_from(peers, lines)
+  require heading.keyword() == "peer" and describes(heading, peer)
+  require every line in settings { line.keyword() != "peer" and describes(line, peer) }
+  claim is_read_from(peers + [peer], lines + [heading] + settings)
+
+  all = lines + [heading] + settings
+  prove count_headings(settings) == 0
+  prove count_headings(all) == peers.size + 1
+  prove every i in 0..all.size {
+    (peers + [peer]).get(count_headings(all[..i + 1]) - 1) is some(owner)
+      and describes(all[i], owner)
+  } by {
+    if i < lines.size {
+      prove identical(all[..i + 1], lines[..i + 1])
+      prove identical(all[i], lines[i])
+    } else {
+      prove identical(all[..i + 1], lines + [heading] + settings[..i - lines.size])
+      prove count_headings(settings[..i - lines.size]) == 0
+      prove count_headings(all[..i + 1]) == peers.size + 1
+      prove describes(all[i], peer)
+    }
+  }
+}
