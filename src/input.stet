@@ -96,7 +96,12 @@ pub fn is_name(word: [u8]) -> Bool {
     and word.all(byte => byte.is_letter() or byte.is_digit() or byte is '-' | '_' | '.')
 }
 
-pub fn parse_name(word: [u8]) -> Name? { Name.of(try word.utf8()) }
+pub fn parse_name(word: [u8]) -> Name? {
+  claim (result is not none) == is_name(word)
+  claim if result is some(name) { name == word }
+
+  Name.of(try word.utf8())
+}
 
 pub type AsNumber = Int where 1 <= it <= 4_294_967_295
 
