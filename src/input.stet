@@ -86,6 +86,12 @@ pub fn Line.words(self) -> List<[u8]> { @text.words().list() }
 // The line's first word.
 pub spec fn Line.keyword(self) -> [u8] { @text.word_list().first() else [] }
 
+// The words after the first.
+pub spec fn Line.arguments(self) -> [[u8]] {
+  words = @text.word_list()
+  words[min(1, words.size)..]
+}
+
 pub fn Line.refusal(self, problem: Problem) -> Refusal { Refusal { line: @number, problem } }
 
 // A name can't hold a space, a quote or a brace, so it can't change the shape of a stanza.

@@ -12,11 +12,33 @@ pub data Meaning { action: Action, scope: Scope }
 pub data Scheme { regions: Set<Text>, meanings: Map<Tag, Meaning> }
 
 pub fn parse(file: [u8]) -> Scheme {
+  spec listed = input.lines(file)
+
+  // A file is refused exactly when a line has a mistake, and then with such a line. That's the
+  // first one, except that the lists of regions are read before the rest.
+  claim if succeeds {
+    every i in 0..listed.size { not has_mistake(listed, i) }
+  }
+
+  claim if fails refusal {
+    any i in 0..listed.size {
+      refusal.line == listed[i].number
+        and has_mistake(listed, i)
+        and (is_regions(listed[i]) or every j in 0..i { not has_mistake(listed, j) })
+        and (refusal.problem is :bad_tag) == has_bad_tag(listed[i])
+    }
+  }
+
+  claim if succeeds { is_read_from(result.meanings, listed) }
+
   lines = input.lines(file)
   regions = parse_regions(lines)
 
   var meanings = Map<Tag, Meaning>()
-  for line in lines {
+  for index, line in lines {
+    invariant every i in 0..index { not has_mistake(lines, i) }
+    invariant is_read_from(meanings, lines[..index])
+
     words = line.words()
     if words[0] == "regions" { continue }
 
@@ -35,6 +57,19 @@ pub fn parse(file: [u8]) -> Scheme {
 
 // Regions have to be listed, so that a misspelled one can't quietly match no peer.
 fn parse_regions(lines: [Line]) -> Set<Text> {
+  claim if succeeds {
+    every line in lines { not has_bad_region(line) }
+  }
+
+  claim if succeeds {
+    every name: Text { result.has(name) == lists_region(lines, name) }
+  }
+
+  claim if fails refusal {
+    refusal.problem is :bad_name
+      and any line in lines { refusal.line == line.number and has_bad_region(line) }
+  }
+
   var regions = Set<Text>()
   for line in lines {
     words = line.words()
@@ -48,6 +83,11 @@ fn parse_regions(lines: [Line]) -> Set<Text> {
 }
 
 fn parse_meaning(line: Line, words: [[u8]]) -> Meaning {
+  claim every meaning: Meaning { spells(words, meaning) == (succeeds and result == meaning) }
+  claim if fails refusal {
+    refusal.line == line.number and refusal.problem is not :bad_tag
+  }
+
   match words {
     ["discard"] => Meaning { action: :discard, scope: :everywhere }
     ["no-announce", ..] => Meaning { action: :no_announce, scope: parse_scope(line, words[1..]) }
@@ -68,5 +108,68 @@ fn parse_scope(line: Line, words: [[u8]]) -> Scope {
     ["as", number] =>
       :as_number(input.parse_as_number(number) else fail line.refusal(:bad_as_number))
     else => fail line.refusal(:bad_scope)
+  }
+}
+
+// The tags are those that the lines define, and each has the meaning that's written after it.
+pub spec fn is_read_from(meanings: Map<Tag, Meaning>, lines: [Line]) -> Bool {
+  (every line in lines {
+    is_regions(line) or (tag_on(line) is some(defined) and meanings.has(defined))
+  })
+    and every defined, meaning in meanings {
+      any line in lines {
+        not is_regions(line) and tag_on(line) == defined and spells(line.arguments(), meaning)
+      }
+    }
+}
+
+// The line is neither a list of names, nor a new tag with a meaning whose region is listed.
+spec fn has_mistake(lines: [Line], index: Int) -> Bool {
+  require 0 <= index < lines.size
+
+  line = lines[index]
+  if is_regions(line) { return has_bad_region(line) }
+  has_bad_tag(line)
+    or (any earlier in 0..index {
+      not is_regions(lines[earlier]) and tag_on(lines[earlier]) == tag_on(line)
+    })
+    or not any meaning: Meaning {
+      spells(line.arguments(), meaning)
+        and if meaning.scope is :region(name) { lists_region(lines, name) } else { true }
+    }
+}
+
+pub spec fn has_bad_tag(line: Line) -> Bool { not is_regions(line) and tag_on(line) is none }
+
+spec fn tag_on(line: Line) -> Tag? { tag.parse(line.keyword()) }
+
+spec fn is_regions(line: Line) -> Bool { line.keyword() == "regions" }
+
+spec fn has_bad_region(line: Line) -> Bool {
+  is_regions(line) and any word in line.arguments() { input.parse_name(word) is none }
+}
+
+spec fn lists_region(lines: [Line], name: [u8]) -> Bool {
+  any line in lines {
+    is_regions(line) and any word in line.arguments() { word == name }
+  }
+}
+
+spec fn spells(words: [[u8]], meaning: Meaning) -> Bool {
+  opaque
+  match meaning.action {
+    :discard => words is ["discard"] and meaning.scope is :everywhere
+    :no_announce => words is ["no-announce", ..] and spells_scope(words[1..], meaning.scope)
+    :prepend(times) => words is ["prepend", count, ..]
+      and count.parse_digits(10) == times
+      and spells_scope(words[2..], meaning.scope)
+  }
+}
+
+spec fn spells_scope(words: [[u8]], scope: Scope) -> Bool {
+  match scope {
+    :everywhere => words.size == 0
+    :region(name) => words is ["region", word] and word == name
+    :as_number(number) => words is ["as", word] and word.parse_digits(10) == number
   }
 }
