@@ -1,9 +1,9 @@
 // The tags that each customer is allowed to use.
-import ./input { Line }
+import ./input { Line, Name }
 import ./scheme { Scheme }
 import ./tag { Tag }
 
-pub data Customers { allowed: Map<Text, Set<Tag>> }
+pub data Customers { allowed: Map<Name, Set<Tag>> }
 
 pub fn parse(file: [u8], published: Scheme) -> Customers {
   spec listed = input.lines(file)
@@ -24,7 +24,7 @@ pub fn parse(file: [u8], published: Scheme) -> Customers {
 
   claim if succeeds { is_read_from(result.allowed, listed) }
 
-  var allowed = Map<Text, Set<Tag>>()
+  var allowed = Map<Name, Set<Tag>>()
   for index, line in input.lines(file) {
     invariant every i in 0..index { not has_mistake(listed, i, published) }
     invariant is_read_from(allowed, listed[..index])
@@ -64,7 +64,7 @@ fn parse_tags(line: Line, words: [[u8]], published: Scheme) -> Set<Tag> {
 }
 
 // The customers are those that the lines name, and each has just the tags on its own line.
-pub spec fn is_read_from(allowed: Map<Text, Set<Tag>>, lines: [Line]) -> Bool {
+pub spec fn is_read_from(allowed: Map<Name, Set<Tag>>, lines: [Line]) -> Bool {
   (every line in lines {
     any name, _ in allowed { name == name_on(line) }
   })

@@ -1,6 +1,7 @@
 // Works out each peer's rules. A router takes the first rule that matches a route, so their order
 // is what makes the strictest action win.
 import ./customers { Customers }
+import ./input { Name }
 import ./peers { Peer, Roster }
 import ./scheme { Action, Meaning, Scheme, Scope }
 import ./tag { Tag }
@@ -8,7 +9,7 @@ import ./tag { Tag }
 part promises
 
 // A route from this customer that carries this tag gets the meaning's action.
-pub data Rule { customer: Str, tag: Tag, meaning: read Meaning }
+pub data Rule { customer: read Name, tag: Tag, meaning: read Meaning }
 
 pub data Stanza { peer: read Peer, rules: List<Rule> }
 

@@ -1,9 +1,12 @@
 // The team's configuration syntax.
 import addr
 import ./input
-import ./policy { Stanza }
+import ./peers { Peer }
+import ./policy { Rule, Stanza }
 import ./scheme { Action }
-import ./tag
+import ./tag { Tag }
+
+part router, proofs/syntax
 
 pub const keywords: List<Text> = [
   "peer",
@@ -31,6 +34,7 @@ const kept_in_reference =
 
 // Where the passwords are kept, each under its peer's name. A reference is `prefix` and that name.
 pub type Store { prefix: Text }
+  claim every byte in @prefix.bytes { not byte.is_space() }
 
 pub fn Store.new(place: Str) -> Store {
   Store { prefix: "{place.percent_encode(kept_in_reference)}#" }
@@ -39,8 +43,13 @@ pub fn Store.new(place: Str) -> Store {
 pub fn Store.reference(self, peer_name: Str) -> Text { "{@prefix}{peer_name}" }
 
 pub fn write(stanzas: [Stanza], store: Store) -> Text {
+  claim spells(result, stanzas, store)
+
   var output = ""
   for index, stanza in stanzas {
+    invariant has_rows(output, policy_rows(stanzas[..index], store))
+
+    proof one_more_stanza(output, stanzas[..index + 1], store)
     if index > 0 { output.add("\n") }
     write_stanza(edit output, stanza, store)
   }
@@ -49,24 +58,40 @@ pub fn write(stanzas: [Stanza], store: Store) -> Text {
 }
 
 fn write_stanza(edit output: Text, stanza: Stanza, store: Store) {
-  peer = stanza.peer
-  output.add("peer {peer.name} \{\n")
+  claim output == old output + stanza_text(stanza, store)
+
+  output.add("peer {stanza.peer.name} \{\n")
+  write_settings(edit output, stanza.peer, store)
+  output.add("  export first-match \{\n")
+  write_rules(edit output, stanza.rules)
+  output.add("    otherwise announce\n  }\n}\n")
+}
+
+fn write_settings(edit output: Text, peer: Peer, store: Store) {
+  claim output == old output + settings_text(peer, store)
+
   output.add("  address {peer.address}\n")
   output.add("  as {peer.as_number}\n")
   output.add("  region {peer.region}\n")
   if peer.hold_time is some(seconds) { output.add("  hold-time {seconds}\n") }
   if peer.max_prefixes is some(limit) { output.add("  max-prefixes {limit}\n") }
   if peer.password is not none { output.add("  auth-ref {store.reference(peer.name)}\n") }
+}
 
-  output.add("  export first-match \{\n")
-  for rule in stanza.rules {
+fn write_rules(edit output: Text, rules: [Rule]) {
+  claim output == old output + indented("    ", rules.map(rule => rule_row(rule)))
+
+  for index, rule in rules {
+    invariant output
+      == old output + indented("    ", rules[..index].map(earlier => rule_row(earlier)))
+
     output.add("    from {rule.customer} tag {rule.tag} {action_words(rule.meaning.action)}\n")
   }
-
-  output.add("    otherwise announce\n  }\n}\n")
 }
 
 fn action_words(action: Action) -> Text {
+  claim result == words_for(action).join(" ")
+
   match action {
     :discard => "discard"
     :no_announce => "no-announce"
