@@ -7,7 +7,7 @@ spec fn is_allowed(customers: Customers, customer: Str, tag: Tag) -> Bool {
 }
 
 // What a customer's tag asks for towards a peer. It's none if the tag has no effect there.
-spec fn request(
+pub spec fn request(
   published: Scheme,
   customers: Customers,
   peer: Peer,
@@ -21,7 +21,7 @@ spec fn request(
   if is_in_scope and is_allowed(customers, customer, tag) { meaning.action } else { none }
 }
 
-spec fn is_at_least_as_strict(action: Action, other: Action) -> Bool {
+pub spec fn is_at_least_as_strict(action: Action, other: Action) -> Bool {
   match other {
     :discard => action is :discard
     :no_announce => action is :discard | :no_announce
@@ -40,7 +40,12 @@ spec fn is_strictest_first(rules: [Rule]) -> Bool {
 
 // The rules are exactly the requests that customers may make of this peer, with the strictest
 // first.
-spec fn is_faithful(rules: [Rule], peer: Peer, published: Scheme, customers: Customers) -> Bool {
+pub spec fn is_faithful(
+  rules: [Rule],
+  peer: Peer,
+  published: Scheme,
+  customers: Customers,
+) -> Bool {
   is_strictest_first(rules)
     and (every rule in rules {
       request(published, customers, peer, rule.customer, rule.tag) == rule.meaning.action
@@ -55,7 +60,7 @@ spec fn is_faithful(rules: [Rule], peer: Peer, published: Scheme, customers: Cus
 }
 
 // What a router does with a customer's route. It's none if the route is announced as it is.
-spec fn outcome(rules: [Rule], customer: Str, route: [Tag]) -> Action? {
+pub spec fn outcome(rules: [Rule], customer: Str, route: [Tag]) -> Action? {
   first = try rules.find_where(rule => rule.customer == customer and route.has(rule.tag))
   rules[first].meaning.action
 }

@@ -6,6 +6,84 @@ pub type Row = List<List<u8>>
 
 spec fn rows_of(text: [u8]) -> List<Row> { text.parts('\n').map(line => line.word_list()) }
 
+// The text opens one stanza for each peer, in order, and no other.
+pub spec fn has_stanza_for_each(text: [u8], roster: Roster) -> Bool {
+  opaque
+  rows_of(text).filter(row => is_heading(row)) == roster.peers.map(peer => heading_row(peer.name))
+}
+
+// A router that has loaded the text gives every route the strictest action that its tags ask for.
+pub spec fn routes_strictly(
+  text: [u8],
+  published: Scheme,
+  roster: Roster,
+  customers: Customers,
+) -> Bool {
+  opaque
+  every peer in roster.peers {
+    every customer: Text {
+      every route: List<Tag> {
+        is_strictest(
+          routed(text, peer.name, customer, route),
+          published,
+          customers,
+          peer,
+          customer,
+          route,
+        )
+      }
+    }
+  }
+}
+
+// These words are the strictest action that the route's tags ask for, or `announce` if there's
+// none.
+spec fn is_strictest(
+  done: Row?,
+  published: Scheme,
+  customers: Customers,
+  peer: Peer,
+  customer: Str,
+  route: [Tag],
+) -> Bool {
+  opaque
+  if every tag in route {
+    policy.request(published, customers, peer, customer, tag) is none
+  } {
+    return done is some(["announce"])
+  }
+
+  any tag in route {
+    policy.request(published, customers, peer, customer, tag) is some(action)
+      and done == words_for(action)
+      and every other in route {
+        if policy.request(published, customers, peer, customer, other) is some(asked) {
+          policy.is_at_least_as_strict(action, asked)
+        }
+      }
+  }
+}
+
+// A router finds the peer's stanza, and reads down to the first line that decides about the route.
+spec fn routed(text: [u8], peer_name: [u8], customer: [u8], route: [Tag]) -> Row? {
+  rows = rows_of(text)
+  start = try rows.find_where(row => row == heading_row(peer_name))
+  decision(rows[start..], customer, route)
+}
+
+spec fn decision(rows: [Row], customer: [u8], route: [Tag]) -> Row? {
+  row = try rows.first()
+  match row {
+    ["from", name, "tag", word, ..]
+      if name == customer and route.any(tag => tag_word(tag) == word) => row[4..]
+    ["otherwise", ..] => row[1..]
+    ["}"] => none
+    else => decision(rows[1..], customer, route)
+  }
+}
+
+spec fn is_heading(row: Row) -> Bool { row is ["peer", ..] }
+
 // The text has these stanzas, word for word and line for line, and nothing else.
 pub spec fn spells(text: [u8], stanzas: [Stanza], store: Store) -> Bool {
   opaque

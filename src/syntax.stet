@@ -1,12 +1,13 @@
 // The team's configuration syntax.
 import addr
+import ./customers { Customers }
 import ./input
-import ./peers { Peer }
+import ./peers { Peer, Roster }
 import ./policy { Rule, Stanza }
-import ./scheme { Action }
+import ./scheme { Action, Scheme }
 import ./tag { Tag }
 
-part router, proofs/syntax
+part router, proofs/router, proofs/syntax
 
 pub const keywords: List<Text> = [
   "peer",
