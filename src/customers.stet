@@ -65,6 +65,7 @@ fn parse_tags(line: Line, words: [[u8]], published: Scheme) -> Set<Tag> {
 
 // The customers are those that the lines name, and each has just the tags on its own line.
 pub spec fn is_read_from(allowed: Map<Name, Set<Tag>>, lines: [Line]) -> Bool {
+  opaque
   (every line in lines {
     any name, _ in allowed { name == name_on(line) }
   })

@@ -12,6 +12,12 @@ import ./scheme
 import ./syntax
 import ./vocabulary { Vocabulary }
 
+part command_terms
+
+// What's printed or saved is the policy for the files that were named, or a diff that leads to it.
+claim before io.write_stdout(output) { is_what_was_asked_for(output) }
+claim before io.save(_, output, _) { is_the_policy(output) }
+
 // Nothing is printed or saved that contains the password of any peer that was read.
 claim before io.write_stdout(output) {
   any peers.parse(_, _) returned roster { is_free_of_passwords(output, roster) }
@@ -25,32 +31,11 @@ claim before io.save(_, output, _) {
 claim before io.write_stdout(output) { hides_peers_file(output) }
 claim before io.save(_, output, _) { hides_peers_file(output) }
 
+// A save goes to the file that --out names, and only once that's known not to be an input.
+claim before io.save(path, _, _) { is_safe_destination(path) }
+
 claim never uses files except [files.read, io.save]
 claim never uses Stdout except [io.write_stdout, cli.read, cli.report]
-
-spec fn is_free_of_passwords(output: [u8], roster: Roster) -> Bool {
-  every peer in roster.peers {
-    if peer.password is some(secret) { not secret.is_in(output) }
-  }
-}
-
-spec fn hides_peers_file(output: [u8]) -> Bool {
-  any cli.read<Options>(_, _, _, _, _) returned options {
-    any input.lines(file) returned lines {
-      was_read(options.peers, file) and hides_password_lines(output, lines)
-    }
-  }
-}
-
-spec fn was_read(file: cli.File, contents: [u8]) -> Bool {
-  any io.read(path, _) returned bytes { path == file.path() and bytes == contents }
-}
-
-spec fn hides_password_lines(output: [u8], lines: [input.Line]) -> Bool {
-  every line in lines {
-    if line.keyword() == "password" { not password.gives_away(output, peers.value_of(line)) }
-  }
-}
 
 // Compiles a community scheme into one policy stanza for each peer.
 data Options {
@@ -102,7 +87,9 @@ fn run(options: Options) fails Failure {
 
   store = syntax.Store(options.store else options.peers.text())
   scanner = Scanner(roster.passwords())
-  var output = syntax.write(policy.compile(published, roster, allowed), store).into_bytes()
+  stanzas = policy.compile(published, roster, allowed)
+  var output = syntax.write(stanzas, store).into_bytes()
+  proof syntax.text_keeps_promises(output, stanzas, store, published, roster, allowed)
   if options.diff is some(file) {
     vocabulary = Vocabulary(published, roster, allowed, store)
     output = changes.describe(read(:previous, file.path()), output, store, scanner, vocabulary)
@@ -113,6 +100,7 @@ fn run(options: Options) fails Failure {
     fail Failure.refused(:peers, Refusal { line, problem: :exposed_password })
   }
 
+  proof no_password_is_overlooked(output, roster, input.lines(peers_file))
   deliver(output, options) catch io.Error(e) { fail Failure.unwritten(e.reason) }
 }
 
@@ -143,6 +131,15 @@ fn report(failure: Failure) -> u8 {
 fn stop(exit_code: u8, message: LogLine) -> u8 { io.report(exit_code, "communities: {message}") }
 
 fn main() -> u8 {
+  // Once the options have been read, success means that the output was delivered.
+  claim if result == 0 {
+    after cli.read<Options>(_, _, _, _, _) returned _ {
+      io.write_stdout returned _ or io.save returned _
+    }
+  }
+
+  claim io.write_stdout.calls.size + io.save.calls.size <= 1
+
   options = cli.read<Options>("communities", reject_repeats: true) catch e {
     // The library's message would repeat an unknown option, which could be a pasted password.
     if e.reason is :unknown_option { return stop(2, "there's an unknown option (see --help)") }

@@ -155,6 +155,7 @@ fn parse_prefix_limit(word: [u8]) -> PrefixLimit? { PrefixLimit.of(try word.pars
 // There's one peer for each `peer` line, in order, and each line describes the peer that it's
 // under.
 pub spec fn is_read_from(peers: [Peer], lines: [Line]) -> Bool {
+  opaque
   peers.size == count_headings(lines) and every i in 0..lines.size {
     peers.get(count_headings(lines[..i + 1]) - 1) is some(peer) and describes(lines[i], peer)
   }

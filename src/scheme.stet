@@ -113,6 +113,7 @@ fn parse_scope(line: Line, words: [[u8]]) -> Scope {
 
 // The tags are those that the lines define, and each has the meaning that's written after it.
 pub spec fn is_read_from(meanings: Map<Tag, Meaning>, lines: [Line]) -> Bool {
+  opaque
   (every line in lines {
     is_regions(line) or (tag_on(line) is some(defined) and meanings.has(defined))
   })
