@@ -34,6 +34,14 @@ claim before io.save(_, output, _) { hides_peers_file(output) }
 // A save goes to the file that --out names, and only once that's known not to be an input.
 claim before io.save(path, _, _) { is_safe_destination(path) }
 
+// An error is made of fixed words, and at most the number of the line that was refused.
+claim before io.report(_, message) { is_fixed_error(message) or names_refused_line(message) }
+
+// The cli library words other mistakes in the options. It's never given an unknown option, which it
+// would repeat, and by then no file has been read.
+claim before cli.report(error) { error.reason is not :unknown_option and io.read never called }
+
+claim never uses Log except [io.report, cli.report]
 claim never uses files except [files.read, io.save]
 claim never uses Stdout except [io.write_stdout, cli.read, cli.report]
 
@@ -139,6 +147,11 @@ fn main() -> u8 {
   }
 
   claim io.write_stdout.calls.size + io.save.calls.size <= 1
+
+  // A file that's refused is reported, with the line that its reader gave.
+  claim after scheme.parse(_) failed refusal { was_reported(result, :scheme, refusal) }
+  claim after peers.parse(_, _) failed refusal { was_reported(result, :peers, refusal) }
+  claim after customers.parse(_, _) failed refusal { was_reported(result, :customers, refusal) }
 
   options = cli.read<Options>("communities", reject_repeats: true) catch e {
     // The library's message would repeat an unknown option, which could be a pasted password.

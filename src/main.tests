@@ -162,6 +162,14 @@ test "a password is never repeated from the wrong file or the command line" with
     "{inputs} --password={example_password}",
     "{inputs} {example_password}",
     "{inputs} --{example_password}",
+    "{inputs} -{example_password}",
+    "{inputs} -store{example_password}",
+    "{inputs} -store={example_password}",
+    "{inputs} --help={example_password}",
+    "{inputs} --scheme={example_password}",
+    "{inputs} --out -{example_password}",
+    "{inputs} --out {example_password}/policy.conf",
+    "{inputs} --diff {example_password}",
   )
   with_example(() => {
     ran = run_command(arguments)

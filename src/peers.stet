@@ -59,6 +59,9 @@ pub fn Roster.passwords(self) -> List<read Password> {
 
 pub fn parse(file: [u8], regions: Set<Text>) -> Roster {
   claim if succeeds { is_read_from(result.peers, input.lines(file)) }
+  claim if fails refusal {
+    any line in input.lines(file) { refusal.line == line.number }
+  }
 
   lines = input.lines(file)
   var roster = Roster {}, start = 0
@@ -68,6 +71,7 @@ pub fn parse(file: [u8], regions: Set<Text>) -> Roster {
     heading = lines[start]
     rest = lines[start + 1..]
     settings = rest[..rest.find_where(line => line.words()[0] == "peer") else rest.size]
+    prove every i in 0..settings.size { settings[i].number == lines[start + 1 + i].number }
     peer = parse_peer(heading, settings, regions)
     proof one_more_peer(roster.peers, lines[..start], peer, heading, settings)
     prove identical(lines[..start + 1 + settings.size], lines[..start] + [heading] + settings)
@@ -82,6 +86,10 @@ fn parse_peer(heading: Line, settings: [Line], regions: Set<Text>) -> Peer {
   claim if succeeds { heading.keyword() == "peer" and describes(heading, result) }
   claim if succeeds {
     every line in settings { line.keyword() != "peer" and describes(line, result) }
+  }
+
+  claim if fails refusal {
+    refusal.line == heading.number or any line in settings { refusal.line == line.number }
   }
 
   ["peer", word] = heading.words() else fail heading.refusal(:expected_peer)
@@ -121,6 +129,7 @@ type Draft {
 fn Draft.set(edit self, line: Line, keyword: [u8], regions: Set<Text>) {
   proved require keyword == line.keyword()
   claim if succeeds { @has(line) }
+  claim if fails refusal { refusal.line == line.number }
   claim every other: Line {
     if other.keyword() != keyword and (old self).has(other) { @has(other) }
   }
