@@ -3,6 +3,9 @@ import diff { Row }
 import ./password { Scanner }
 import ./syntax
 import ./vocabulary { Vocabulary }
+import ./word_lists
+
+part proofs/changes
 
 const context_lines = 3
 
@@ -14,6 +17,9 @@ pub fn describe(
   scanner: Scanner,
   vocabulary: Vocabulary,
 ) -> List<u8> {
+  // What's compared with the policy has no word from the previous output but the vocabulary's.
+  claim before diff.lines(compared, _, _, _) { is_redacted(compared, vocabulary) }
+
   shown = without_secrets(previous, store, scanner, vocabulary)
   rows = diff.lines(shown, current, context_lines)
 
@@ -53,11 +59,18 @@ fn without_secrets(
   scanner: Scanner,
   vocabulary: Vocabulary,
 ) -> List<u8> {
+  claim is_redacted(result, vocabulary)
+
   var shown = List<u8>()
 
   // Most lines are rules that every stanza repeats, so this saves checking them again.
   var harmless = Set<List<u8>>()
   for index, line in previous.lines() {
+    invariant is_redacted(shown, vocabulary) and has_whole_lines(shown, index)
+    invariant every kept in harmless { has_only_known_words(kept, vocabulary) }
+
+    spec above = shown
+    proof lines_have_no_breaks(previous)
     if harmless.has(line) {
       shown.extend(line)
     } else if not syntax.is_output_line(line, store) or scanner.find(line) is not none {
@@ -69,6 +82,7 @@ fn without_secrets(
       shown.extend(without_unknown_words(line, vocabulary))
     }
 
+    proof one_more_line(above, index, shown[above.size..], vocabulary)
     shown.push('\n')
   }
 
@@ -76,11 +90,40 @@ fn without_secrets(
 }
 
 fn without_unknown_words(line: [u8], vocabulary: Vocabulary) -> List<u8> {
+  claim has_only_known_words(result, vocabulary)
+
   var shown = List.filled(line.size - line.trim_start().size, u8(' '))
+  proof word_lists.indent_is_skipped(shown, [])
   for index, word in line.words().list() {
+    invariant has_only_known_words(shown, vocabulary)
+    invariant index > 0 or every byte in shown { byte == ' ' }
+
+    kept = if vocabulary.has(word) { word } else { "(withheld)".bytes }
+    proof {
+      word_lists.one_word(kept)
+      if index > 0 {
+        word_lists.words_join(shown, ' ', kept)
+      } else {
+        word_lists.indent_is_skipped(shown, kept)
+      }
+    }
+
     if index > 0 { shown.push(' ') }
-    shown.extend(if vocabulary.has(word) { word } else { "(withheld)".bytes })
+    shown.extend(kept)
   }
 
   shown
+}
+
+// Each line is a notice that it was withheld, or has only words of the vocabulary and "(withheld)".
+spec fn is_redacted(text: [u8], vocabulary: Vocabulary) -> Bool {
+  every index, line in text.parts('\n') {
+    line == "(line {index + 1} withheld)" or has_only_known_words(line, vocabulary)
+  }
+}
+
+spec fn has_only_known_words(line: [u8], vocabulary: Vocabulary) -> Bool {
+  opaque
+  not line.has('\n')
+    and every word in line.word_list() { word == "(withheld)" or vocabulary.allows(word) }
 }

@@ -6,6 +6,7 @@ import ./peers { Peer, Roster }
 import ./policy { Rule, Stanza }
 import ./scheme { Action, Scheme }
 import ./tag { Tag }
+import ./word_lists { indent_is_skipped, is_word, one_word, words_join }
 
 part router, proofs/router, proofs/syntax
 

@@ -13,7 +13,7 @@ spec fn is_half(digits: [u8]) -> Bool {
 }
 
 // Says whether the text is two numbers from 0 to 65535, joined by a colon at this position.
-spec fn is_tag_joined_at(text: [u8], colon: Int) -> Bool {
+pub spec fn is_tag_joined_at(text: [u8], colon: Int) -> Bool {
   0 <= colon < text.size
     and text[colon] == ':'
     and is_half(text[..colon])

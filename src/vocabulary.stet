@@ -39,8 +39,18 @@ pub fn Vocabulary.new(
 
 // Any address or tag counts, since those tell a reviewer which peer or rule has gone.
 pub fn Vocabulary.has(self, word: [u8]) -> Bool {
+  claim result == @allows(word)
+
   @known.has(word)
     or addr.parse(word) is not none
     or tag.parse(word) is not none
     or (word.size <= max_harmless_digits and word.parse_digits(10) is not none)
+}
+
+pub spec fn Vocabulary.allows(self, word: [u8]) -> Bool {
+  opaque
+  @known.has(word)
+    or addr.parse_spec(word) is not none
+    or (any colon in 0..word.size { tag.is_tag_joined_at(word, colon) })
+    or (1 <= word.size <= 3 and word.all(byte => '0' <= byte <= '9'))
 }

@@ -7,10 +7,6 @@ spec fn has_rows(text: [u8], rows: [Row]) -> Bool {
   (text.size == 0 or text[text.size - 1] == '\n') and rows_of(text) == rows + [[]]
 }
 
-spec fn is_word(word: [u8]) -> Bool {
-  word.size > 0 and every byte in word { not byte.is_space() }
-}
-
 spec fn line_of(indent: [u8], row: Row) -> List<u8> { indent + row.join(" ") + "\n" }
 
 spec fn indented(indent: [u8], rows: [Row]) -> List<u8> {
@@ -162,17 +158,6 @@ proof fn one_line(indent: [u8], row: Row) {
   parts_join(indent + row.join(" "), '\n', [])
 }
 
-proof fn indent_is_skipped(indent: [u8], text: [u8]) {
-  require every byte in indent { byte == ' ' }
-  claim (indent + text).word_list() == text.word_list()
-
-  if indent.size > 0 {
-    indent_is_skipped(indent[1..], text)
-    words_join([], ' ', indent[1..] + text)
-    prove indent + text == " " + (indent[1..] + text)
-  }
-}
-
 proof fn joined_words(row: Row) {
   require is_row(row)
   claim row.join(" ").word_list() == row and not row.join(" ").has('\n')
@@ -181,33 +166,5 @@ proof fn joined_words(row: Row) {
     one_word(last)
     joined_words(row[..row.size - 1])
     words_join(row[..row.size - 1].join(" "), ' ', last)
-  }
-}
-
-proof fn one_word(word: [u8]) {
-  require is_word(word)
-  claim word.word_list() == [word]
-}
-
-proof fn words_join(before: [u8], space: u8, after: [u8]) {
-  require space.is_space()
-  claim (before + [space] + after).word_list() == before.word_list() + after.word_list()
-  decreases before.size
-
-  whole = before + [space] + after
-  start = before.word_start(0)
-  if start == before.size {
-    prove whole.word_start(0) == before.size + 1 + after.word_start(0)
-    if after.word_start(0) < after.size {
-      end = after.word_end(after.word_start(0) + 1)
-      prove whole.word_end(whole.word_start(0) + 1) == before.size + 1 + end
-      prove whole[before.size + 1 + end..] == after[end..]
-    }
-  } else {
-    end = before.word_end(start + 1)
-    prove whole.word_start(0) == start
-    prove whole.word_end(start + 1) == end
-    prove whole[end..] == before[end..] + [space] + after
-    words_join(before[end..], space, after)
   }
 }

@@ -1,0 +1,44 @@
+// Lemmas about how a text splits into words.
+
+pub spec fn is_word(word: [u8]) -> Bool {
+  word.size > 0 and every byte in word { not byte.is_space() }
+}
+
+pub proof fn one_word(word: [u8]) {
+  require is_word(word)
+  claim word.word_list() == [word]
+}
+
+pub proof fn words_join(before: [u8], space: u8, after: [u8]) {
+  require space.is_space()
+  claim (before + [space] + after).word_list() == before.word_list() + after.word_list()
+  decreases before.size
+
+  whole = before + [space] + after
+  start = before.word_start(0)
+  if start == before.size {
+    prove whole.word_start(0) == before.size + 1 + after.word_start(0)
+    if after.word_start(0) < after.size {
+      end = after.word_end(after.word_start(0) + 1)
+      prove whole.word_end(whole.word_start(0) + 1) == before.size + 1 + end
+      prove whole[before.size + 1 + end..] == after[end..]
+    }
+  } else {
+    end = before.word_end(start + 1)
+    prove whole.word_start(0) == start
+    prove whole.word_end(start + 1) == end
+    prove whole[end..] == before[end..] + [space] + after
+    words_join(before[end..], space, after)
+  }
+}
+
+pub proof fn indent_is_skipped(indent: [u8], text: [u8]) {
+  require every byte in indent { byte == ' ' }
+  claim (indent + text).word_list() == text.word_list()
+
+  if indent.size > 0 {
+    indent_is_skipped(indent[1..], text)
+    words_join([], ' ', indent[1..] + text)
+    prove indent + text == " " + (indent[1..] + text)
+  }
+}
