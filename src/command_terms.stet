@@ -75,32 +75,33 @@ spec fn is_safe_destination(path: Path) -> Bool {
   }
 }
 
-spec fn is_fixed_error(message: [u8]) -> Bool {
-  is_error(message, "there's an unknown option (see --help)")
-    or is_error(message, "the peers file lists no peers")
-    or (any role: Role { is_error(message, "--out would overwrite {role.title}") })
-    or any reason: system.FsError {
-      is_error(message, "can't write the output: {reason}")
-        or any role: Role { is_error(message, "can't read {role.title}: {reason}") }
-    }
+// The message is about an unknown option, or puts the run's failure in fixed words.
+spec fn is_plain_error(message: [u8]) -> Bool {
+  message == "communities: there's an unknown option (see --help)"
+    or any run(_) failed failure { message == wording_of(failure) }
 }
 
-spec fn names_refused_line(message: [u8]) -> Bool {
-  (any scheme.parse(_) failed refusal { is_refusal(message, :scheme, refusal) })
-    or (any peers.parse(_, _) failed refusal { is_refusal(message, :peers, refusal) })
-    or (any customers.parse(_, _) failed refusal { is_refusal(message, :customers, refusal) })
-    or any Scanner.find(_, _) returned some(line) {
-      is_refusal(message, :peers, Refusal { line, problem: :exposed_password })
-    }
+spec fn wording_of(failure: Failure) -> List<u8> {
+  opaque
+  words = match failure {
+    :refused(role, refusal) => "line {refusal.line} of {role.title}: {refusal.problem.message}"
+    :no_peers => "the peers file lists no peers"
+    :unreadable(role, reason) => "can't read {role.title}: {reason}"
+    :would_overwrite(role) => "--out would overwrite {role.title}"
+    :unwritten(reason) => "can't write the output: {reason}"
+  }
+
+  "communities: " + words
 }
 
-spec fn is_refusal(message: [u8], role: Role, refusal: Refusal) -> Bool {
-  is_error(message, "line {refusal.line} of {role.title}: {refusal.problem.message}")
-}
-
-spec fn is_error(message: [u8], words: [u8]) -> Bool { message == "communities: " + words }
-
-// The refusal has been reported with its line, and the exit code is 1.
-spec fn was_reported(exit_code: u8, role: Role, refusal: Refusal) -> Bool {
-  exit_code == 1 and any io.report(_, message) returned _ { is_refusal(message, role, refusal) }
+// The refusal is the one that this file's reader gave, or has the line of a password that was
+// found.
+spec fn was_given(role: Role, refusal: Refusal) -> Bool {
+  match role {
+    :scheme => (any scheme.parse(_) failed given { given == refusal })
+    :peers => (any peers.parse(_, _) failed given { given == refusal })
+      or any Scanner.find(_, _) returned some(line) { line == refusal.line }
+    :customers => (any customers.parse(_, _) failed given { given == refusal })
+    :previous => false
+  }
 }

@@ -35,7 +35,7 @@ claim before io.save(_, output, _) { hides_peers_file(output) }
 claim before io.save(path, _, _) { is_safe_destination(path) }
 
 // An error is made of fixed words, and at most the number of the line that was refused.
-claim before io.report(_, message) { is_fixed_error(message) or names_refused_line(message) }
+claim before io.report(_, message) { is_plain_error(message) }
 
 // The cli library words other mistakes in the options. It's never given an unknown option, which it
 // would repeat, and by then no file has been read.
@@ -80,6 +80,21 @@ fn read(role: Role, path: Path) -> List<u8> {
 }
 
 fn run(options: Options) fails Failure {
+  // A refusal is passed on with its own file and line, and none is lost or made up.
+  claim every scheme.parse(_) failed refusal {
+    fails :refused(:scheme, passed) and passed == refusal
+  }
+
+  claim every peers.parse(_, _) failed refusal {
+    fails :refused(:peers, passed) and passed == refusal
+  }
+
+  claim every customers.parse(_, _) failed refusal {
+    fails :refused(:customers, passed) and passed == refusal
+  }
+
+  claim if fails :refused(role, refusal) { was_given(role, refusal) }
+
   scheme_file = read(:scheme, options.scheme.path())
   peers_file = read(:peers, options.peers.path())
   customers_file = read(:customers, options.customers.path())
@@ -126,6 +141,8 @@ fn deliver(output: [u8], options: Options) {
 }
 
 fn report(failure: Failure) -> u8 {
+  claim before io.report(_, message) { message == wording_of(failure) }
+
   match failure {
     :refused(role, refusal) =>
       stop(1, "line {refusal.line} of {role.title}: {refusal.problem.message}")
@@ -139,7 +156,8 @@ fn report(failure: Failure) -> u8 {
 fn stop(exit_code: u8, message: LogLine) -> u8 { io.report(exit_code, "communities: {message}") }
 
 fn main() -> u8 {
-  // Once the options have been read, success means that the output was delivered.
+  // The options are read, and if they're valid, success means that the output was delivered.
+  claim cli.read<Options> called
   claim if result == 0 {
     after cli.read<Options>(_, _, _, _, _) returned _ {
       io.write_stdout returned _ or io.save returned _
@@ -148,10 +166,11 @@ fn main() -> u8 {
 
   claim io.write_stdout.calls.size + io.save.calls.size <= 1
 
-  // A file that's refused is reported, with the line that its reader gave.
-  claim after scheme.parse(_) failed refusal { was_reported(result, :scheme, refusal) }
-  claim after peers.parse(_, _) failed refusal { was_reported(result, :peers, refusal) }
-  claim after customers.parse(_, _) failed refusal { was_reported(result, :customers, refusal) }
+  // Every failure is reported, and a refusal exits with 1.
+  claim after run(_) failed failure {
+    (result == 1) == (failure is :refused(_, _) | :no_peers)
+      and any io.report(_, message) returned _ { message == wording_of(failure) }
+  }
 
   options = cli.read<Options>("communities", reject_repeats: true) catch e {
     // The library's message would repeat an unknown option, which could be a pasted password.
