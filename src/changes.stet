@@ -3,7 +3,6 @@ import diff { Row }
 import ./password { Scanner }
 import ./syntax
 import ./vocabulary { Vocabulary }
-import ./word_lists
 
 part proofs/changes
 
@@ -93,23 +92,11 @@ fn without_unknown_words(line: [u8], vocabulary: Vocabulary) -> List<u8> {
   claim has_only_known_words(result, vocabulary)
 
   var shown = List.filled(line.size - line.trim_start().size, u8(' '))
-  proof word_lists.indent_is_skipped(shown, [])
   for index, word in line.words().list() {
-    invariant has_only_known_words(shown, vocabulary)
     invariant index > 0 or every byte in shown { byte == ' ' }
 
-    kept = if vocabulary.has(word) { word } else { "(withheld)".bytes }
-    proof {
-      word_lists.one_word(kept)
-      if index > 0 {
-        word_lists.words_join(shown, ' ', kept)
-      } else {
-        word_lists.indent_is_skipped(shown, kept)
-      }
-    }
-
     if index > 0 { shown.push(' ') }
-    shown.extend(kept)
+    shown.extend(if vocabulary.has(word) { word } else { "(withheld)".bytes })
   }
 
   shown

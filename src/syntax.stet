@@ -49,6 +49,7 @@ pub fn write(stanzas: [Stanza], store: Store) -> Text {
 
   var output = ""
   for index, stanza in stanzas {
+    // What has been written so far reads back as the stanzas that are done.
     invariant has_rows(output, policy_rows(stanzas[..index], store))
 
     proof one_more_stanza(output, stanzas[..index + 1], store)

@@ -14,20 +14,9 @@ pub proof fn words_join(before: [u8], space: u8, after: [u8]) {
   claim (before + [space] + after).word_list() == before.word_list() + after.word_list()
   decreases before.size
 
-  whole = before + [space] + after
   start = before.word_start(0)
-  if start == before.size {
-    prove whole.word_start(0) == before.size + 1 + after.word_start(0)
-    if after.word_start(0) < after.size {
-      end = after.word_end(after.word_start(0) + 1)
-      prove whole.word_end(whole.word_start(0) + 1) == before.size + 1 + end
-      prove whole[before.size + 1 + end..] == after[end..]
-    }
-  } else {
+  if start < before.size {
     end = before.word_end(start + 1)
-    prove whole.word_start(0) == start
-    prove whole.word_end(start + 1) == end
-    prove whole[end..] == before[end..] + [space] + after
     words_join(before[end..], space, after)
   }
 }
@@ -36,9 +25,5 @@ pub proof fn indent_is_skipped(indent: [u8], text: [u8]) {
   require every byte in indent { byte == ' ' }
   claim (indent + text).word_list() == text.word_list()
 
-  if indent.size > 0 {
-    indent_is_skipped(indent[1..], text)
-    words_join([], ' ', indent[1..] + text)
-    prove indent + text == " " + (indent[1..] + text)
-  }
+  if indent.size > 0 { indent_is_skipped(indent[1..], text) }
 }

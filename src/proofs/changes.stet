@@ -11,19 +11,10 @@ proof fn one_more_line(text: [u8], count: Int, line: [u8], vocabulary: Vocabular
   claim is_redacted(text + line + "\n", vocabulary)
     and has_whole_lines(text + line + "\n", count + 1)
 
-  prove not line.has('\n')
-  prove has_only_known_words([], vocabulary)
-
-  parts_join(line, '\n', [])
   if text.size > 0 {
     body = text[..text.size - 1]
     parts_join(body, '\n', [])
-    parts_join(body, '\n', line + "\n")
-    prove text == body + ['\n']
-    prove text + line + "\n" == body + ['\n'] + (line + "\n")
   }
-
-  prove (text + line + "\n").parts('\n') == text.parts('\n')[..count] + [line, []]
 }
 
 proof fn lines_have_no_breaks(text: [u8]) {

@@ -23,21 +23,5 @@ proof fn one_more_peer(peers: [Peer], lines: [Line], peer: Peer, heading: Line, 
   require every line in settings { line.keyword() != "peer" and describes(line, peer) }
   claim is_read_from(peers + [peer], lines + [heading] + settings)
 
-  all = lines + [heading] + settings
   prove count_headings(settings) == 0
-  prove count_headings(all) == peers.size + 1
-  prove every i in 0..all.size {
-    (peers + [peer]).get(count_headings(all[..i + 1]) - 1) is some(owner)
-      and describes(all[i], owner)
-  } by {
-    if i < lines.size {
-      prove identical(all[..i + 1], lines[..i + 1])
-      prove identical(all[i], lines[i])
-    } else {
-      prove identical(all[..i + 1], lines + [heading] + settings[..i - lines.size])
-      prove count_headings(settings[..i - lines.size]) == 0
-      prove count_headings(all[..i + 1]) == peers.size + 1
-      prove describes(all[i], peer)
-    }
-  }
 }

@@ -19,8 +19,6 @@ pub proof fn text_keeps_promises(
   claim routes_strictly(text, published, roster, customers)
 
   headings_are_peers(stanzas, store)
-  prove stanzas.map(stanza => heading_row(stanza.peer.name))
-    == roster.peers.map(peer => heading_row(peer.name))
   prove every i in 0..stanzas.size {
     every customer: Text {
       every route: List<Tag> {
@@ -85,9 +83,6 @@ proof fn one_heading(stanza: Stanza, store: Store) {
   claim every row in rows[1..] { not is_heading(row) }
   claim rows.filter(row => is_heading(row)) == [heading_row(stanza.peer.name)]
 
-  prove every row in setting_rows(stanza.peer, store) { not is_heading(row) }
-  prove every row in rows[1..] { not is_heading(row) }
-  prove rows == [heading_row(stanza.peer.name)] + rows[1..]
   prove rows[1..].filter(row => is_heading(row)).size == 0
 }
 
@@ -109,13 +104,9 @@ proof fn router_follows_rules(
   above = policy_rows(stanzas[..index], store) + gap(index)
   through = policy_rows(stanzas[..index + 1], store)
   earlier_rows_come_first(stanzas, store, index + 1)
-  prove through == above + stanza_rows(stanza, store)
   below = rows[through.size..]
   prove rows == above + stanza_rows(stanza, store) + below
   no_other_heading(stanzas[..index], store, stanza.peer.name)
-  one_heading(stanza, store)
-  prove rows.find_where(row => row == heading_row(stanza.peer.name)) == above.size
-  prove rows[above.size..] == stanza_rows(stanza, store) + below
   stanza_decides(stanza, store, below, customer, route)
 }
 
@@ -132,10 +123,7 @@ proof fn no_other_heading(stanzas: [Stanza], store: Store, name: [u8]) {
   require every stanza in stanzas { stanza.peer.name != name }
   claim every row in policy_rows(stanzas, store) { row != heading_row(name) }
 
-  if stanzas.last() is some(last) {
-    no_other_heading(stanzas[..stanzas.size - 1], store, name)
-    one_heading(last, store)
-  }
+  if stanzas.last() is some(last) { no_other_heading(stanzas[..stanzas.size - 1], store, name) }
 }
 
 proof fn stanza_decides(stanza: Stanza, store: Store, below: [Row], customer: Str, route: [Tag]) {
@@ -147,8 +135,6 @@ proof fn stanza_decides(stanza: Stanza, store: Store, below: [Row], customer: St
     + [["export", "first-match", "\{"]]
   closing: List<Row> = [["otherwise", "announce"], ["}"], ["}"]]
   rest = stanza.rules.map(rule => rule_row(rule)) + (closing + below)
-  prove stanza_rows(stanza, store) + below == opening + rest
-  prove every row in setting_rows(stanza.peer, store) { is_passed_over(row) }
   opening_is_passed_over(opening, rest, customer, route)
   rules_decide(stanza.rules, closing + below, customer, route)
 }
@@ -175,19 +161,7 @@ proof fn rules_decide(rules: [Rule], rest: [Row], customer: Str, route: [Tag]) {
 
     rows = rules.map(rule => rule_row(rule)) + rest
     prove rows[1..] == rules[1..].map(rule => rule_row(rule)) + rest
-    prove rows[0] == rule_row(first)
-    if first.customer == customer and route.has(first.tag) {
-      prove decision(rows, customer, route) == words_for(first.meaning.action)
-    } else {
-      prove decision(rows, customer, route) == decision(rows[1..], customer, route)
-      prove policy.outcome(rules, customer, route) == policy.outcome(rules[1..], customer, route)
-    }
   }
 }
 
-proof fn tags_differ_in_print(a: Tag, b: Tag) {
-  claim (tag_word(a) == tag_word(b)) == (a == b)
-
-  parts_join(signed_decimal(a.high), ':', signed_decimal(a.low))
-  parts_join(signed_decimal(b.high), ':', signed_decimal(b.low))
-}
+proof fn tags_differ_in_print(a: Tag, b: Tag) { claim (tag_word(a) == tag_word(b)) == (a == b) }

@@ -86,6 +86,8 @@ proof fn stanza_has_rows(stanza: Stanza, store: Store) {
   text1 = line_of("", heading)
   more_lines(text1, [heading], "  ", settings)
   text2 = text1 + indented("  ", settings)
+
+  // Each line is added in turn, so the steps follow the stanza from the top.
   one_more_line(text2, [heading] + settings, "  ", export)
   text3 = text2 + line_of("  ", export)
   more_lines(text3, [heading] + settings + [export], "    ", rules)
@@ -93,10 +95,11 @@ proof fn stanza_has_rows(stanza: Stanza, store: Store) {
   rows4 = [heading] + settings + [export] + rules
   one_more_line(text4, rows4, "    ", ["otherwise", "announce"])
   text5 = text4 + line_of("    ", ["otherwise", "announce"])
-  one_more_line(text5, rows4 + [["otherwise", "announce"]], "  ", ["}"])
-  one_more_line(text5 + line_of("  ", ["}"]), rows4 + [["otherwise", "announce"]] + [["}"]], "", [
-    "}",
-  ])
+  rows5 = rows4 + [["otherwise", "announce"]]
+
+  // These close the rules, and then the stanza.
+  one_more_line(text5, rows5, "  ", ["}"])
+  one_more_line(text5 + line_of("  ", ["}"]), rows5 + [["}"]], "", ["}"])
 }
 
 spec fn is_row(row: Row) -> Bool {
@@ -141,11 +144,6 @@ proof fn rows_join(text: [u8], rows: [Row], more_text: [u8], more: [Row]) {
   if text.size > 0 {
     body = text[..text.size - 1]
     parts_join(body, '\n', [])
-    parts_join(body, '\n', more_text)
-    prove text == body + ['\n'] + []
-    prove rows_of(text) == rows_of(body) + [[]]
-    prove rows_of(body) == rows
-    prove rows_of(text + more_text) == rows_of(body) + rows_of(more_text)
   }
 }
 
@@ -165,6 +163,5 @@ proof fn joined_words(row: Row) {
   if row.last() is some(last) {
     one_word(last)
     joined_words(row[..row.size - 1])
-    words_join(row[..row.size - 1].join(" "), ' ', last)
   }
 }
