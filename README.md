@@ -69,20 +69,47 @@ old addresses and tags, and numbers of up to three digits, so a removed peer is 
 
 ## How sure it is
 
-**Proved**
+The proofs are about runs that don't panic, and take Stet's libraries as correct.
+
+**Proved: reading**
 - Text is read as a tag exactly when it's two numbers in range joined by a colon, and those are the
   tag's numbers.
-- Each peer that was read gets exactly one stanza, and no two have the same name or address.
-- Under a stanza's rules, a route gets the strictest action that its customer's allowed tags ask for
-  towards that peer, whatever their order. If they ask for none, nothing is done to it.
+- A scheme or a customers file is refused exactly when a line has a mistake, such as a bad tag.
+  Nothing is then printed or saved, the exit code is 1, and the error gives the number of the first
+  such line. A bad name in a `regions` line is reported first, wherever it is. A run stops at the
+  first file that it can't read or refuses.
+- Each tag has the meaning that's on its line, each customer has just the tags on its line, and there
+  are no other tags or customers.
+- If the peers file is accepted, there's one peer for each `peer` line, with every setting and
+  password that's under that line. No two have the same name or address.
 
-**Checked on every run.** The policy or the diff is searched for every password that was read, and
-the run is refused if one is there. It's proved that the search misses none, and that neither can be
-printed or saved without passing it.
+**Proved: the text that's printed or saved**
+- The policy is for the three files that the command line names. It has exactly one stanza for each
+  peer, in order, with that peer's settings and rules and no other words.
+- A router that reads this text gives a route the strictest action that its customer's allowed tags
+  ask for towards that peer, whatever their order. If they ask for none, it announces the route.
+  That router is the one in src/router.stet, which takes the first rule that matches.
+- A run that succeeds has printed or saved its output once, unless it was asked for `--help`.
+- A save goes to `--out`, and only after the system has said that it isn't one of the inputs.
+- The previous output is redacted before it's compared with the policy. Each of its lines is
+  withheld whole, or keeps only addresses, tags, numbers of up to three digits and a list of known
+  words. Making that list from the inputs, and turning the comparison into hunks, are only tested.
+
+**Proved: errors.** Each is fixed words, with at most the number of a line, and nothing else is
+written to standard error. The exception is a mistake in the options, which the cli library words
+before any file has been read. The fixed words aren't searched for passwords.
+
+**Checked on every run.** The policy or the diff is searched for passwords, and the run is refused if
+one is there. It's proved that the search covers every `password` line of the peers file, that it
+finds a password as it is or percent-encoded any number of times, and that nothing is printed or
+saved without passing it. It doesn't know other encodings, such as base64 in `--store`.
 
 **Only tested**
-- Reading the three files, including their passwords and the line that a refusal names.
-- Writing the rules as text. The tests read it as a router would, and compare that with a model.
-- The diff, and withholding retired passwords from it.
-- That errors hold no password. They're made of fixed words and line numbers.
-- That `--out` saves all or nothing, and never overwrites an input.
+- That a valid peers file is accepted, which of its lines a refusal names, and that a setting which
+  isn't given stays unset.
+- Which words are valid names, and which problem an error reports.
+- That valid files lead to an output, and that a reference names the right store.
+- That a diff shows every change, and withholds a whole line that hasn't one of the output's forms.
+- That the cli library's messages repeat no password.
+- That `--out` saves all or nothing, even if the disk or the power fails, or two runs overlap.
+- That a damaged file causes no panic.
