@@ -65,7 +65,8 @@ Those three give this stanza. The first rule that matches a route decides what's
 A diff shows `(line N withheld)` for a line of the previous output that contains a current password,
 or that doesn't have a form that this program writes, since it may hold a retired one. For the same
 reason, it shows `(withheld)` for a name or a number that's no longer in the inputs. It does show
-old addresses and tags, and numbers of up to three digits, so a removed peer is known by its address.
+old addresses and tags, and numbers of up to three digits, so a removed peer is known by its
+address.
 
 ## How sure it is
 
@@ -76,10 +77,10 @@ The proofs are about runs that don't panic, and take Stet's libraries as correct
   tag's numbers.
 - A scheme or a customers file is refused exactly when a line has a mistake, such as a bad tag.
   Nothing is then printed or saved, the exit code is 1, and the error gives the number of the first
-  such line. A bad name in a `regions` line is reported first, wherever it is. A run stops at the
-  first file that it can't read or refuses.
-- Each tag has the meaning that's on its line, each customer has just the tags on its line, and there
-  are no other tags or customers.
+  such line, or of a `regions` line that has a bad name. A run stops at the first file that it
+  can't read or refuses.
+- Each tag has the meaning that's on its line, each customer has just the tags on its line, and
+  there are no other tags or customers.
 - If the peers file is accepted, there's one peer for each `peer` line, with every setting and
   password that's under that line. No two have the same name or address.
 
@@ -99,8 +100,8 @@ The proofs are about runs that don't panic, and take Stet's libraries as correct
 written to standard error. The exception is a mistake in the options, which the cli library words
 before any file has been read. The fixed words aren't searched for passwords.
 
-**Checked on every run.** The policy or the diff is searched for passwords, and the run is refused if
-one is there. It's proved that the search covers every `password` line of the peers file, that it
+**Checked on every run.** The policy or the diff is searched for passwords, and the run is refused
+if one is there. It's proved that the search covers every `password` line of the peers file, that it
 finds a password as it is or percent-encoded any number of times, and that nothing is printed or
 saved without passing it. It doesn't know other encodings, such as base64 in `--store`.
 

@@ -42,8 +42,9 @@ spec fn is_the_policy(text: [u8]) -> Bool {
             and was_read(options.customers, customers_file)
             and syntax.has_stanza_for_each(text, roster)
             and syntax.routes_strictly(text, published, roster, allowed)
-            and any policy.compile(_, _, _) returned stanzas {
-              any syntax.Store.new(_) returned store { syntax.spells(text, stanzas, store) }
+            and any policy.compile(_, compiled, _) returned stanzas {
+              identical(compiled, roster)
+                and any syntax.Store.new(_) returned store { syntax.spells(text, stanzas, store) }
             }
         }
       }
