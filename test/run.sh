@@ -29,12 +29,34 @@ cat peers.txt | expect_exit 0 "$PROGRAM" --scheme scheme.txt --peers /dev/stdin 
   --customers customers.txt --store peers.txt
 diff policy.conf out
 
+# A pipe or a descriptor is no place to look a password up later, so those need --store.
+others='--scheme scheme.txt --customers customers.txt'
+for descriptor in /dev/stdin /dev/fd/0; do
+  cat peers.txt | expect_exit 2 "$PROGRAM" $others --peers $descriptor
+  expect_text err '--store is needed'
+  expect_exit 2 "$PROGRAM" $others --peers $descriptor < peers.txt
+  expect_text err '--store is needed'
+done
+
+mkfifo pipe
+timeout 60 sh -c 'cat peers.txt > pipe' &
+expect_exit 2 "$PROGRAM" $others --peers pipe
+expect_text err '--store is needed'
+wait
+
+# With no passwords there are no references.
+grep -v password peers.txt | expect_exit 0 "$PROGRAM" $others --peers /dev/stdin
+grep -v auth-ref policy.conf | diff - out
+
 expect_exit 0 "$PROGRAM" $inputs --out saved.conf
 diff policy.conf saved.conf
 
 ln -s peers.txt link
 expect_exit 2 "$PROGRAM" $inputs --out link
 expect_text peers.txt tulip-Example-41
+
+expect_exit 0 "$PROGRAM" $others --peers link
+expect_text out 'auth-ref link#ams-1'
 
 echo '64500:65536 discard' >> scheme.txt
 expect_exit 1 "$PROGRAM" $inputs
