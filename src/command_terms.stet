@@ -43,13 +43,29 @@ spec fn is_the_policy(text: [u8]) -> Bool {
             and syntax.has_stanza_for_each(text, roster)
             and syntax.routes_strictly(text, published, roster, allowed)
             and any policy.compile(_, compiled, _) returned stanzas {
-              identical(compiled, roster)
-                and any syntax.Store.new(_) returned store { syntax.spells(text, stanzas, store) }
+              identical(compiled, roster) and any syntax.Store.new(place) returned store {
+                syntax.spells(text, stanzas, store) and keeps_passwords(place, options, roster)
+              }
             }
         }
       }
     }
   }
+}
+
+// A password can be looked up at this place later. It's the one that --store names, or else the
+// peers file, which then has to be a file on a disk.
+spec fn keeps_passwords(place: Str, options: Options, roster: Roster) -> Bool {
+  if options.store is some(named) {
+    place == named
+  } else {
+    place == options.peers.text()
+      and ((every peer in roster.peers { peer.password is none }) or is_on_disk(options.peers))
+  }
+}
+
+spec fn is_on_disk(file: cli.File) -> Bool {
+  any io.stat(path) returned some(stat) { path == file.path() and stat.kind is :file }
 }
 
 // What's printed is the policy if there's no --out, or with --diff, the changes from that file to
