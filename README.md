@@ -15,6 +15,9 @@ Build it with `stet build`, which writes tmp/main. Then:
     communities --out policy.conf     # saves the policy, whole or not at all
     communities --store vault:bgp     # writes references such as vault:bgp#ams-1
 
+Without `--store`, a reference names the peers file. So `--store` is needed if peers with passwords
+come from a pipe or from standard input.
+
 It exits with 0 on success, 1 if an input is refused, 2 for a wrong option or a file that can't be
 read, and 3 if the output can't be written. A refusal gives the file and the line's number.
 
@@ -90,6 +93,8 @@ The proofs are about runs that don't panic, and take Stet's libraries as correct
 - A router that reads this text gives a route the strictest action that its customer's allowed tags
   ask for towards that peer, whatever their order. If they ask for none, it announces the route.
   That router is the one in src/router.stet, which takes the first rule that matches.
+- References are made from `--store`, or else from the name of the peers file, which the system
+  has then said is a regular file.
 - A run that succeeds has printed or saved its output once, unless it was asked for `--help`.
 - A save goes to `--out`, and only after the system has said that it isn't one of the inputs.
 - The previous output is redacted before it's compared with the policy. Each of its lines is
@@ -109,7 +114,8 @@ saved without passing it. It doesn't know other encodings, such as base64 in `--
 - That a valid peers file is accepted, which of its lines a refusal names, and that a setting which
   isn't given stays unset.
 - Which words are valid names, and which problem an error reports.
-- That valid files lead to an output, and that a reference names the right store.
+- That valid files lead to an output, and how a reference spells its store.
+- That a regular file needs `--store` too if it's given as /dev/stdin or /dev/fd/N.
 - That a diff shows every change, and withholds a whole line that hasn't one of the output's forms.
 - That the cli library's messages repeat no password.
 - That `--out` saves all or nothing, even if the disk or the power fails, or two runs overlap.

@@ -103,6 +103,7 @@ spec fn wording_of(failure: Failure) -> List<u8> {
   words = match failure {
     :refused(role, refusal) => "line {refusal.line} of {role.title}: {refusal.problem.message}"
     :no_peers => "the peers file lists no peers"
+    :no_store => "--store is needed, since the peers don't come from a named file"
     :unreadable(role, reason) => "can't read {role.title}: {reason}"
     :would_overwrite(role) => "--out would overwrite {role.title}"
     :unwritten(reason) => "can't write the output: {reason}"

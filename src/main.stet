@@ -71,6 +71,7 @@ table Role  | title: LogLine {
 type Failure =
   | refused(Role, Refusal)
   | no_peers
+  | no_store
   | unreadable(Role, system.FsError)
   | would_overwrite(Role)
   | unwritten(system.FsError)
@@ -108,6 +109,10 @@ fn run(options: Options) fails Failure {
   // This is what a pipe looks like when the command that decrypts the peers has failed.
   if roster.peers.is_empty() { fail Failure.no_peers }
 
+  if options.store is none and roster.has_passwords() and not can_be_read_later(options.peers) {
+    fail Failure.no_store
+  }
+
   store = syntax.Store(options.store else options.peers.text())
   scanner = Scanner(roster.passwords())
   stanzas = policy.compile(published, roster, allowed)
@@ -125,6 +130,17 @@ fn run(options: Options) fails Failure {
 
   proof no_password_is_overlooked(output, roster, input.lines(peers_file))
   deliver(output, options) catch io.Error(e) { fail Failure.unwritten(e.reason) }
+}
+
+// A pipe is gone after this run, and a name such as /dev/stdin means another file to each process.
+fn can_be_read_later(peers_file: cli.File) -> Bool {
+  name = peers_file.text()
+  if name == "/dev/stdin" or name.starts_with("/dev/fd/") or name.starts_with("/proc/") {
+    return false
+  }
+
+  found = io.stat(peers_file.path()) catch e { fail Failure.unreadable(:peers, e.reason) }
+  found is some(stat) and stat.kind is :file
 }
 
 fn deliver(output: [u8], options: Options) {
@@ -147,6 +163,7 @@ fn report(failure: Failure) -> u8 {
     :refused(role, refusal) =>
       stop(1, "line {refusal.line} of {role.title}: {refusal.problem.message}")
     :no_peers => stop(1, "the peers file lists no peers")
+    :no_store => stop(2, "--store is needed, since the peers don't come from a named file")
     :unreadable(role, reason) => stop(2, "can't read {role.title}: {reason}")
     :would_overwrite(role) => stop(2, "--out would overwrite {role.title}")
     :unwritten(reason) => stop(3, "can't write the output: {reason}")

@@ -42,6 +42,8 @@ fn Roster.add(edit self, take peer: Peer, heading: Line) {
   @peers.push(peer)
 }
 
+pub fn Roster.has_passwords(self) -> Bool { @peers.any(peer => peer.password is not none) }
+
 pub fn Roster.passwords(self) -> List<read Password> {
   claim every peer in @peers {
     if peer.password is some(password) {
