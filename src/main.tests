@@ -108,6 +108,15 @@ test "a password in --store stops the run, though a reference would encode it" w
   })
 }
 
+test "a password that isn't UTF-8 stops the run if it's in --store" with scenarios {
+  secret = concat(["t", [0xfc], "lip-Example"])
+  with_example(() => {
+    write_file("peers.txt", example_peers.bytes.replace(example_password, secret))
+    expect run_command("{inputs} --store https://u:{system.decode_file_name(secret)}@vault")
+      == failed(1, "line 6 of the peers file: {exposed}")
+  })
+}
+
 test "a password in the peers file's name stops the run" with scenarios {
   with_example(() => {
     write_file("tu!ip.txt", example_peers.replace(example_password, "tu!ip"))
