@@ -1,5 +1,6 @@
 // The team's configuration syntax.
 import addr
+import system
 import ./customers { Customers }
 import ./input
 import ./peers { Peer, Roster }
@@ -38,8 +39,9 @@ const kept_in_reference =
 pub type Store { prefix: Text }
   claim every byte in @prefix.bytes { not byte.is_space() }
 
+// `place` is an argument of the command, in which bytes that aren't UTF-8 have been escaped.
 pub fn Store.new(place: Str) -> Store {
-  Store { prefix: "{place.percent_encode(kept_in_reference)}#" }
+  Store { prefix: "{system.raw_name_bytes(place).percent_encode(kept_in_reference)}#" }
 }
 
 pub fn Store.reference(self, peer_name: Str) -> Text { "{@prefix}{peer_name}" }

@@ -4,5 +4,5 @@ import system
 test "a reference decodes to the very bytes that were typed" (typed: List<u8>) {
   reference = Store(system.decode_file_name(typed)).reference("ams-1")
   (place, name) = reference.cut('#')
-  expect place.percent_decode() == typed and name == "ams-1"
+  expect place.bytes.percent_decode() == typed and name == "ams-1"
 }
