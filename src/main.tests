@@ -95,6 +95,8 @@ test "a password in --store stops the run, though a reference would encode it" w
   (secret, place) = each(
     ("tu!ip$Example", "https://u:tu!ip$Example@vault/x"),
     ("tu!ip$Example", "https://u:[REDACTED]@vault/x"),
+    ("two words", "https://vault/x?key=two+words"),
+    ("two+2 words", "https://vault/x?key=two%2B2+words"),
     ("tülip", "vault:t%c3%bclip"),
     ("tu!ip#ams", "tu!ip"),
   )
