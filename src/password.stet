@@ -22,12 +22,16 @@ pub spec fn gives_away(text: [u8], secret: [u8]) -> Bool {
   text.contains(secret) or any line in text.parts('\n') { encodes(line, secret) }
 }
 
-// The line has the secret once it has been percent-decoded, one or more times.
+// The line has the secret once it has been percent-decoded, one or more times. The last round
+// may be a URL's query, in which a plus stands for a space.
 spec fn encodes(line: [u8], secret: [u8]) -> Bool {
   decreases line.size
 
   decoded = line.percent_decoded_leniently(false)
-  decoded.size < line.size and (decoded.contains(secret) or encodes(decoded, secret))
+  decoded.size < line.size
+    and (decoded.contains(secret)
+      or decoded.percent_decoded_leniently(true).contains(secret)
+      or encodes(decoded, secret))
 }
 
 // Searches a text for many passwords in one pass.
