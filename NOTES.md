@@ -38,8 +38,8 @@
 - Stanzas are in the order of the peers file. Equally strict rules go by customer, and then by tag.
 - A reference has the peers file's path as it was typed, unless there's a `--store`. Anything but
   letters, digits and `-._~/:@` in it is percent-encoded.
-- A password that's percent-encoded, once or several times, still counts as appearing. So a
-  `--store` or a peers file's path that has one in it stops the run.
+- A password that's percent-encoded, once or several times, still counts as appearing, even with
+  `+` for a space. So a `--store` or a peers file's path that has one in it stops the run.
 - Changing a password doesn't change the output, so a diff doesn't show it.
 - A diff ignores line endings, exits with 0 even if there are changes, and withholds a reference to
   another store. It needs the previous output to exist, and can't be combined with `--out`.

@@ -101,6 +101,10 @@ fn Scanner.find_encoded(self, text: [u8]) -> Int? {
     decoded = rest.percent_decode_lenient()
     if decoded.size == rest.size { return none }
     if @find_exact(decoded) is some(line) { return line }
+    if @find_exact(decoded.percent_decode_lenient(plus_is_space: true)) is some(line) {
+      return line
+    }
+
     rest = decoded
   }
 }
