@@ -58,6 +58,24 @@ test "a refusal names the file and the line, and nothing is printed" with scenar
   })
 }
 
+const stray_return = "a line must end with LF or CR LF, and not with CR alone"
+
+test "what follows a lone CR isn't lost in a comment or a password" with scenarios {
+  (path, lines, place) = each(
+    ("scheme.txt", "# new\r64500:65536 discard", "line 8 of the scheme"),
+    ("customers.txt", "# new\rcustomer initech 64500:666", "line 3 of the customers file"),
+    (
+      "peers.txt",
+      "password x9\rpeer fra\raddress ::2\ras 1\rregion asia",
+      "line 13 of the peers file",
+    ),
+  )
+  with_example(() => {
+    append(path, lines)
+    expect run_command(inputs) == failed(1, "{place}: {stray_return}")
+  })
+}
+
 test "an empty list of peers is refused" with scenarios {
   with_example(() => {
     write_file("peers.txt", "")
