@@ -76,6 +76,37 @@ test "what follows a lone CR isn't lost in a comment or a password" with scenari
   })
 }
 
+table Ending | text: Str {
+  lf         | "\n"
+  cr_lf      | "\r\n"
+  cr         | "\r"
+}
+
+// Puts a comment above each line, and gives those two lines any of the endings.
+test "line endings never change the policy, though a lone CR may be refused" (
+  file: Small,
+  endings: [(Ending, Ending); 12],
+) with scenarios {
+  (path, contents) = [
+    ("scheme.txt", example_scheme),
+    ("peers.txt", example_peers),
+    ("customers.txt", example_customers),
+  ][file % 3]
+  var typed = ""
+  for index, line in contents.lines() {
+    (after_comment, after_line) = endings[index]
+    typed.add("# a comment{after_comment.text}{line}{after_line.text}")
+  }
+
+  with_example(() => {
+    write_file(path, typed)
+    ran = run_command(inputs)
+    has_lone_return = typed.replace("\r\n", "\n").has('\r')
+    expect ran == CommandResult { stdout: example_policy }
+      or (has_lone_return and ran.exit_code == 1 and ran.stdout == "")
+  })
+}
+
 test "an empty list of peers is refused" with scenarios {
   with_example(() => {
     write_file("peers.txt", "")
