@@ -23,8 +23,9 @@ read, and 3 if the output can't be written. A refusal gives the file and the lin
 
 ## The inputs
 
-example/ has one of each. Blank lines, indentation and lines that begin with `#` are ignored. A tag
-is two numbers from 0 to 65535 joined by a colon. A name has letters, digits, `-`, `_` and `.`.
+example/ has one of each. Blank lines, indentation and lines that begin with `#` are ignored. A line
+ends with LF or CR LF, and one that has a CR inside it is refused. A tag is two numbers from 0 to
+65535 joined by a colon. A name has letters, digits, `-`, `_` and `.`.
 
 **The scheme** lists its regions, and gives each tag an action. From the strictest down, the actions
 are `discard`, `no-announce` and `prepend TIMES`, where more times is stricter. The last two apply
@@ -78,10 +79,12 @@ The proofs are about runs that don't panic, and take Stet's libraries as correct
 **Proved: reading**
 - Text is read as a tag exactly when it's two numbers in range joined by a colon, and those are the
   tag's numbers.
-- A scheme or a customers file is refused exactly when a line has a mistake, such as a bad tag.
-  Nothing is then printed or saved, the exit code is 1, and the error gives the number of the first
-  such line, or of a `regions` line that has a bad name. A run stops at the first file that it
-  can't read or refuses.
+- The check of line endings refuses a file exactly when a line has a CR inside it, with the first
+  such line. That each input goes through this check is only tested.
+- Apart from that, a scheme or a customers file is refused exactly when a line has a mistake, such
+  as a bad tag. Nothing is then printed or saved, the exit code is 1, and the error gives the number
+  of the first such line, or of a `regions` line that has a bad name. A run stops at the first file
+  that it can't read or refuses.
 - Each tag has the meaning that's on its line, each customer has just the tags on its line, and
   there are no other tags or customers.
 - If the peers file is accepted, there's one peer for each `peer` line, with every setting and

@@ -43,9 +43,8 @@ spec fn is_the_policy(text: [u8]) -> Bool {
             and syntax.has_stanza_for_each(text, roster)
             and syntax.routes_strictly(text, published, roster, allowed)
             and any policy.compile(_, compiled, _) returned stanzas {
-              identical(compiled, roster) and any syntax.Store.new(place) returned store {
-                syntax.spells(text, stanzas, store) and keeps_passwords(place, options, roster)
-              }
+              identical(compiled, roster)
+                and any syntax.Store.new(_) returned store { syntax.spells(text, stanzas, store) }
             }
         }
       }
@@ -55,12 +54,19 @@ spec fn is_the_policy(text: [u8]) -> Bool {
 
 // A password can be looked up at this place later. It's the one that --store names, or else the
 // peers file, which then has to be a file on a disk.
-spec fn keeps_passwords(place: Str, options: Options, roster: Roster) -> Bool {
-  if options.store is some(named) {
-    place == named
-  } else {
-    place == options.peers.text()
-      and ((every peer in roster.peers { peer.password is none }) or is_on_disk(options.peers))
+spec fn keeps_passwords(place: Str) -> Bool {
+  any cli.read<Options>(_, _, _, _, _) returned options {
+    if options.store is some(named) {
+      place == named
+    } else {
+      place == options.peers.text() and (is_on_disk(options.peers) or no_password_was_read())
+    }
+  }
+}
+
+spec fn no_password_was_read() -> Bool {
+  peers.parse returned _ and every peers.parse(_, _) returned roster {
+    every peer in roster.peers { peer.password is none }
   }
 }
 
@@ -122,4 +128,8 @@ spec fn was_given(role: Role, refusal: Refusal) -> Bool {
     :customers => (any customers.parse(_, _) failed given { given == refusal })
     :previous => false
   }
+}
+
+spec fn is_about_line_endings(refusal: Refusal) -> Bool {
+  any input.check_line_endings(_) failed given { given == refusal }
 }

@@ -1,6 +1,7 @@
 // What the input files have in common: lines of words, names, numbers, and reasons to refuse them.
 
 pub table Problem   | message: LogLine {
+  lone_return       | "a line must end with LF or CR LF, and not with CR alone"
   bad_tag           | "a tag must be two numbers from 0 to 65535, joined by a colon"
   bad_name          | "a name must be made of letters, digits, '-', '_' and '.'"
   bad_as_number     | "an AS number must be from 1 to 4294967295"
@@ -58,7 +59,7 @@ pub fn lines(file: [u8]) -> List<Line> {
   }
 
   var found = List<Line>()
-  for index, line in (file.strip_prefix(byte_order_mark) else file).lines() {
+  for index, line in all_lines(file) {
     invariant every earlier in 0..index {
       if is_statement(texts[earlier].trim()) {
         any kept in found { kept.number == earlier + 1 }
@@ -74,6 +75,26 @@ pub fn lines(file: [u8]) -> List<Line> {
 
   found
 }
+
+// Editors disagree about whether a CR alone ends a line, so what follows one could be lost in a
+// comment or a password.
+pub fn check_line_endings(file: [u8]) {
+  spec texts = line_texts(file)
+
+  // A file is refused exactly when a line has a CR inside it, and then with the first such line.
+  claim fails == any text in texts { text.trim().has('\r') }
+  claim if fails refusal {
+    1 <= refusal.line <= texts.size
+      and texts[refusal.line - 1].trim().has('\r')
+      and every text in texts[..refusal.line - 1] { not text.trim().has('\r') }
+  }
+
+  for index, line in all_lines(file) {
+    if line.trim().has('\r') { fail Refusal { line: index + 1, problem: :lone_return } }
+  }
+}
+
+fn all_lines(file: [u8]) -> List<[u8]> { (file.strip_prefix(byte_order_mark) else file).lines() }
 
 spec fn line_texts(file: [u8]) -> List<List<u8>> {
   (if file.starts_with([0xef, 0xbb, 0xbf]) { file[3..] } else { file }).line_list()

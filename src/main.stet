@@ -31,6 +31,9 @@ claim before io.save(_, output, _) {
 claim before io.write_stdout(output) { hides_peers_file(output) }
 claim before io.save(_, output, _) { hides_peers_file(output) }
 
+// References name a place where the passwords can be looked up.
+claim before syntax.Store.new(place) { keeps_passwords(place) }
+
 // A save goes to the file that --out names, and only once that's known not to be an input.
 claim before io.save(path, _, _) { is_safe_destination(path) }
 
@@ -80,6 +83,12 @@ fn read(role: Role, path: Path) -> List<u8> {
   io.read(path) catch e { fail Failure.unreadable(role, e.reason) }
 }
 
+fn read_input(role: Role, path: Path) -> List<u8> {
+  file = read(role, path)
+  input.check_line_endings(file) catch e { fail Failure.refused(role, e) }
+  file
+}
+
 fn run(options: Options) fails Failure {
   // A refusal is passed on with its own file and line, and none is lost or made up.
   claim every scheme.parse(_) failed refusal {
@@ -94,11 +103,13 @@ fn run(options: Options) fails Failure {
     fails :refused(:customers, passed) and passed == refusal
   }
 
-  claim if fails :refused(role, refusal) { was_given(role, refusal) }
+  claim if fails :refused(role, refusal) {
+    was_given(role, refusal) or is_about_line_endings(refusal)
+  }
 
-  scheme_file = read(:scheme, options.scheme.path())
-  peers_file = read(:peers, options.peers.path())
-  customers_file = read(:customers, options.customers.path())
+  scheme_file = read_input(:scheme, options.scheme.path())
+  peers_file = read_input(:peers, options.peers.path())
+  customers_file = read_input(:customers, options.customers.path())
 
   published = scheme.parse(scheme_file) catch e { fail Failure.refused(:scheme, e) }
   roster = peers.parse(peers_file, published.regions) catch e { fail Failure.refused(:peers, e) }
