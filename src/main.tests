@@ -320,6 +320,24 @@ test "the diff shows each change under its peer" with scenarios {
   })
 }
 
+// The shortest diff lines up the old stanza of one peer with the new stanza of the other.
+test "the diff doesn't put one peer's lost rule under another's name" with scenarios {
+  ams = "peer ams\naddress ::1\nas 1\nregion europe\n"
+  sin = "peer sin\naddress ::2\nas 64511\nregion asia\n"
+  with_example(() => {
+    for name in ["a", "b", "c", "d", "e", "f", "g"] {
+      append("customers.txt", "customer {name} 64500:666 64500:2\n")
+    }
+
+    write_file("peers.txt", sin + ams)
+    previous = run_command(inputs).stdout
+    write_file("peers.txt", ams + sin)
+    hunks = diff_against(previous).stdout.split_text("\n@@ ")
+    hunk = hunks.first_where(hunk => hunk.contains("\n-    from globex tag 64500:13 prepend 3\n"))
+    expect hunk is some(text) and text.lines()[0].contains("peer sin \{")
+  })
+}
+
 test "the diff withholds a current or retired password in the previous output" with scenarios {
   edited = each(
     "password retired-secret",
