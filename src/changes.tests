@@ -26,3 +26,60 @@ test "apart from its headers, it's the library's unified diff" (
   expect described.replace("@@ peer a \{", "@@")
     == concat([header, diff.unified(previous, current, 3)])
 }
+
+type PeerName = a | b | c
+data Outline { name: PeerName, has_first_rule: Bool, has_last_rule: Bool }
+
+// Enough lines lie between the two rules and the heading for each to get a hunk of its own.
+fn policy_of(outlines: [Outline]) -> Text {
+  var text = ""
+  for outline in outlines {
+    text.add("peer {outline.name.name} \{\n")
+    for rule in 0..18 {
+      if (rule != 8 or outline.has_first_rule) and (rule != 17 or outline.has_last_rule) {
+        text.add("    from a tag 1:{rule} discard\n")
+      }
+    }
+
+    text.add("}\n")
+  }
+
+  text
+}
+
+// The heading of the stanza that has the line at this index.
+fn owner(lines: [Str], index: Int) -> Str {
+  lines[..index + 1].last_where(line => line.starts_with("peer ")) else panic("a heading is first")
+}
+
+fn first_index(range: Str) -> Int {
+  (range[1..].cut(',').0.to_int() else panic("a range begins with a number")) - 1
+}
+
+test "a changed rule's peer is named in its hunk, by the header or by a line above it" (
+  before: List<Outline>,
+  after: List<Outline>,
+) {
+  (previous, current) = (policy_of(before), policy_of(after))
+  store = syntax.Store("vault")
+  published = scheme.parse("")
+  names = customers.parse("customer a\ncustomer b\ncustomer c", published)
+  vocabulary = Vocabulary(published, peers.parse("", Set()), names, store)
+  described = describe(previous, current, store, Scanner([]), vocabulary).utf8_lossy()
+
+  (old_lines, new_lines) = (previous.lines(), current.lines())
+  var old_index = 0, new_index = 0, named = ""
+  for line in described.trim_prefix("--- previous\n+++ new\n").lines() {
+    if line.words().list() is ["@@", old_range, new_range, ..] {
+      old_index = first_index(old_range)
+      new_index = first_index(new_range)
+      named = ""
+    }
+
+    named.add(line)
+    if line.starts_with("-    from") { expect named.contains(owner(old_lines, old_index)) }
+    if line.starts_with("+    from") { expect named.contains(owner(new_lines, new_index)) }
+    if line[0] is ' ' | '-' { old_index += 1 }
+    if line[0] is ' ' | '+' { new_index += 1 }
+  }
+}
