@@ -43,3 +43,5 @@
 - Changing a password doesn't change the output, so a diff doesn't show it.
 - A diff ignores line endings, exits with 0 even if there are changes, and withholds a reference to
   another store. It needs the previous output to exist, and can't be combined with `--out`.
+- A hunk's header names the peer of its first change. If the removed lines there are one peer's and
+  the added lines another's, as after a rename or a reordering, it says `OLD -> NEW`.

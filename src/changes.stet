@@ -25,13 +25,18 @@ pub fn describe(
   var output = List<u8>()
 
   // A long stanza's first line is seldom in the context, so each hunk's header names its peer.
-  var heading: [u8] = [], hunk_heading: [u8]? = none, hunk_start = 0
+  var old_peer: [u8] = [], new_peer: [u8] = [], hunk_heading: List<u8>? = none, hunk_start = 0
   for index, row in rows {
     for line in row.text.lines() {
-      if line.starts_with("peer ") { heading = line }
+      if not line.starts_with("peer ") { continue }
+      if row.kind is not :added { old_peer = line }
+      if row.kind is not :removed { new_peer = line }
     }
 
-    if row.kind is :added | :removed and hunk_heading is none { hunk_heading = heading }
+    if row.kind is :added | :removed and hunk_heading is none {
+      hunk_heading = heading_for(row, old_peer, new_peer)
+    }
+
     if row.kind is :collapsed or index == rows.size - 1 {
       if hunk_heading.take() is some(peer) {
         write_hunk(edit output, rows[hunk_start..index + 1], peer)
@@ -42,6 +47,14 @@ pub fn describe(
   }
 
   output
+}
+
+// A diff may line up one peer's old stanza with another's new one, and then both are named.
+fn heading_for(first_change: Row, old_peer: [u8], new_peer: [u8]) -> List<u8> {
+  if first_change.text.starts_with("peer ") { return first_change.text.trim() }
+  if old_peer.is_empty() or old_peer == new_peer { return new_peer }
+  if new_peer.is_empty() { return old_peer }
+  concat([old_peer, " -> ", new_peer])
 }
 
 fn write_hunk(edit output: List<u8>, rows: [Row], heading: [u8]) {
