@@ -16,4 +16,8 @@ compile_with_passwords() {
   test "$(grep -c '^  auth-ref ' policy.conf)" = 30000
 }
 
+# The passwords begin with each word of a rule in turn, and the shortest is no longer than that word.
+for word in from c1 tag 64500:666 discard; do
+  compile_with_passwords "$word" "$(echo "$word" | sed 's/./!/g')"
+done
 compile_with_passwords 64500 cisco
