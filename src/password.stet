@@ -36,26 +36,40 @@ spec fn encodes(line: [u8], secret: [u8]) -> Bool {
 
 // Searches a text for many passwords in one pass.
 pub type Scanner { pub readonly passwords: List<read Password>, width: Size, hidden: Hidden<Index> }
-  claim every i in 0..@passwords.size { is_indexed(@passwords[i], i, @width, index_in(@hidden)) }
+  claim every password in @passwords { is_indexed(password, @width, index_in(@hidden)) }
+  claim lists_only(index_in(@hidden), @passwords)
 
-// The positions of the passwords that begin with each prefix. Every prefix is `width` bytes long.
-type Index = Map<List<u8>, List<Size>>
+// Any number of passwords may begin alike, so the search tries each size once, and not each of
+// them.
+data Index {
+  sizes: Map<List<u8>, List<Size>>,  // of the passwords that begin with these `width` bytes
+  lines: Map<List<u8>, Int>,         // the first line that has this password
+}
 
 fn index_in(hidden: Hidden<Index>) -> read Index { reveal hidden }
 
-spec fn is_indexed(password: Password, position: Int, width: Size, index: Index) -> Bool {
+spec fn is_indexed(password: Password, width: Size, index: Index) -> Bool {
   width <= password.bytes().size
-    and index.get(password.bytes()[..width]) is some(positions)
-    and any listed in positions { listed == position }
+    and index.lines.has(password.bytes())
+    and index.sizes.get(password.bytes()[..width]) is some(sizes)
+    and any size in sizes { size == password.bytes().size }
+}
+
+spec fn lists_only(index: Index, passwords: [read Password]) -> Bool {
+  every secret, line in index.lines {
+    any password in passwords { password.line == line and password.bytes() == secret }
+  }
 }
 
 pub fn Scanner.new(take passwords: List<read Password>) -> Scanner {
   claim identical(result.passwords, old passwords)
 
   width = passwords.map(password => password.bytes().size).min() else 0
-  var index: Index = Map()
-  for position, password in passwords {
-    index.get_or_insert(password.bytes()[..width], []).push(position)
+  var index = Index { sizes: Map(), lines: Map() }
+  for password in passwords {
+    secret = password.bytes()
+    index.sizes.get_or_insert(secret[..width], []).push_unique(secret.size)
+    if not index.lines.has(secret) { index.lines[secret] = password.line }
   }
 
   Scanner { passwords, width, hidden: Hidden(index) }
@@ -124,10 +138,10 @@ fn Scanner.find_exact(self, text: [u8]) -> Int? {
       every earlier in 0..at { not appears_at(text, password.bytes(), earlier) }
     }
 
-    positions = index.get(text[at..at + @width]) else continue
-    for position in positions {
-      password = @passwords[position]
-      if text[at..].starts_with(password.bytes()) { return password.line }
+    sizes = index.sizes.get(text[at..at + @width]) else continue
+    for size in sizes {
+      if size > text.size - at { continue }
+      if index.lines.get(text[at..at + size]) is some(line) { return line }
     }
   }
 
