@@ -88,7 +88,8 @@ The proofs are about runs that don't panic, and take Stet's libraries as correct
 - Each tag has the meaning that's on its line, each customer has just the tags on its line, and
   there are no other tags or customers.
 - If the peers file is accepted, there's one peer for each `peer` line, with every setting and
-  password that's under that line. No two have the same name or address.
+  password that's under that line. No two have the same name or address, and each is in a region
+  that the scheme lists.
 
 **Proved: the text that's printed or saved**
 - The policy is for the three files that the command line names. It has exactly one stanza for each

@@ -17,7 +17,11 @@ pub fn describe(
   vocabulary: Vocabulary,
 ) -> List<u8> {
   // What's compared with the policy has no word from the previous output but the vocabulary's.
-  claim before diff.lines(compared, _, _, _) { is_redacted(compared, vocabulary) }
+  claim before diff.lines(compared, policy, _, _) {
+    is_redacted(compared, vocabulary) and policy == current
+  }
+
+  claim diff.lines called
 
   shown = without_secrets(previous, store, scanner, vocabulary)
   rows = diff.lines(shown, current, context_lines)

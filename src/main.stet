@@ -31,6 +31,11 @@ claim before io.save(_, output, _) {
 claim before io.write_stdout(output) { hides_peers_file(output) }
 claim before io.save(_, output, _) { hides_peers_file(output) }
 
+// The regions that a peer may be in are the scheme's.
+claim before peers.parse(_, regions) {
+  any scheme.parse(_) returned published { regions == published.regions }
+}
+
 // References name a place where the passwords can be looked up.
 claim before syntax.Store.new(place) { keeps_passwords(place) }
 

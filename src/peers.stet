@@ -61,6 +61,12 @@ pub fn Roster.passwords(self) -> List<read Password> {
 
 pub fn parse(file: [u8], regions: Set<Text>) -> Roster {
   claim if succeeds { is_read_from(result.peers, input.lines(file)) }
+
+  // A peer with a misspelled region would get the routes that customers keep out of its real one.
+  claim if succeeds {
+    every peer in result.peers { regions.has(peer.region) }
+  }
+
   claim if fails refusal {
     any line in input.lines(file) { refusal.line == line.number }
   }
@@ -86,6 +92,7 @@ pub fn parse(file: [u8], regions: Set<Text>) -> Roster {
 
 fn parse_peer(heading: Line, settings: [Line], regions: Set<Text>) -> Peer {
   claim if succeeds { heading.keyword() == "peer" and describes(heading, result) }
+  claim if succeeds { regions.has(result.region) }
   claim if succeeds {
     every line in settings { line.keyword() != "peer" and describes(line, result) }
   }
@@ -131,6 +138,7 @@ type Draft {
 fn Draft.set(edit self, line: Line, keyword: [u8], regions: Set<Text>) {
   proved require keyword == line.keyword()
   claim if succeeds { @has(line) }
+  claim if @region is some(region) { regions.has(region) or @region == old @region }
   claim if fails refusal { refusal.line == line.number }
   claim every other: Line {
     if other.keyword() != keyword and (old self).has(other) { @has(other) }

@@ -30,6 +30,9 @@ pub fn parse(file: [u8]) -> Scheme {
   }
 
   claim if succeeds { is_read_from(result.meanings, listed) }
+  claim if succeeds {
+    every name: Text { result.regions.has(name) == lists_region(listed, name) }
+  }
 
   lines = input.lines(file)
   regions = parse_regions(lines)
