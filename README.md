@@ -101,9 +101,10 @@ The proofs are about runs that don't panic, and take Stet's libraries as correct
   has then said is a regular file.
 - A run that succeeds has printed or saved its output once, unless it was asked for `--help`.
 - A save goes to `--out`, and only after the system has said that it isn't one of the inputs.
-- The previous output is redacted before it's compared with the policy. Each of its lines is
-  withheld whole, or keeps only addresses, tags, numbers of up to three digits and a list of known
-  words. Making that list from the inputs, and turning the comparison into hunks, are only tested.
+- The previous output is redacted before it's compared with the policy, and the diff is made from
+  that comparison alone. Each old line is withheld whole, or keeps only addresses, tags, numbers of
+  up to three digits and a list of known words. Making that list from the inputs, and turning the
+  comparison into hunks under the right peers' names, are only tested.
 
 **Proved: errors.** Each is fixed words, with at most the number of a line, and nothing else is
 written to standard error. The exception is a mistake in the options, which the cli library words

@@ -21,11 +21,16 @@ pub fn describe(
     is_redacted(compared, vocabulary) and policy == current
   }
 
-  claim diff.lines called
+  // The diff is made from that comparison alone, so nothing else of the previous output is in it.
+  claim any diff.lines(_, _, _, _) returned rows {
+    any hunks_of(given) returned hunks { given == rows and result == hunks }
+  }
 
   shown = without_secrets(previous, store, scanner, vocabulary)
-  rows = diff.lines(shown, current, context_lines)
+  hunks_of(diff.lines(shown, current, context_lines))
+}
 
+fn hunks_of(rows: [Row]) -> List<u8> {
   var output = List<u8>()
 
   // A long stanza's first line is seldom in the context, so each hunk's header names its peer.
