@@ -14,6 +14,14 @@
   retired password, so we withhold it. The price is that a diff hides the name of a removed peer or
   customer, and an old AS number or prefix limit. It does show old addresses, tags and numbers of up
   to three digits, so a retired password that has one of those forms could still appear.
+- **Does a password that's one of an error's fixed words,** such as `password`, count as appearing in
+  that error? We take it not to, since the words don't depend on it. The alternative is to print no
+  message then.
+- **Should the search know more encodings?** It finds a password as it is or percent-encoded. One
+  that's typed into `--store` in base64 is printed. No list of encodings can be complete.
+- **May the customers file be empty?** We accept it, and write stanzas with no rules. But a pipe
+  from a command that failed looks the same, and its policy would announce every route.
+- **How many prepends can a router take?** SPEC.md gives no limit, so `prepend 2000` is accepted.
 - **Which of two prepends is stricter?** We take the longer one, and don't add them up.
 
 ## Rules that must always hold
@@ -26,18 +34,19 @@
 
 ## Other rules that a user would notice
 - A run stops at its first refusal. Errors name a file by its role, and never by its path.
-- An error's fixed words don't depend on any password, so one such as `line` can match by chance.
 - These are refused: a tag that's defined twice, a peer or customer that's listed twice, two peers
   with one address, a setting that's given twice, a region that the scheme doesn't list, a
   customer's tag that isn't in the scheme, and a peers file with no peers.
-- A scope may name an AS that no peer has. The scheme and the customers file may be empty.
+- A scope may name an AS that no peer has. The scheme may have no tags.
 - Leading zeros are dropped, so 064500:02 is 64500:2. Names are case-sensitive.
 - Addresses are written in their standard form, and ::ffff:192.0.2.1 is 192.0.2.1.
 - A hold time is 0, or from 3 to 65535. An AS number or a prefix limit is from 1 to 4294967295.
 - White space at either end of a password isn't part of it.
 - Stanzas are in the order of the peers file. Equally strict rules go by customer, and then by tag.
 - A reference has the peers file's path as it was typed, unless there's a `--store`. Anything but
-  letters, digits and `-._~/:@` in it is percent-encoded.
+  letters, digits and `-._~/:@` in it is percent-encoded, byte by byte.
+- Peers with passwords need `--store` if their path isn't a regular file, or is typed as /dev/stdin,
+  or begins with /dev/fd/ or /proc/. A link to a regular file is taken to last.
 - A password that's percent-encoded, once or several times, still counts as appearing, even with
   `+` for a space. So a `--store` or a peers file's path that has one in it stops the run.
 - Changing a password doesn't change the output, so a diff doesn't show it.
