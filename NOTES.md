@@ -14,9 +14,9 @@
   retired password, so we withhold it. The price is that a diff hides the name of a removed peer or
   customer, and an old AS number or prefix limit. It does show old addresses, tags and numbers of up
   to three digits, so a retired password that has one of those forms could still appear.
-- **Does a password that's one of an error's fixed words,** such as `password`, count as appearing in
-  that error? We take it not to, since the words don't depend on it. The alternative is to print no
-  message then.
+- **Does a password that's one of an error's fixed words,** such as `password`, count as appearing
+  in that error? We take it not to, since the words don't depend on it. The alternative is to print
+  no message then.
 - **Should the search know more encodings?** It finds a password as it is or percent-encoded. One
   that's typed into `--store` in base64 is printed. No list of encodings can be complete.
 - **May the customers file be empty?** We accept it, and write stanzas with no rules. But a pipe

@@ -58,7 +58,7 @@ test "a refusal names the file and the line, and nothing is printed" with scenar
   })
 }
 
-const stray_return = "a line must end with LF or CR LF, and not with CR alone"
+const lone_return = "a line must end with LF or CR LF, and not with CR alone"
 
 test "what follows a lone CR isn't lost in a comment or a password" with scenarios {
   (path, lines, place) = each(
@@ -72,7 +72,7 @@ test "what follows a lone CR isn't lost in a comment or a password" with scenari
   )
   with_example(() => {
     append(path, lines)
-    expect run_command(inputs) == failed(1, "{place}: {stray_return}")
+    expect run_command(inputs) == failed(1, "{place}: {lone_return}")
   })
 }
 

@@ -39,8 +39,7 @@ pub type Scanner { pub readonly passwords: List<read Password>, width: Size, hid
   claim every password in @passwords { is_indexed(password, @width, index_in(@hidden)) }
   claim lists_only(index_in(@hidden), @passwords)
 
-// Any number of passwords may begin alike, so the search tries each size once, and not each of
-// them.
+// Any number of passwords may begin alike, so the search tries their sizes, and not each one.
 data Index {
   sizes: Map<List<u8>, List<Size>>,  // of the passwords that begin with these `width` bytes
   lines: Map<List<u8>, Int>,         // the first line that has this password

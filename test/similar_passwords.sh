@@ -12,11 +12,12 @@ compile_with_passwords() {
       printf "as %d\nregion r\npassword %s\n", i, (i == 1 ? shortest : prefix i "!") > "peers.txt"
     }
   }'
-  timeout 30 "$PROGRAM" --scheme scheme.txt --peers peers.txt --customers customers.txt > policy.conf
+  timeout 30 "$PROGRAM" --scheme scheme.txt --peers peers.txt --customers customers.txt \
+    > policy.conf
   test "$(grep -c '^  auth-ref ' policy.conf)" = 30000
 }
 
-# The passwords begin with each word of a rule in turn, and the shortest is no longer than that word.
+# The passwords begin with each word of a rule in turn, and the shortest is as long as that word.
 for word in from c1 tag 64500:666 discard; do
   compile_with_passwords "$word" "$(echo "$word" | sed 's/./!/g')"
 done
