@@ -114,6 +114,17 @@ test "an empty list of peers is refused" with scenarios {
   })
 }
 
+const no_customers = "the customers file lists no customers"
+
+test "an empty list of customers is refused, and the saved policy keeps its rules" with scenarios {
+  with_example(() => {
+    write_file("policy.conf", example_policy)
+    write_file("customers.txt", "# exported from the order system\n\n")
+    expect run_command("{inputs} --out policy.conf") == failed(1, no_customers)
+    expect read_file("policy.conf") == example_policy
+  })
+}
+
 test "a missing file or option exits with 2" with scenarios {
   with_example(() => {
     expect run_command(inputs.replace("customers.txt", "other.txt"))
