@@ -36,6 +36,11 @@ claim before peers.parse(_, regions) {
   any scheme.parse(_) returned published { regions == published.regions }
 }
 
+// A pipe from a command that failed looks like an empty file, so no policy is made from one.
+claim before policy.compile(_, roster, customers) {
+  roster.peers.size > 0 and customers.allowed.size > 0
+}
+
 // References name a place where the passwords can be looked up.
 claim before syntax.Store.new(place) { keeps_passwords(place) }
 
