@@ -45,7 +45,8 @@ towards all peers, unless they end with `region NAME` or `as NUMBER`.
       region europe
       password tulip-Example-41
 
-**Each customer** has one line, with the tags that it's allowed.
+**Each customer** has one line, with the tags that it's allowed, which may be none. A file with no
+customers is refused, like one with no peers, since that's what a failed export looks like.
 
     customer acme 64500:2 64500:110 64500:666
 
@@ -92,8 +93,9 @@ The proofs are about runs that don't panic, and take Stet's libraries as correct
   that the scheme lists.
 
 **Proved: the text that's printed or saved**
-- The policy is for the three files that the command line names. It has exactly one stanza for each
-  peer, in order, with that peer's settings and rules and no other words.
+- The policy is for the three files that the command line names, which list at least one peer and
+  one customer. It has exactly one stanza for each peer, in order, with that peer's settings and
+  rules and no other words.
 - A router that reads this text gives a route the strictest action that its customer's allowed tags
   ask for towards that peer, whatever their order. If they ask for none, it announces the route.
   That router is the one in src/router.stet, which takes the first rule that matches.

@@ -84,6 +84,7 @@ table Role  | title: LogLine {
 type Failure =
   | refused(Role, Refusal)
   | no_peers
+  | no_customers
   | no_store
   | unreadable(Role, system.FsError)
   | would_overwrite(Role)
@@ -127,8 +128,9 @@ fn run(options: Options) fails Failure {
     fail Failure.refused(:customers, e)
   }
 
-  // This is what a pipe looks like when the command that decrypts the peers has failed.
+  // This is what a pipe looks like when the command that decrypts or exports the list has failed.
   if roster.peers.is_empty() { fail Failure.no_peers }
+  if allowed.allowed.is_empty() { fail Failure.no_customers }
 
   if options.store is none and roster.has_passwords() and not can_be_read_later(options.peers) {
     fail Failure.no_store
@@ -184,6 +186,7 @@ fn report(failure: Failure) -> u8 {
     :refused(role, refusal) =>
       stop(1, "line {refusal.line} of {role.title}: {refusal.problem.message}")
     :no_peers => stop(1, "the peers file lists no peers")
+    :no_customers => stop(1, "the customers file lists no customers")
     :no_store => stop(2, "--store is needed, since the peers don't come from a named file")
     :unreadable(role, reason) => stop(2, "can't read {role.title}: {reason}")
     :would_overwrite(role) => stop(2, "--out would overwrite {role.title}")
@@ -206,7 +209,7 @@ fn main() -> u8 {
 
   // Every failure is reported, and a refusal exits with 1.
   claim after run(_) failed failure {
-    (result == 1) == (failure is :refused(_, _) | :no_peers)
+    (result == 1) == (failure is :refused(_, _) | :no_peers | :no_customers)
       and any io.report(_, message) returned _ { message == wording_of(failure) }
   }
 

@@ -111,17 +111,31 @@ test "an empty list of peers is refused" with scenarios {
   with_example(() => {
     write_file("peers.txt", "")
     expect run_command(inputs) == failed(1, "the peers file lists no peers")
+
+    // This refusal comes before the one for no customers.
+    write_file("customers.txt", "")
+    expect run_command(inputs) == failed(1, "the peers file lists no peers")
   })
 }
 
 const no_customers = "the customers file lists no customers"
 
 test "an empty list of customers is refused, and the saved policy keeps its rules" with scenarios {
+  contents = each("", "# exported from the order system\n\n", "\u{feff} \r\n")
+  mode = each("", "--out policy.conf", "--diff policy.conf")
   with_example(() => {
     write_file("policy.conf", example_policy)
-    write_file("customers.txt", "# exported from the order system\n\n")
-    expect run_command("{inputs} --out policy.conf") == failed(1, no_customers)
+    write_file("customers.txt", contents)
+    expect run_command("{inputs} {mode}") == failed(1, no_customers)
     expect read_file("policy.conf") == example_policy
+  })
+}
+
+test "one customer with no tags is enough" with scenarios {
+  with_example(() => {
+    write_file("customers.txt", "customer acme\n")
+    kept = example_policy.lines().filter(line => not line.starts_with("    from "))
+    expect run_command(inputs) == CommandResult { stdout: "{kept.join("\n")}\n" }
   })
 }
 

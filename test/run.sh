@@ -44,6 +44,11 @@ expect_exit 2 "$PROGRAM" $others --peers pipe
 expect_text err '--store is needed'
 wait
 
+# An export that failed leaves an empty pipe, which is refused before --store is asked for.
+true | expect_exit 1 "$PROGRAM" --scheme scheme.txt --peers /dev/fd/3 --customers /dev/stdin \
+  3< peers.txt
+expect_text err 'the customers file lists no customers'
+
 # With no passwords there are no references.
 grep -v password peers.txt | expect_exit 0 "$PROGRAM" $others --peers /dev/stdin
 grep -v auth-ref policy.conf | diff - out
