@@ -58,6 +58,15 @@ test "a refusal names the file and the line, and nothing is printed" with scenar
   })
 }
 
+test "more than 16 prepends are refused, though no customer has the tag" with scenarios {
+  count = each("17", "64500", "9".repeat(24))
+  with_example(() => {
+    append("scheme.txt", "64500:17 prepend {count} region asia\n")
+    expect run_command(inputs)
+      == failed(1, "line 8 of the scheme: the number of times to prepend must be from 1 to 16")
+  })
+}
+
 const lone_return = "a line must end with LF or CR LF, and not with CR alone"
 
 test "what follows a lone CR isn't lost in a comment or a password" with scenarios {
