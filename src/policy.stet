@@ -23,6 +23,13 @@ pub fn compile(published: Scheme, roster: Roster, customers: Customers) -> List<
 
   claim every stanza in result { is_faithful(stanza.rules, stanza.peer, published, customers) }
 
+  // No router is asked for more prepends than it can do.
+  claim every stanza in result {
+    every rule in stanza.rules {
+      if rule.meaning.action is :prepend(times) { 1 <= times <= 16 }
+    }
+  }
+
   var rules = all_rules(published, customers)
   sort_strictest_first(edit rules)
   roster.peers.map(peer => Stanza {
