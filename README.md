@@ -28,8 +28,8 @@ ends with LF or CR LF, and one that has a CR inside it is refused. A tag is two 
 65535 joined by a colon. A name has letters, digits, `-`, `_` and `.`.
 
 **The scheme** lists its regions, and gives each tag an action. From the strictest down, the actions
-are `discard`, `no-announce` and `prepend TIMES`, where more times is stricter. The last two apply
-towards all peers, unless they end with `region NAME` or `as NUMBER`.
+are `discard`, `no-announce` and `prepend TIMES`, where TIMES is from 1 to 16 and more is stricter.
+The last two apply towards all peers, unless they end with `region NAME` or `as NUMBER`.
 
     regions europe asia
     64500:666 discard
@@ -99,6 +99,7 @@ The proofs are about runs that don't panic, and take Stet's libraries as correct
 - A router that reads this text gives a route the strictest action that its customer's allowed tags
   ask for towards that peer, whatever their order. If they ask for none, it announces the route.
   That router is the one in src/router.stet, which takes the first rule that matches.
+- No rule asks for more than 16 prepends.
 - References are made from `--store`, or else from the name of the peers file, which the system
   has then said is a regular file.
 - A run that succeeds has printed or saved its output once, unless it was asked for `--help`.
@@ -120,7 +121,8 @@ saved without passing it. It doesn't know other encodings, such as base64 in `--
 **Only tested**
 - That a valid peers file is accepted, which of its lines a refusal names, and that a setting which
   isn't given stays unset.
-- Which words are valid names, and which problem an error reports.
+- Which words are valid names, that each count from 1 to 16 is accepted, and which problem an error
+  reports.
 - That valid files lead to an output, and how a reference spells its store.
 - That a regular file needs `--store` too if it's given as /dev/stdin or /dev/fd/N.
 - That a diff shows every change, and withholds a whole line that hasn't one of the output's forms.

@@ -6,7 +6,7 @@ pub table Problem   | message: LogLine {
   bad_name          | "a name must be made of letters, digits, '-', '_' and '.'"
   bad_as_number     | "an AS number must be from 1 to 4294967295"
   bad_action        | "expected 'discard', 'no-announce [SCOPE]' or 'prepend TIMES [SCOPE]' after the tag"
-  bad_times         | "the number of times to prepend must be 1 or more"
+  bad_times         | "the number of times to prepend must be from 1 to 16"
   bad_scope         | "a scope must be 'region NAME' or 'as NUMBER'"
   unknown_region    | "the scheme doesn't list this region"
   repeated_tag      | "this tag is already defined"

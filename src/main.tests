@@ -442,7 +442,7 @@ test "the diff still shows a removed peer's address, and an old hold time" with 
 
 test "the diff is empty when nothing has changed, however large the numbers are" with scenarios {
   with_example(() => {
-    write_file("scheme.txt", example_scheme.replace("prepend 3", "prepend 3000"))
+    write_file("scheme.txt", example_scheme.replace("prepend 3", "prepend 16"))
     append("peers.txt", "hold-time 65535")
     expect diff_against(run_command(inputs).stdout) == CommandResult {}
   })

@@ -2,7 +2,7 @@
 import ./input { AsNumber, Line, Name }
 import ./tag { Tag }
 
-pub type Times = Int where it >= 1
+pub type Times = Int where 1 <= it <= 16
 pub type Action = prepend(Times) | no_announce | discard
 
 // The peers that an action applies to.

@@ -14,6 +14,11 @@ test "each action and scope is read" {
     == Meaning { action: :prepend(3), scope: :as_number(64510) }
 }
 
+test "every count of prepends from 1 to 16 is read" {
+  times = each(1..=16)
+  expect meaning_of("prepend {times}").action == :prepend(times)
+}
+
 table Mistake       | line: Str                            | problem: Problem {
   large_tag         | "65536:1 discard"                    | :bad_tag
   no_tag            | "discard"                            | :bad_tag
@@ -23,6 +28,7 @@ table Mistake       | line: Str                            | problem: Problem {
   scoped_discard    | "1:2 discard region europe"          | :bad_action
   no_times          | "1:2 prepend"                        | :bad_action
   zero_times        | "1:2 prepend 0"                      | :bad_times
+  many_times        | "1:2 prepend 17"                     | :bad_times
   bare_region       | "1:2 no-announce europe"             | :bad_scope
   two_scopes        | "1:2 no-announce region europe as 1" | :bad_scope
   misspelled_region | "1:2 no-announce region eurpoe"      | :unknown_region
