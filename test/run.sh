@@ -69,3 +69,6 @@ expect_text err 'line 8 of the scheme'
 
 expect_exit 0 "$PROGRAM" --help
 expect_text out usage
+
+expect_exit 3 sh -c '"$PROGRAM" --help > /dev/full'
+expect_text err "communities: can't write the output: the disk is full"
