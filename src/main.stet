@@ -54,6 +54,10 @@ claim before io.report(_, message) { is_plain_error(message) }
 // would repeat, and by then no file has been read.
 claim before cli.report(error) { error.reason is not :unknown_option and io.read never called }
 
+// The cli library prints nothing to standard output, since it wouldn't tell us of a failed write.
+claim before cli.read<Options>(_, _, _, _, prints_help) { not prints_help }
+claim before cli.report(error) { error.reason is not :help }
+
 claim never uses Log except [io.report, cli.report]
 claim never uses files except [files.read, io.save]
 claim never uses Stdout except [io.write_stdout, cli.read, cli.report]
@@ -204,6 +208,9 @@ fn main() -> u8 {
       io.write_stdout returned _ or io.save returned _
     }
   }
+
+  // Whatever was being printed, a failed write exits with 3.
+  claim after io.write_stdout(_) failed _ { result == 3 }
 
   claim io.write_stdout.calls.size + io.save.calls.size <= 1
 

@@ -157,8 +157,9 @@ test "a missing file or option exits with 2" with scenarios {
 }
 
 test "output that nobody reads exits with 3" with scenarios {
+  arguments = each(copy inputs, "{inputs} --diff peers.txt", "--help", "{inputs} -h")
   with_example(() => {
-    process = start_command(inputs)
+    process = start_command(arguments)
     process.close_output()
     expect process.wait_for_exit(1m) == 3
   })
