@@ -102,7 +102,8 @@ The proofs are about runs that don't panic, and take Stet's libraries as correct
 - No rule asks for more than 16 prepends.
 - References are made from `--store`, or else from the name of the peers file, which the system
   has then said is a regular file.
-- A run that succeeds has printed or saved its output once, unless it was asked for `--help`.
+- A run that succeeds has printed or saved its output once, and one that can't print exits with 3.
+  That goes for `--help` too, which reads no file.
 - A save goes to `--out`, and only after the system has said that it isn't one of the inputs.
 - The previous output is redacted before it's compared with the policy, and the diff is made from
   that comparison alone. Each old line is withheld whole, or keeps only addresses, tags, numbers of

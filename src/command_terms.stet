@@ -88,6 +88,13 @@ spec fn is_what_was_asked_for(output: [u8]) -> Bool {
   }
 }
 
+// The help was asked for, and no file has been read, so it can't hold anything from one.
+spec fn is_the_help(output: [u8]) -> Bool {
+  io.read never called and any cli.read<Options>(_, _, _, _, _) failed request {
+    request.reason is :help and output == help_text(request)
+  }
+}
+
 spec fn is_safe_destination(path: Path) -> Bool {
   any cli.read<Options>(_, _, _, _, _) returned options {
     options.out is some(out)
@@ -98,10 +105,12 @@ spec fn is_safe_destination(path: Path) -> Bool {
   }
 }
 
-// The message is about an unknown option, or puts the run's failure in fixed words.
+// The message is about an unknown option, or puts the failure of the run or of a write in fixed
+// words.
 spec fn is_plain_error(message: [u8]) -> Bool {
   message == "communities: there's an unknown option (see --help)"
     or any run(_) failed failure { message == wording_of(failure) }
+    or any io.write_stdout(_) failed error { message == wording_of(:unwritten(error.reason)) }
 }
 
 spec fn wording_of(failure: Failure) -> List<u8> {

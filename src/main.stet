@@ -14,13 +14,15 @@ import ./vocabulary { Vocabulary }
 
 part command_terms
 
-// What's printed or saved is the policy for the files that were named, or a diff that leads to it.
-claim before io.write_stdout(output) { is_what_was_asked_for(output) }
+// Apart from the help, what's printed or saved is the policy for the files that were named, or a
+// diff that leads to it.
+claim before io.write_stdout(output) { is_the_help(output) or is_what_was_asked_for(output) }
 claim before io.save(_, output, _) { is_the_policy(output) }
 
 // Nothing is printed or saved that contains the password of any peer that was read.
 claim before io.write_stdout(output) {
-  any peers.parse(_, _) returned roster { is_free_of_passwords(output, roster) }
+  is_the_help(output)
+    or any peers.parse(_, _) returned roster { is_free_of_passwords(output, roster) }
 }
 
 claim before io.save(_, output, _) {
@@ -28,7 +30,7 @@ claim before io.save(_, output, _) {
 }
 
 // The same goes for each `password` line of the file that --peers names, so none is overlooked.
-claim before io.write_stdout(output) { hides_peers_file(output) }
+claim before io.write_stdout(output) { is_the_help(output) or hides_peers_file(output) }
 claim before io.save(_, output, _) { hides_peers_file(output) }
 
 // The regions that a peer may be in are the scheme's.
@@ -183,6 +185,15 @@ fn deliver(output: [u8], options: Options) {
   io.save(out.path(), output)
 }
 
+fn print_help(request: cli.Error) -> u8 {
+  io.write_stdout(help_text(request)) catch e { return report(:unwritten(e.reason)) }
+  0
+}
+
+fn help_text(request: cli.Error) -> Text {
+  request.help.map(line => "{line.unquoted()}\n").join("")
+}
+
 fn report(failure: Failure) -> u8 {
   claim before io.report(_, message) { message == wording_of(failure) }
 
@@ -201,13 +212,9 @@ fn report(failure: Failure) -> u8 {
 fn stop(exit_code: u8, message: LogLine) -> u8 { io.report(exit_code, "communities: {message}") }
 
 fn main() -> u8 {
-  // The options are read, and if they're valid, success means that the output was delivered.
+  // The options are read, and success means that the output was delivered.
   claim cli.read<Options> called
-  claim if result == 0 {
-    after cli.read<Options>(_, _, _, _, _) returned _ {
-      io.write_stdout returned _ or io.save returned _
-    }
-  }
+  claim if result == 0 { io.write_stdout returned _ or io.save returned _ }
 
   // Whatever was being printed, a failed write exits with 3.
   claim after io.write_stdout(_) failed _ { result == 3 }
@@ -217,10 +224,15 @@ fn main() -> u8 {
   // Every failure is reported, and a refusal exits with 1.
   claim after run(_) failed failure {
     (result == 1) == (failure is :refused(_, _) | :no_peers | :no_customers)
-      and any io.report(_, message) returned _ { message == wording_of(failure) }
   }
 
-  options = cli.read<Options>("communities", reject_repeats: true) catch e {
+  claim after run(_) failed failure {
+    any io.report(_, message) returned _ { message == wording_of(failure) }
+  }
+
+  options = cli.read<Options>("communities", reject_repeats: true, prints_help: false) catch e {
+    if e.reason is :help { return print_help(e) }
+
     // The library's message would repeat an unknown option, which could be a pasted password.
     if e.reason is :unknown_option { return stop(2, "there's an unknown option (see --help)") }
     return cli.report(e)

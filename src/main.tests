@@ -156,6 +156,16 @@ test "a missing file or option exits with 2" with scenarios {
   })
 }
 
+test "--help prints the usage, and a line for each option" with scenarios {
+  with_example(() => {
+    ran = run_command("--help")
+    expect ran.exit_code == 0 and ran.stderr == ""
+    expect ran.stdout.starts_with("usage: communities [options]\n")
+    expect ran.stdout.contains("\n  --out PATH        save the policy here, and print nothing\n")
+    expect ran.stdout.ends_with("\n  -h, --help\n")
+  })
+}
+
 test "output that nobody reads exits with 3" with scenarios {
   arguments = each(copy inputs, "{inputs} --diff peers.txt", "--help", "{inputs} -h")
   with_example(() => {
