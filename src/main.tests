@@ -365,6 +365,69 @@ test "the diff shows each change under its peer" with scenarios {
   })
 }
 
+test "the diff shows all of a removed peer" with scenarios {
+  stanza = example_policy.cut_text("peer sin-1").0
+  removed = stanza.lines().map(line => "-{line}\n").join("")
+  with_example(() => {
+    write_file("peers.txt", example_peers.split_text("\n\n")[1])
+    expect diff_against(example_policy) == CommandResult {
+      stdout: "--- previous\n+++ new\n@@ -1,18 +1,3 @@ peer ams-1 \{\n{removed}"
+        + " peer sin-1 \{\n   address 2001:db8::1\n   as 64511\n",
+    }
+  })
+}
+
+test "the diff shows an old AS number and prefix limit, and a removed customer" with scenarios {
+  peer = example_peers.split_text("\n\n")[1]
+  with_example(() => {
+    write_file("peers.txt", peer.replace("64511", "64512").replace("5000", "8000"))
+    write_file("customers.txt", example_customers.lines()[0])
+    expect diff_against(example_policy.split_text("\n\n")[1]).stdout == """
+      --- previous
+      +++ new
+      @@ -1,13 +1,11 @@ peer sin-1 \{
+       peer sin-1 \{
+         address 2001:db8::1
+      -  as 64511
+      +  as 64512
+         region asia
+      -  max-prefixes 5000
+      +  max-prefixes 8000
+         export first-match \{
+           from acme tag 64500:666 discard
+      -    from globex tag 64500:13 prepend 3
+           from acme tag 64500:2 prepend 2
+      -    from globex tag 64500:2 prepend 2
+           otherwise announce
+         }
+       }
+
+      """
+  })
+}
+
+test "the diff shows an old count of prepends that's now refused" with scenarios {
+  previous = example_policy.split_text("\n\n")[1].replace("prepend 3", "prepend 64500")
+  with_example(() => {
+    write_file("scheme.txt", example_scheme.replace("prepend 3", "prepend 16"))
+    write_file("peers.txt", example_peers.split_text("\n\n")[1])
+    expect diff_against(previous).stdout == """
+      --- previous
+      +++ new
+      @@ -5,7 +5,7 @@ peer sin-1 \{
+         max-prefixes 5000
+         export first-match \{
+           from acme tag 64500:666 discard
+      -    from globex tag 64500:13 prepend 64500
+      +    from globex tag 64500:13 prepend 16
+           from acme tag 64500:2 prepend 2
+           from globex tag 64500:2 prepend 2
+           otherwise announce
+
+      """
+  })
+}
+
 // The shortest diff lines up the old stanza of one peer with the new stanza of the other.
 test "the diff doesn't put one peer's lost rule under another's name" with scenarios {
   ams = "peer ams\naddress ::1\nas 1\nregion europe\n"
