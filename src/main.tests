@@ -655,6 +655,53 @@ test "a router that reads the printed policy does what the model does" (
   })
 }
 
+// Applies a unified diff, and expects each of its old lines to be just where its hunk says.
+fn patched(previous: Str, patch: Str) -> Text {
+  old_lines = previous.lines()
+  var text = "", next = 0
+  for line in patch.trim_prefix("--- previous\n+++ new\n").lines() {
+    if line.strip_prefix("@@ -") is some(ranges) {
+      first = ranges.cut(',').0.to_int() else panic("a range begins with a number")
+      for kept in old_lines[next..first - 1] { text.add("{kept}\n") }
+      next = first - 1
+      continue
+    }
+
+    if line[0] is ' ' | '+' { text.add("{line[1..]}\n") }
+    if line[0] is ' ' | '-' {
+      expect line[1..] == old_lines[next]
+      next += 1
+    }
+  }
+
+  for kept in old_lines[next..] { text.add("{kept}\n") }
+  text
+}
+
+test "the diff between any two networks withholds nothing, and leads to the new policy" (
+  before: Network,
+  after: Network,
+  renames_customers: Bool,
+  has_store: Bool,
+) with scenarios {
+  arguments = if has_store { "{inputs} --store vault:a}#%" } else { copy inputs }
+  with_example(() => {
+    before.write_inputs()
+    previous = run_command(arguments).stdout
+    write_file("policy.conf", previous)
+
+    after.write_inputs()
+    if renames_customers {
+      customers_file = read_file("customers.txt") else panic("it was just written")
+      write_file("customers.txt", customers_file.replace(" c", " new"))
+    }
+
+    ran = run_command("{arguments} --diff policy.conf")
+    expect ran.exit_code == 0
+    expect patched(previous, ran.stdout) == run_command(arguments).stdout
+  })
+}
+
 // Changes one byte of one file, or cuts the file off there.
 test "a damaged file is compiled or refused, and shows no password" (
   file: Small,

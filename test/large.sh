@@ -34,3 +34,11 @@ test "$(grep -c '^+ ' changes)" = "$peers"
 test "$(grep -c '^- ' changes)" = 0
 patch --silent policy.conf changes
 "$PROGRAM" $inputs | cmp - policy.conf
+
+# The first customer and the first peer go, and the last peer gets another AS number.
+sed 1d customers.txt > edited && mv edited customers.txt
+sed "1,5d; s/^as $peers\$/as 4200000000/" peers.txt > edited && mv edited peers.txt
+"$PROGRAM" $inputs --diff policy.conf > changes
+test "$(grep -c withheld changes)" = 0
+patch --silent policy.conf changes
+"$PROGRAM" $inputs | cmp - policy.conf
