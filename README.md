@@ -67,11 +67,16 @@ Those three give this stanza. The first rule that matches a route decides what's
       }
     }
 
-A diff shows `(line N withheld)` for a line of the previous output that contains a current password,
-or that doesn't have a form that this program writes, since it may hold a retired one. For the same
-reason, it shows `(withheld)` for a name or a number that's no longer in the inputs. It does show
-old addresses and tags, and numbers of up to three digits, so a removed peer is known by its
-address.
+A diff shows each line of the previous output whole, or else as `(line N withheld)`. It withholds a
+line just when:
+- it contains a current password,
+- it doesn't have a form that this program writes, since it may hold a retired password, or
+- it's an `auth-ref` line, and its value isn't exactly this run's reference for the name in the
+  nearest `peer NAME {` line above it, or there's no such line.
+
+So old names and numbers are shown, and `patch` can apply a diff that withholds nothing. **A retired
+password that someone typed over a name or a number, and that passes for one, is shown too,** since
+it can't be told from one. The same goes for an address or a tag.
 
 ## How sure it is
 
@@ -105,10 +110,9 @@ The proofs are about runs that don't panic, and take Stet's libraries as correct
 - A run that succeeds has printed or saved its output once, and one that can't print exits with 3.
   That goes for `--help` too, which reads no file.
 - A save goes to `--out`, and only after the system has said that it isn't one of the inputs.
-- The previous output is redacted before it's compared with the policy, and the diff is made from
-  that comparison alone. Each old line is withheld whole, or keeps only addresses, tags, numbers of
-  up to three digits and a list of known words. Making that list from the inputs, and turning the
-  comparison into hunks under the right peers' names, are only tested.
+- Before the previous output is compared with the policy, just the lines that are listed above are
+  withheld, and the others are kept whole. The diff is made from that comparison alone. Turning the
+  comparison into hunks under the right peers' names is only tested.
 
 **Proved: errors.** Each is fixed words, with at most the number of a line, and nothing else is
 written to standard error. The exception is a mistake in the options, which the cli library words
@@ -126,7 +130,8 @@ saved without passing it. It doesn't know other encodings, such as base64 in `--
   reports.
 - That valid files lead to an output, and how a reference spells its store.
 - That a regular file needs `--store` too if it's given as /dev/stdin or /dev/fd/N.
-- That a diff shows every change, and withholds a whole line that hasn't one of the output's forms.
+- That a diff from the program's own output withholds nothing, and that applying it gives the new
+  policy.
 - That the cli library's messages repeat no password.
 - That `--out` saves all or nothing, even if the disk or the power fails, or two runs overlap.
 - That a damaged file causes no panic.

@@ -1,24 +1,16 @@
 // The diff between the previous output and the new one.
 import diff { Row }
+import ./input { Name }
 import ./password { Scanner }
 import ./syntax
-import ./vocabulary { Vocabulary }
-
-part proofs/changes
 
 const context_lines = 3
 
 // Returns a unified diff, which is empty if nothing has changed.
-pub fn describe(
-  previous: [u8],
-  current: [u8],
-  store: syntax.Store,
-  scanner: Scanner,
-  vocabulary: Vocabulary,
-) -> List<u8> {
-  // What's compared with the policy has no word from the previous output but the vocabulary's.
+pub fn describe(previous: [u8], current: [u8], store: syntax.Store, scanner: Scanner) -> List<u8> {
+  // What's compared with the policy is the previous output, with just the right lines withheld.
   claim before diff.lines(compared, policy, _, _) {
-    is_redacted(compared, vocabulary) and policy == current
+    compared == redacted(previous.line_list(), store, scanner) and policy == current
   }
 
   // The diff is made from that comparison alone, so nothing else of the previous output is in it.
@@ -26,7 +18,7 @@ pub fn describe(
     any hunks_of(given) returned hunks { given == rows and result == hunks }
   }
 
-  shown = without_secrets(previous, store, scanner, vocabulary)
+  shown = without_secrets(previous, store, scanner)
   hunks_of(diff.lines(shown, current, context_lines))
 }
 
@@ -72,67 +64,54 @@ fn write_hunk(edit output: List<u8>, rows: [Row], heading: [u8]) {
 }
 
 // Somebody may have edited a password into the previous output, and it may be an old one that the
-// scanner doesn't know. So a line is only kept if it has a form that this program writes, and a
-// word of it only if that's in the vocabulary.
-fn without_secrets(
-  previous: [u8],
-  store: syntax.Store,
-  scanner: Scanner,
-  vocabulary: Vocabulary,
-) -> List<u8> {
-  claim is_redacted(result, vocabulary)
+// scanner doesn't know. So a line is only kept if this program could have written it there.
+fn without_secrets(previous: [u8], store: syntax.Store, scanner: Scanner) -> List<u8> {
+  spec lines = previous.line_list()
+  claim result == redacted(lines, store, scanner)
 
-  var shown = List<u8>()
+  var shown = List<u8>(), peer_name: Name? = none
 
-  // Most lines are rules that every stanza repeats, so this saves checking them again.
-  var harmless = Set<List<u8>>()
+  // Most lines are rules that every stanza repeats, so this saves checking them again. It holds
+  // nothing else, since whether a reference is kept depends on the heading above it.
+  var harmless_rules = Set<List<u8>>()
   for index, line in previous.lines() {
-    invariant is_redacted(shown, vocabulary) and has_whole_lines(shown, index)
-    invariant every kept in harmless { has_only_known_words(kept, vocabulary) }
-
-    spec above = shown
-    proof lines_have_no_breaks(previous)
-    if harmless.has(line) {
-      shown.extend(line)
-    } else if not syntax.is_output_line(line, store) or scanner.find(line) is not none {
-      shown.extend("(line {index + 1} withheld)")
-    } else if line.words().all(word => vocabulary.has(word)) {
-      harmless.add(line)
-      shown.extend(line)
-    } else {
-      shown.extend(without_unknown_words(line, vocabulary))
+    invariant shown == redacted(lines[..index], store, scanner)
+    invariant peer_name == syntax.nearest_peer(lines[..index])
+    invariant every rule in harmless_rules {
+      rule.word_list() is ["from", ..] and not is_withheld(rule, [], store, scanner)
     }
 
-    proof one_more_line(above, index, shown[above.size..], vocabulary)
+    if harmless_rules.has(line) {
+      shown.extend(line)
+    } else {
+      words = line.words().list()
+      if syntax.heading_name(words) is some(name) { peer_name = name }
+      if syntax.is_output_line(words, store, peer_name) and scanner.find(line) is none {
+        if words is ["from", ..] { harmless_rules.add(line) }
+        shown.extend(line)
+      } else {
+        shown.extend("(line {index + 1} withheld)")
+      }
+    }
+
     shown.push('\n')
   }
 
   shown
 }
 
-fn without_unknown_words(line: [u8], vocabulary: Vocabulary) -> List<u8> {
-  claim has_only_known_words(result, vocabulary)
-
-  var shown = List.filled(line.size - line.trim_start().size, u8(' '))
-  for index, word in line.words().list() {
-    invariant index > 0 or every byte in shown { byte == ' ' }
-
-    if index > 0 { shown.push(' ') }
-    shown.extend(if vocabulary.has(word) { word } else { "(withheld)".bytes })
-  }
-
-  shown
+// Each line is there whole, or is replaced by a notice that has only its number.
+spec fn redacted(lines: [List<u8>], store: syntax.Store, scanner: Scanner) -> List<u8> {
+  line = lines.last() else return []
+  above = lines[..lines.size - 1]
+  notice = "(line " + signed_decimal(lines.size) + " withheld)"
+  redacted(above, store, scanner)
+    + (if is_withheld(line, above, store, scanner) { notice } else { line })
+    + "\n"
 }
 
-// Each line is a notice that it was withheld, or has only words of the vocabulary and "(withheld)".
-spec fn is_redacted(text: [u8], vocabulary: Vocabulary) -> Bool {
-  every index, line in text.parts('\n') {
-    line == "(line {index + 1} withheld)" or has_only_known_words(line, vocabulary)
-  }
-}
-
-spec fn has_only_known_words(line: [u8], vocabulary: Vocabulary) -> Bool {
-  opaque
-  not line.has('\n')
-    and every word in line.word_list() { word == "(withheld)" or vocabulary.allows(word) }
+spec fn is_withheld(line: [u8], above: [List<u8>], store: syntax.Store, scanner: Scanner) -> Bool {
+  (any password in scanner.passwords { password.is_in(line) })
+    or not syntax.has_output_form(line.word_list())
+    or syntax.is_stray_reference(line.word_list(), above, store)
 }

@@ -1,7 +1,3 @@
-import ./customers
-import ./peers
-import ./scheme
-
 table Sample | text: Str {
   peer       | "peer a \{"
   setting    | "  as 1"
@@ -17,11 +13,7 @@ test "apart from its headers, it's the library's unified diff" (
   after: List<Sample>,
 ) {
   (previous, current) = (file_of(before), file_of(after))
-  store = syntax.Store("vault")
-  published = scheme.parse("regions r")
-  roster = peers.parse("peer a\naddress ::1\nas 1\nregion r", published.regions)
-  vocabulary = Vocabulary(published, roster, customers.parse("customer b", published), store)
-  described = describe(previous, current, store, Scanner([]), vocabulary)
+  described = describe(previous, current, syntax.Store("vault"), Scanner([]))
   header = if before == after { "" } else { "--- previous\n+++ new\n" }
   expect described.replace("@@ peer a \{", "@@")
     == concat([header, diff.unified(previous, current, 3)])
@@ -61,11 +53,7 @@ test "a changed rule's peer is named in its hunk, by the header or by a line abo
   after: List<Outline>,
 ) {
   (previous, current) = (policy_of(before), policy_of(after))
-  store = syntax.Store("vault")
-  published = scheme.parse("")
-  names = customers.parse("customer a\ncustomer b\ncustomer c", published)
-  vocabulary = Vocabulary(published, peers.parse("", Set()), names, store)
-  described = describe(previous, current, store, Scanner([]), vocabulary).utf8_lossy()
+  described = describe(previous, current, syntax.Store("vault"), Scanner([])).utf8_lossy()
 
   (old_lines, new_lines) = (previous.lines(), current.lines())
   var old_index = 0, new_index = 0, named = ""

@@ -79,7 +79,7 @@ spec fn is_on_disk(file: cli.File) -> Bool {
 spec fn is_what_was_asked_for(output: [u8]) -> Bool {
   any cli.read<Options>(_, _, _, _, _) returned options {
     if options.diff is some(file) {
-      any changes.describe(previous, current, _, _, _) returned changed {
+      any changes.describe(previous, current, _, _) returned changed {
         output == changed and was_read(file, previous) and is_the_policy(current)
       }
     } else {

@@ -10,7 +10,6 @@ import ./peers { Roster }
 import ./policy
 import ./scheme
 import ./syntax
-import ./vocabulary { Vocabulary }
 
 part command_terms
 
@@ -148,8 +147,7 @@ fn run(options: Options) fails Failure {
   var output = syntax.write(stanzas, store).into_bytes()
   proof syntax.text_keeps_promises(output, stanzas, store, published, roster, allowed)
   if options.diff is some(file) {
-    vocabulary = Vocabulary(published, roster, allowed, store)
-    output = changes.describe(read(:previous, file.path()), output, store, scanner, vocabulary)
+    output = changes.describe(read(:previous, file.path()), output, store, scanner)
   }
 
   // The stanzas are made without looking at a password, but one may have been used as a name too.

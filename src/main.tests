@@ -450,6 +450,7 @@ test "the diff withholds a current or retired password in the previous output" w
   edited = each(
     "password retired-secret",
     "auth-ref retired-secret",
+    "auth-ref peers.txt#retired-secret",
     "retired-secret",
     "auth-ref peers.txt#ams-1 # retired-secret",
     "from acme tag 64500:2 discard retired-secret",
@@ -466,47 +467,85 @@ test "the diff withholds a current or retired password in the previous output" w
   })
 }
 
-test "the diff withholds a retired password that stands for a name or a number" with scenarios {
+test "the diff withholds each edited line whole, and shows the rest" with scenarios {
+  references =
+    "auth-ref peers.txt#OldSecret-77\n  auth-ref peers.txt#sin-1\n  password OldSecret-77"
+  previous = example_policy
+    .replace("auth-ref peers.txt#ams-1", references)
+    .replace("no-announce\n", "no-announce\n    from {example_password} tag 64500:2 prepend 2\n")
+  with_example(() => {
+    expect diff_against(previous).stdout == """
+      --- previous
+      +++ new
+      @@ -3,13 +3,10 @@ peer ams-1 \{
+         as 64510
+         region europe
+         hold-time 90
+      -(line 6 withheld)
+      -(line 7 withheld)
+      -(line 8 withheld)
+      +  auth-ref peers.txt#ams-1
+         export first-match \{
+           from acme tag 64500:666 discard
+           from acme tag 64500:110 no-announce
+      -(line 12 withheld)
+           from acme tag 64500:2 prepend 2
+           from globex tag 64500:2 prepend 2
+           otherwise announce
+
+      """
+  })
+}
+
+test "the diff shows a retired password that passes for a name or a number" with scenarios {
   (original, edited, shown) = each(
-    ("auth-ref peers.txt#ams-1", "auth-ref peers.txt#OldSecret-77", "  auth-ref (withheld)"),
-    ("peer ams-1", "peer OldSecret-77", "peer (withheld) \{"),
-    ("region europe", "region OldSecret-77", "  region (withheld)"),
-    ("from acme", "from OldSecret-77", "    from (withheld) tag 64500:666 discard"),
-    ("as 64510", "as 7777", "  as (withheld)"),
-    ("hold-time 90", "hold-time 7777", "  hold-time (withheld)"),
-    ("max-prefixes 5000", "max-prefixes 7777", "  max-prefixes (withheld)"),
-    ("prepend 3", "prepend 7777", "    from globex tag 64500:13 prepend (withheld)"),
+    ("peer ams-1", "peer OldSecret-77", "peer OldSecret-77 \{"),
+    ("region europe", "region OldSecret-77", "  region OldSecret-77"),
+    ("from acme", "from OldSecret-77", "    from OldSecret-77 tag 64500:666 discard"),
+    ("as 64510", "as 7777", "  as 7777"),
+    ("hold-time 90", "hold-time 7777", "  hold-time 7777"),
+    ("max-prefixes 5000", "max-prefixes 7777", "  max-prefixes 7777"),
+    ("prepend 3", "prepend 7777", "    from globex tag 64500:13 prepend 7777"),
   )
   with_example(() => {
     ran = diff_against(example_policy.replace(original, edited))
     expect ran.exit_code == 0 and ran.stdout.contains("\n-{shown}\n")
-    expect not ran.stdout.contains("OldSecret") and not ran.stdout.contains("7777")
   })
 }
 
-test "a retired password is withheld wherever it's typed in the previous output" with scenarios {
-  secret = each("OldSecret-77", "80417733")
+const example_names: List<Text> = ["ams-1", "sin-1", "europe", "asia", "acme", "globex"]
+
+test "a retired password is withheld wherever else it's typed in the previous output"
+    with scenarios {
+  secret = each("OldSecret-77", "80417733", "Old$ecret!")
   with_example(() => {
     for word in Set.of(example_policy.words().list()) {
       for typed in [copy secret, "{word}{secret}", "{secret}{word}", "{word} {secret}"] {
-        ran = diff_against(example_policy.replace(word, typed))
-        expect ran.exit_code == 0 and ran.stdout != "" and not ran.stdout.contains(secret)
+        is_name = example_names.has(word) and input.is_name(typed)
+        is_number = word.to_u64() is not none and typed.to_u64() is not none
+        previous = example_policy.lines().map(line => {
+          line.split(' ').map(old_word => if old_word == word { typed } else { old_word }).join(" ")
+        })
+
+        ran = diff_against(previous.join("\n"))
+        expect ran.exit_code == 0 and ran.stdout != ""
+        expect ran.stdout.contains(secret) == (is_name or is_number)
       }
     }
   })
 }
 
-test "the diff still shows a removed peer's address, and an old hold time" with scenarios {
+test "the diff shows a removed peer's address, and an old hold time" with scenarios {
   with_example(() => {
     write_file("peers.txt", example_peers.cut_text("peer sin-1").0.replace("90", "180"))
     shown = diff_against(example_policy).stdout
     expect shown.contains("\n-  hold-time 90\n+  hold-time 180\n")
     expect shown.contains("""
-      -peer (withheld) \{
+      -peer sin-1 \{
       -  address 2001:db8::1
-      -  as (withheld)
+      -  as 64511
       -  region asia
-      -  max-prefixes (withheld)
+      -  max-prefixes 5000
       -  export first-match \{
       -    from acme tag 64500:666 discard
       -    from globex tag 64500:13 prepend 3

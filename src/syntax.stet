@@ -2,35 +2,14 @@
 import addr
 import system
 import ./customers { Customers }
-import ./input
+import ./input { Name }
 import ./peers { Peer, Roster }
 import ./policy { Rule, Stanza }
 import ./scheme { Action, Scheme }
 import ./tag { Tag }
 import ./word_lists { indent_is_skipped, is_word, one_word, words_join }
 
-part router, proofs/router, proofs/syntax
-
-pub const keywords: List<Text> = [
-  "peer",
-  "address",
-  "as",
-  "region",
-  "hold-time",
-  "max-prefixes",
-  "auth-ref",
-  "export",
-  "first-match",
-  "from",
-  "tag",
-  "discard",
-  "no-announce",
-  "prepend",
-  "otherwise",
-  "announce",
-  "\{",
-  "}",
-]
+part line_forms, router, proofs/router, proofs/syntax
 
 const kept_in_reference =
   ascii_set_where(byte => byte.is_letter() or byte.is_digit() or "-._~/:@".has(byte))
@@ -104,17 +83,30 @@ fn action_words(action: Action) -> Text {
   }
 }
 
-// Says whether the line has one of the forms that `write` gives. A reference to another store
-// doesn't count, since it can't be told from a password.
-pub fn is_output_line(line: [u8], store: Store) -> Bool {
-  words = line.words().list()
+// Returns the name in a `peer NAME {` line, or none for any other line.
+pub fn heading_name(words: [[u8]]) -> Name? {
+  claim (result is not none) == opens_stanza(words)
+  claim if result is some(name) { name == words[1] }
+
+  ["peer", word, "\{"] = words else return none
+  input.parse_name(word)
+}
+
+// Says whether these words have one of the forms that `write` gives a line of this peer's stanza.
+// Any reference but the peer's own can't be told from a password, so it doesn't count.
+pub fn is_output_line(words: [[u8]], store: Store, peer_name: Name?) -> Bool {
+  claim result
+    == (has_output_form(words) and match words {
+      ["auth-ref", value] => peer_name is some(name) and is_reference(value, store, name)
+      else => true
+    })
+
   match words {
     [] | ["}"] | ["export", "first-match", "\{"] | ["otherwise", "announce"] => true
     ["peer", name, "\{"] | ["region", name] => input.is_name(name)
     ["address", address] => addr.parse(address) is not none
     ["as" | "hold-time" | "max-prefixes", number] => is_number(number)
-    ["auth-ref", reference] =>
-      reference.strip_prefix(store.prefix) is some(name) and input.is_name(name)
+    ["auth-ref", reference] => peer_name is some(name) and reference == store.reference(name)
     ["from", customer, "tag", text, ..] =>
       input.is_name(customer) and tag.parse(text) is not none and is_action(words[4..])
     else => false

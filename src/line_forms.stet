@@ -1,0 +1,48 @@
+// Which lines of a previous output pass for the program's own. None of this is run.
+part of syntax
+
+// A name or a number needn't be one that the inputs have, or that they'd be allowed today.
+pub spec fn has_output_form(row: Row) -> Bool {
+  match row {
+    [] | ["}"] | ["export", "first-match", "\{"] | ["otherwise", "announce"] => true
+    ["peer", ..] => opens_stanza(row)
+    ["address", address] => addr.parse_spec(address) is not none
+    ["region", name] => passes_for_name(name)
+    ["as" | "hold-time" | "max-prefixes", number] => passes_for_number(number)
+    ["auth-ref", _] => true
+    ["from", customer, "tag", word, "discard" | "no-announce"] =>
+      passes_for_name(customer) and passes_for_tag(word)
+    ["from", customer, "tag", word, "prepend", times] =>
+      passes_for_name(customer) and passes_for_tag(word) and passes_for_number(times)
+    else => false
+  }
+}
+
+pub spec fn opens_stanza(row: Row) -> Bool { row is ["peer", name, "\{"] and passes_for_name(name) }
+
+spec fn passes_for_name(word: [u8]) -> Bool {
+  word.size > 0
+    and every byte in word { byte is 'a'..='z' | 'A'..='Z' | '0'..='9' | '-' | '_' | '.' }
+}
+
+spec fn passes_for_number(word: [u8]) -> Bool { word.parse_digits(10) is not none }
+
+spec fn passes_for_tag(word: [u8]) -> Bool {
+  any colon in 0..word.size { tag.is_tag_joined_at(word, colon) }
+}
+
+spec fn is_reference(value: [u8], store: Store, peer_name: [u8]) -> Bool {
+  value == store.prefix.bytes + peer_name
+}
+
+// It's an `auth-ref` line, and its value isn't the reference for the nearest peer above it.
+pub spec fn is_stray_reference(row: Row, above: [List<u8>], store: Store) -> Bool {
+  row is ["auth-ref", value]
+    and not (nearest_peer(above) is some(name) and is_reference(value, store, name))
+}
+
+// The name in the last `peer NAME {` line of these.
+pub spec fn nearest_peer(lines: [List<u8>]) -> List<u8>? {
+  row = (try lines.last()).word_list()
+  if opens_stanza(row) { row[1] } else { nearest_peer(lines[..lines.size - 1]) }
+}
