@@ -111,8 +111,9 @@ The proofs are about runs that don't panic, and take Stet's libraries as correct
   That goes for `--help` too, which reads no file.
 - A save goes to `--out`, and only after the system has said that it isn't one of the inputs.
 - Before the previous output is compared with the policy, just the lines that are listed above are
-  withheld, and the others are kept whole. The diff is made from that comparison alone. Turning the
-  comparison into hunks under the right peers' names is only tested.
+  withheld, going by the policy's store and every peer's password. The others are kept whole. The
+  diff is made from that comparison alone. Turning the comparison into hunks under the right peers'
+  names is only tested.
 
 **Proved: errors.** Each is fixed words, with at most the number of a line, and nothing else is
 written to standard error. The exception is a mistake in the options, which the cli library words

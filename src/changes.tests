@@ -19,6 +19,41 @@ test "apart from its headers, it's the library's unified diff" (
     == concat([header, diff.unified(previous, current, 3)])
 }
 
+// Each line says whether it's shown, whose stanza it opens, and whose reference it is.
+table OldLine         | text: Str                          | is_shown: Bool | opens: Str? | refers_to: Str? {
+  peer_a              | "peer a \{"                        | true           | "a"         | none
+  peer_b              | "\tpeer  b \{ "                    | true           | "b"         | none
+  peer_with_password  | "peer tulip \{"                    | false          | "tulip"     | none
+  peer_without_brace  | "peer a"                           | false          | none        | none
+  peer_without_name   | "peer a! \{"                       | false          | none        | none
+  reference_a         | "  auth-ref vault#a"               | true           | none        | "a"
+  reference_b         | "auth-ref\tvault#b"                | true           | none        | "b"
+  longer_reference    | "  auth-ref vault#ab"              | false          | none        | none
+  bare_reference      | "  auth-ref vault#"                | false          | none        | none
+  other_store         | "  auth-ref safe#a"                | false          | none        | none
+  commented_reference | "  auth-ref vault#a # rose"        | false          | none        | none
+  rule                | "    from c tag 1:2 prepend 64500" | true           | none        | none
+  rule_with_password  | "    from tulips tag 1:2 discard"  | false          | none        | none
+  end                 | "}"                                | true           | none        | none
+}
+
+test "a reference is only shown under its own peer, whatever else is above it" (
+  lines: List<OldLine>,
+) {
+  var expected = List<Text>(), nearest: Str? = none
+  for index, line in lines {
+    nearest = line.opens else nearest
+    is_shown = line.is_shown and (line.refers_to is none or line.refers_to == nearest)
+    expected.push(if is_shown { "-{line.text}" } else { "-(line {index + 1} withheld)" })
+  }
+
+  previous = lines.map(line => "{line.text}\n").join("")
+  secret = password.Password(1, "tulip")
+  described = describe(previous, "", syntax.Store("vault"), Scanner([secret])).utf8_lossy()
+  expect described.lines().last_items(lines.size).join("\n") == expected.join("\n")
+  expect not described.contains("tulip")
+}
+
 type PeerName = a | b | c
 data Outline { name: PeerName, has_first_rule: Bool, has_last_rule: Bool }
 

@@ -7,6 +7,14 @@ spec fn is_free_of_passwords(output: [u8], roster: Roster) -> Bool {
   }
 }
 
+spec fn looks_for_all_passwords(scanner: Scanner, roster: Roster) -> Bool {
+  every peer in roster.peers {
+    if peer.password is some(secret) {
+      any listed in scanner.passwords { identical(listed, secret) }
+    }
+  }
+}
+
 spec fn hides_peers_file(output: [u8]) -> Bool {
   any cli.read<Options>(_, _, _, _, _) returned options {
     any input.lines(file) returned lines {

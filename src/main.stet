@@ -45,6 +45,15 @@ claim before policy.compile(_, roster, customers) {
 // References name a place where the passwords can be looked up.
 claim before syntax.Store.new(place) { keeps_passwords(place) }
 
+// A diff judges the previous output by the policy's own store, and by every peer's password.
+claim before changes.describe(_, _, store, _) {
+  syntax.Store.new.calls.size == 1 and any syntax.Store.new(_) returned made { made == store }
+}
+
+claim before changes.describe(_, _, _, scanner) {
+  any peers.parse(_, _) returned roster { looks_for_all_passwords(scanner, roster) }
+}
+
 // A save goes to the file that --out names, and only once that's known not to be an input.
 claim before io.save(path, _, _) { is_safe_destination(path) }
 
