@@ -114,6 +114,8 @@ The proofs are about runs that don't panic, and take Stet's libraries as correct
   withheld, going by the policy's store and every peer's password. The others are kept whole. The
   diff is made from that comparison alone. Turning the comparison into hunks under the right peers'
   names is only tested.
+- If this program wrote the previous output with the same store, a line is only withheld if it
+  contains a current password.
 
 **Proved: errors.** Each is fixed words, with at most the number of a line, and nothing else is
 written to standard error. The exception is a mistake in the options, which the cli library words
@@ -131,8 +133,7 @@ saved without passing it. It doesn't know other encodings, such as base64 in `--
   reports.
 - That valid files lead to an output, and how a reference spells its store.
 - That a regular file needs `--store` too if it's given as /dev/stdin or /dev/fd/N.
-- That a diff from the program's own output withholds nothing, and that applying it gives the new
-  policy.
+- That a diff shows every change, so that applying it gives the new policy.
 - That the cli library's messages repeat no password.
 - That `--out` saves all or nothing, even if the disk or the power fails, or two runs overlap.
 - That a damaged file causes no panic.

@@ -2,6 +2,7 @@
 import diff { Row }
 import ./input { Name }
 import ./password { Scanner }
+import ./policy { Stanza }
 import ./syntax
 
 const context_lines = 3
@@ -9,8 +10,8 @@ const context_lines = 3
 // Returns a unified diff, which is empty if nothing has changed.
 pub fn describe(previous: [u8], current: [u8], store: syntax.Store, scanner: Scanner) -> List<u8> {
   // What's compared with the policy is the previous output, with just the right lines withheld.
-  claim before diff.lines(compared, policy, _, _) {
-    compared == redacted(previous.line_list(), store, scanner) and policy == current
+  claim before diff.lines(compared, wanted, _, _) {
+    compared == redacted(previous.line_list(), store, scanner) and wanted == current
   }
 
   // The diff is made from that comparison alone, so nothing else of the previous output is in it.
@@ -76,7 +77,7 @@ fn without_secrets(previous: [u8], store: syntax.Store, scanner: Scanner) -> Lis
   var harmless_rules = Set<List<u8>>()
   for index, line in previous.lines() {
     invariant shown == redacted(lines[..index], store, scanner)
-    invariant peer_name == syntax.nearest_peer(lines[..index])
+    invariant peer_name == syntax.nearest_peer(syntax.rows_in(lines[..index]))
     invariant every rule in harmless_rules {
       rule.word_list() is ["from", ..] and not is_withheld(rule, [], store, scanner)
     }
@@ -112,6 +113,25 @@ spec fn redacted(lines: [List<u8>], store: syntax.Store, scanner: Scanner) -> Li
 
 spec fn is_withheld(line: [u8], above: [List<u8>], store: syntax.Store, scanner: Scanner) -> Bool {
   (any password in scanner.passwords { password.is_in(line) })
-    or not syntax.has_output_form(line.word_list())
-    or syntax.is_stray_reference(line.word_list(), above, store)
+    or not syntax.passes(line.word_list(), syntax.rows_in(above), store)
+}
+
+// A reviewer sees every line of a policy that this program wrote with the same store, whatever its
+// inputs were, unless that line has a current password.
+pub proof fn own_output_is_shown(
+  previous: [u8],
+  stanzas: [Stanza],
+  store: syntax.Store,
+  scanner: Scanner,
+) {
+  require syntax.spells(previous, stanzas, store)
+
+  spec lines = previous.line_list()
+  claim every i in 0..lines.size {
+    if is_withheld(lines[i], lines[..i], store, scanner) {
+      any password in scanner.passwords { password.is_in(lines[i]) }
+    }
+  }
+
+  syntax.policy_passes(previous, stanzas, store)
 }

@@ -35,14 +35,18 @@ spec fn is_reference(value: [u8], store: Store, peer_name: [u8]) -> Bool {
   value == store.prefix.bytes + peer_name
 }
 
-// It's an `auth-ref` line, and its value isn't the reference for the nearest peer above it.
-pub spec fn is_stray_reference(row: Row, above: [List<u8>], store: Store) -> Bool {
-  row is ["auth-ref", value]
-    and not (nearest_peer(above) is some(name) and is_reference(value, store, name))
+// The line has one of the forms, and a reference is the one for the nearest peer above it.
+pub spec fn passes(row: Row, above: [Row], store: Store) -> Bool {
+  has_output_form(row)
+    and if row is ["auth-ref", value] {
+      nearest_peer(above) is some(name) and is_reference(value, store, name)
+    }
 }
 
 // The name in the last `peer NAME {` line of these.
-pub spec fn nearest_peer(lines: [List<u8>]) -> List<u8>? {
-  row = (try lines.last()).word_list()
-  if opens_stanza(row) { row[1] } else { nearest_peer(lines[..lines.size - 1]) }
+pub spec fn nearest_peer(rows: [Row]) -> List<u8>? {
+  row = try rows.last()
+  if opens_stanza(row) { row[1] } else { nearest_peer(rows[..rows.size - 1]) }
 }
+
+pub spec fn rows_in(lines: [List<u8>]) -> List<Row> { lines.map(line => line.word_list()) }

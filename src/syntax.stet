@@ -9,7 +9,7 @@ import ./scheme { Action, Scheme }
 import ./tag { Tag }
 import ./word_lists { indent_is_skipped, is_word, one_word, words_join }
 
-part line_forms, router, proofs/router, proofs/syntax
+part line_forms, router, proofs/line_forms, proofs/router, proofs/syntax
 
 const kept_in_reference =
   ascii_set_where(byte => byte.is_letter() or byte.is_digit() or "-._~/:@".has(byte))
