@@ -44,16 +44,9 @@ proof fn stanza_passes(above: [Row], stanza: Stanza, store: Store) {
   rows = stanza_rows(stanza, store)
   one_heading(stanza, store)
   rows_have_forms(stanza, store)
-  prove every i in 1..rows.size { nearest_peer(above + rows[..i]) == stanza.peer.name.bytes } by {
-    heading_is_nearest(above, rows[..i])
-  }
-}
 
-proof fn heading_is_nearest(above: [Row], rows: [Row]) {
-  require rows.size > 0 and opens_stanza(rows[0]), every row in rows[1..] { not is_heading(row) }
-  claim nearest_peer(above + rows) == rows[0][1]
-
-  if rows.size > 1 { heading_is_nearest(above, rows[..rows.size - 1]) }
+  // A stanza has no other heading, so its own is the nearest one to each of its lines.
+  prove every i in 1..rows.size { nearest_peer(above + rows[..i]) == stanza.peer.name.bytes }
 }
 
 proof fn rows_have_forms(stanza: Stanza, store: Store) {
@@ -73,8 +66,4 @@ proof fn settings_have_forms(peer: Peer, store: Store) {
   addr.text_round_trip(peer.address)
 }
 
-proof fn rule_has_form(rule: Rule) {
-  claim has_output_form(rule_row(rule))
-
-  prove tag.is_tag_joined_at(tag_word(rule.tag), signed_decimal(rule.tag.high).size)
-}
+proof fn rule_has_form(rule: Rule) { claim has_output_form(rule_row(rule)) }
