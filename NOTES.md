@@ -22,7 +22,8 @@ There are none.
 - A password that's one of an error's fixed words, such as `password`, doesn't count as appearing in
   that error.
 - A password that's also ordinary text of the output, such as a peer's name or AS number, stops the
-  run until one of them is changed. A very short password can be refused by chance.
+  run until one of them is changed. A very short password can be refused by chance. So can one that
+  a diff's own marks would spell, such as `+peer`, since rule 1 outranks rule 7.
 - These are refused: a tag that's defined twice, a peer or customer that's listed twice, two peers
   with one address, a setting that's given twice, a region that the scheme doesn't list, a
   customer's tag that isn't in the scheme, and a peers file with no peers.
@@ -37,7 +38,7 @@ There are none.
 - A reference has the peers file's path as it was typed, or else `--store`, and then the peer's
   name. Anything but letters, digits and `-._~/:@` in that place is percent-encoded, byte by byte.
 - Peers with passwords need `--store` if their path isn't a regular file, or is typed as /dev/stdin,
-  or begins with /dev/fd/ or /proc/. A link to a regular file is taken to last.
+  or begins with /dev/fd/ or /proc/.
 - A password that's percent-encoded, once or several times, still counts as appearing, even with
   `+` for a space. So a `--store` or a peers file's path that has one in it stops the run. No other
   encoding counts.

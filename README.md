@@ -16,7 +16,8 @@ Build it with `stet build`, which writes tmp/main. Then:
     communities --store vault:bgp     # writes references such as vault:bgp#ams-1
 
 Without `--store`, a reference names the peers file. So `--store` is needed if peers with passwords
-come from a pipe or from standard input.
+come from a pipe or from standard input. A link to a regular file is taken to last, even one that
+goes through /dev/stdin, so give `--store` with such a link yourself.
 
 It exits with 0 on success, 1 if an input is refused, 2 for a wrong option or a file that can't be
 read, and 3 if the output can't be written. A refusal gives the file and the line's number.
@@ -87,10 +88,10 @@ The proofs are about runs that don't panic, and take Stet's libraries as correct
   tag's numbers.
 - The check of line endings refuses a file exactly when a line has a CR inside it, with the first
   such line. That each input goes through this check is only tested.
-- Apart from that, a scheme or a customers file is refused exactly when a line has a mistake, such
-  as a bad tag. Nothing is then printed or saved, the exit code is 1, and the error gives the number
-  of the first such line, or of a `regions` line that has a bad name. A run stops at the first file
-  that it can't read or refuses.
+- Apart from that, a line of the scheme or of the customers file is refused exactly when some line
+  has a mistake, such as a bad tag. Nothing is then printed or saved, the exit code is 1, and the
+  error gives the number of the first such line, or of a `regions` line that has a bad name. A run
+  stops at the first file that it can't read, or whose line it refuses.
 - Each tag has the meaning that's on its line, each customer has just the tags on its line, and
   there are no other tags or customers.
 - If the peers file is accepted, there's one peer for each `peer` line, with every setting and
@@ -123,8 +124,8 @@ before any file has been read. The fixed words aren't searched for passwords.
 
 **Checked on every run.** The policy or the diff is searched for passwords, and the run is refused
 if one is there. It's proved that the search covers every `password` line of the peers file, that it
-finds a password as it is or percent-encoded any number of times, and that nothing is printed or
-saved without passing it. It doesn't know other encodings, such as base64 in `--store`.
+finds a password as it is or percent-encoded any number of times, and that nothing but the help is
+printed or saved without passing it. It doesn't know other encodings, such as base64 in `--store`.
 
 **Only tested**
 - That a valid peers file is accepted, which of its lines a refusal names, and that a setting which
@@ -132,7 +133,8 @@ saved without passing it. It doesn't know other encodings, such as base64 in `--
 - Which words are valid names, that each count from 1 to 16 is accepted, and which problem an error
   reports.
 - That valid files lead to an output, and how a reference spells its store.
-- That a regular file needs `--store` too if it's given as /dev/stdin or /dev/fd/N.
+- That a regular file needs `--store` too if it's given as /dev/stdin or /dev/fd/N, and doesn't if
+  it's given by a link.
 - That a diff shows every change, so that applying it gives the new policy.
 - That the cli library's messages repeat no password.
 - That `--out` saves all or nothing, even if the disk or the power fails, or two runs overlap.

@@ -63,6 +63,11 @@ expect_text peers.txt tulip-Example-41
 expect_exit 0 "$PROGRAM" $others --peers link
 expect_text out 'auth-ref link#ams-1'
 
+# A link to a regular file is taken to last, even if it goes through /dev/stdin.
+ln -s /dev/stdin indirect
+expect_exit 0 "$PROGRAM" $others --peers indirect < peers.txt
+expect_text out 'auth-ref indirect#ams-1'
+
 echo '64500:65536 discard' >> scheme.txt
 expect_exit 1 "$PROGRAM" $inputs
 expect_text err 'line 8 of the scheme'
