@@ -20,21 +20,21 @@ test "apart from its headers, it's the library's unified diff" (
 }
 
 // Each line says whether it's shown, whose stanza it opens, and whose reference it is.
-table OldLine         | text: Str                          | is_shown: Bool | opens: Str? | refers_to: Str? {
-  peer_a              | "peer a \{"                        | true           | "a"         | none
-  peer_b              | "\tpeer  b \{ "                    | true           | "b"         | none
-  peer_with_password  | "peer tulip \{"                    | false          | "tulip"     | none
-  peer_without_brace  | "peer a"                           | false          | none        | none
-  peer_without_name   | "peer a! \{"                       | false          | none        | none
-  reference_a         | "  auth-ref vault#a"               | true           | none        | "a"
-  reference_b         | "auth-ref\tvault#b"                | true           | none        | "b"
-  longer_reference    | "  auth-ref vault#ab"              | false          | none        | none
-  bare_reference      | "  auth-ref vault#"                | false          | none        | none
-  other_store         | "  auth-ref safe#a"                | false          | none        | none
-  commented_reference | "  auth-ref vault#a # rose"        | false          | none        | none
-  rule                | "    from c tag 1:2 prepend 64500" | true           | none        | none
-  rule_with_password  | "    from tulips tag 1:2 discard"  | false          | none        | none
-  end                 | "}"                                | true           | none        | none
+table OldLine      | text: Str                          | shown: Bool | opens: Str? | owner: Str? {
+  peer_a           | "peer a \{"                        | true        | "a"         | none
+  peer_b           | "\tpeer  b \{ "                    | true        | "b"         | none
+  secret_peer      | "peer tulip \{"                    | false       | "tulip"     | none
+  no_brace         | "peer a"                           | false       | none        | none
+  no_name          | "peer a! \{"                       | false       | none        | none
+  reference_a      | "  auth-ref vault#a"               | true        | none        | "a"
+  reference_b      | "auth-ref\tvault#b"                | true        | none        | "b"
+  longer_reference | "  auth-ref vault#ab"              | false       | none        | none
+  bare_reference   | "  auth-ref vault#"                | false       | none        | none
+  other_store      | "  auth-ref safe#a"                | false       | none        | none
+  with_comment     | "  auth-ref vault#a # rose"        | false       | none        | none
+  rule             | "    from c tag 1:2 prepend 64500" | true        | none        | none
+  secret_rule      | "    from tulips tag 1:2 discard"  | false       | none        | none
+  end              | "}"                                | true        | none        | none
 }
 
 test "a reference is only shown under its own peer, whatever else is above it" (
@@ -43,7 +43,7 @@ test "a reference is only shown under its own peer, whatever else is above it" (
   var expected = List<Text>(), nearest: Str? = none
   for index, line in lines {
     nearest = line.opens else nearest
-    is_shown = line.is_shown and (line.refers_to is none or line.refers_to == nearest)
+    is_shown = line.shown and (line.owner is none or line.owner == nearest)
     expected.push(if is_shown { "-{line.text}" } else { "-(line {index + 1} withheld)" })
   }
 
