@@ -13,20 +13,30 @@ There are none.
 6. A run that fails leaves no partial policy in the output file, and no run overwrites an input.
 7. If the program wrote the previous output with the same store, and it contains no current
    password, the diff withholds nothing, and applying it gives exactly the new policy.
+8. Classes change only how the policy is written. At every peer, every route gets just the action
+   that it would get if each customer's allowed tags were all on its own line.
+9. When a customer with no tags of its own joins a class that already has a member, the policy
+   gains one `member` line and nothing else changes.
 
 ## Other rules that a user would notice
 - The team's syntax, for the inputs and the output, is the one that README.md defines.
 - Of two prepends the longer one wins, and they aren't added up.
 - A run stops at its first refusal. Errors name a file by its role, and never by its path. They give
   a line's number and never its text, since any line may hold a misplaced password.
+- The inputs go in this order: scheme, peers, classes, customers. All of them are read, and their
+  line endings checked, before any other mistake is looked for.
 - A password that's one of an error's fixed words, such as `password`, doesn't count as appearing in
   that error.
 - A password that's also ordinary text of the output, such as a peer's name or AS number, stops the
   run until one of them is changed. A very short password can be refused by chance. So can one that
   a diff's own marks would spell, such as `+peer`, since rule 1 outranks rule 7.
-- These are refused: a tag that's defined twice, a peer or customer that's listed twice, two peers
-  with one address, a setting that's given twice, a region that the scheme doesn't list, a
+- These are refused: a tag that's defined twice, a peer, class or customer that's listed twice, two
+  peers with one address, a setting that's given twice, a region that the scheme doesn't list, a
   customer's tag that isn't in the scheme, and a peers file with no peers.
+- A class's tag that isn't in the scheme is refused, even after `except` or if nobody is a member.
+- Any `@` word among a customer's tags that names no class is refused as a class that isn't defined,
+  even a bare `@`, and even without `--classes`.
+- A class may share a customer's name, which doesn't make that customer a member.
 - A customers file with no customers is refused straight after the check for no peers.
 - A count of prepends that isn't from 1 to 16 is refused, even if no customer has that tag.
 - A scope may name an AS that no peer has. The scheme may have no tags.
@@ -34,7 +44,10 @@ There are none.
 - Addresses are written in their standard form, and ::ffff:192.0.2.1 is 192.0.2.1.
 - A hold time is 0, or from 3 to 65535. An AS number or a prefix limit is from 1 to 4294967295.
 - White space at either end of a password isn't part of it.
-- Stanzas are in the order of the peers file. Equally strict rules go by customer, and then by tag.
+- Stanzas are in the order of the peers file. Among equally strict rules, classes come before
+  customers, and then they go by name and by tag. Blocks and members go by name, in byte order.
+- Two classes with the same tag each get their rule. A customer's own tag gets none if one of its
+  classes has that tag.
 - A reference has the peers file's path as it was typed, or else `--store`, and then the peer's
   name. Anything but letters, digits and `-._~/:@` in that place is percent-encoded, byte by byte.
 - Peers with passwords need `--store` if their path isn't a regular file, or is typed as /dev/stdin,
@@ -47,6 +60,8 @@ There are none.
   another store. It needs the previous output to exist, and can't be combined with `--out`.
 - A diff shows each old line whole or withholds it whole. An old `prepend 64500` is shown. A `peer`
   line says whose reference may follow even if it's withheld for a password, but not if it lacks a
-  valid name or its brace.
-- A hunk's header names the peer of its first change. If the removed lines there are one peer's and
-  the added lines another's, as after a rename or a reordering, it says `OLD -> NEW`.
+  valid name or its brace. A `class` line has no bearing on that.
+- `class NAME {`, `member NAME` and rules `from @NAME` are forms that a diff shows, with or without
+  `--classes`.
+- A hunk's header names the peer or class of its first change. If the removed lines there are one's
+  and the added lines another's, as after a rename or a reordering, it says `OLD -> NEW`.
