@@ -26,22 +26,22 @@ pub fn describe(previous: [u8], current: [u8], store: syntax.Store, scanner: Sca
 fn hunks_of(rows: [Row]) -> List<u8> {
   var output = List<u8>()
 
-  // A long stanza's first line is seldom in the context, so each hunk's header names its peer.
-  var old_peer: [u8] = [], new_peer: [u8] = [], hunk_heading: List<u8>? = none, hunk_start = 0
+  // A long stanza's or block's first line is seldom in the context, so each hunk's header has it.
+  var old_heading: [u8] = [], new_heading: [u8] = [], hunk_heading: List<u8>? = none, hunk_start = 0
   for index, row in rows {
     for line in row.text.lines() {
-      if not line.starts_with("peer ") { continue }
-      if row.kind is not :added { old_peer = line }
-      if row.kind is not :removed { new_peer = line }
+      if not is_heading(line) { continue }
+      if row.kind is not :added { old_heading = line }
+      if row.kind is not :removed { new_heading = line }
     }
 
     if row.kind is :added | :removed and hunk_heading is none {
-      hunk_heading = heading_for(row, old_peer, new_peer)
+      hunk_heading = heading_for(row, old_heading, new_heading)
     }
 
     if row.kind is :collapsed or index == rows.size - 1 {
-      if hunk_heading.take() is some(peer) {
-        write_hunk(edit output, rows[hunk_start..index + 1], peer)
+      if hunk_heading.take() is some(heading) {
+        write_hunk(edit output, rows[hunk_start..index + 1], heading)
       }
 
       hunk_start = index + 1
@@ -51,12 +51,14 @@ fn hunks_of(rows: [Row]) -> List<u8> {
   output
 }
 
-// A diff may line up one peer's old stanza with another's new one, and then both are named.
-fn heading_for(first_change: Row, old_peer: [u8], new_peer: [u8]) -> List<u8> {
-  if first_change.text.starts_with("peer ") { return first_change.text.trim() }
-  if old_peer.is_empty() or old_peer == new_peer { return new_peer }
-  if new_peer.is_empty() { return old_peer }
-  concat([old_peer, " -> ", new_peer])
+fn is_heading(line: [u8]) -> Bool { line.starts_with("peer ") or line.starts_with("class ") }
+
+// A diff may line up an old stanza or block with another's new one, and then both are named.
+fn heading_for(first_change: Row, old_heading: [u8], new_heading: [u8]) -> List<u8> {
+  if is_heading(first_change.text) { return first_change.text.trim() }
+  if old_heading.is_empty() or old_heading == new_heading { return new_heading }
+  if new_heading.is_empty() { return old_heading }
+  concat([old_heading, " -> ", new_heading])
 }
 
 fn write_hunk(edit output: List<u8>, rows: [Row], heading: [u8]) {

@@ -34,6 +34,19 @@ table OldLine      | text: Str                          | shown: Bool | opens: S
   with_comment     | "  auth-ref vault#a # rose"        | false       | none        | none
   rule             | "    from c tag 1:2 prepend 64500" | true        | none        | none
   secret_rule      | "    from tulips tag 1:2 discard"  | false       | none        | none
+  class_a          | "class a \{"                       | true        | none        | none
+  class_b          | " class\tb \{"                     | true        | none        | none
+  secret_class     | "class tulip \{"                   | false       | none        | none
+  bare_class       | "class a"                          | false       | none        | none
+  marked_class     | "class @a \{"                      | false       | none        | none
+  member           | "  member b"                       | true        | none        | none
+  secret_member    | "  member tulip"                   | false       | none        | none
+  two_members      | "  member b rose"                  | false       | none        | none
+  marked_member    | "  member @b"                      | false       | none        | none
+  class_rule       | "    from @c tag 1:2 discard"      | true        | none        | none
+  secret_holder    | "    from @tulip tag 1:2 discard"  | false       | none        | none
+  bare_mark        | "    from @ tag 1:2 discard"       | false       | none        | none
+  two_marks        | "    from @@c tag 1:2 discard"     | false       | none        | none
   end              | "}"                                | true        | none        | none
 }
 
@@ -55,16 +68,24 @@ test "a reference is only shown under its own peer, whatever else is above it" (
 }
 
 type PeerName = a | b | c
-data Outline { name: PeerName, has_first_rule: Bool, has_last_rule: Bool }
+data Outline { is_class: Bool, name: PeerName, has_first_entry: Bool, has_last_entry: Bool }
 
-// Enough lines lie between the two rules and the heading for each to get a hunk of its own.
+// An entry is a class's member or a peer's rule.
+// Enough lines lie between the two entries and the heading for each to get a hunk of its own.
 fn policy_of(outlines: [Outline]) -> Text {
   var text = ""
   for outline in outlines {
-    text.add("peer {outline.name.name} \{\n")
-    for rule in 0..18 {
-      if (rule != 8 or outline.has_first_rule) and (rule != 17 or outline.has_last_rule) {
-        text.add("    from a tag 1:{rule} discard\n")
+    keyword = if outline.is_class { "class" } else { "peer" }
+    text.add("{keyword} {outline.name.name} \{\n")
+    for entry in 0..18 {
+      if (entry != 8 or outline.has_first_entry) and (entry != 17 or outline.has_last_entry) {
+        text.add(
+          if outline.is_class {
+            "  member m{entry}\n"
+          } else {
+            "    from a tag 1:{entry} discard\n"
+          }
+        )
       }
     }
 
@@ -74,16 +95,16 @@ fn policy_of(outlines: [Outline]) -> Text {
   text
 }
 
-// The heading of the stanza that has the line at this index.
+// The heading of the stanza or block that has the line at this index.
 fn owner(lines: [Str], index: Int) -> Str {
-  lines[..index + 1].last_where(line => line.starts_with("peer ")) else panic("a heading is first")
+  lines[..index + 1].last_where(line => line.ends_with("\{")) else panic("a heading is first")
 }
 
 fn first_index(range: Str) -> Int {
   (range[1..].cut(',').0.to_int() else panic("a range begins with a number")) - 1
 }
 
-test "a changed rule's peer is named in its hunk, by the header or by a line above it" (
+test "a changed entry's peer or class is named in its hunk, by the header or by a line above it" (
   before: List<Outline>,
   after: List<Outline>,
 ) {
@@ -100,8 +121,8 @@ test "a changed rule's peer is named in its hunk, by the header or by a line abo
     }
 
     named.add(line)
-    if line.starts_with("-    from") { expect named.contains(owner(old_lines, old_index)) }
-    if line.starts_with("+    from") { expect named.contains(owner(new_lines, new_index)) }
+    if line.starts_with("-  ") { expect named.contains(owner(old_lines, old_index)) }
+    if line.starts_with("+  ") { expect named.contains(owner(new_lines, new_index)) }
     if line[0] is ' ' | '-' { old_index += 1 }
     if line[0] is ' ' | '+' { new_index += 1 }
   }

@@ -6,14 +6,15 @@ pub spec fn has_output_form(row: Row) -> Bool {
   match row {
     [] | ["}"] | ["export", "first-match", "\{"] | ["otherwise", "announce"] => true
     ["peer", ..] => opens_stanza(row)
+    ["class", name, "\{"] | ["member", name] => passes_for_name(name)
     ["address", address] => addr.parse_spec(address) is not none
     ["region", name] => passes_for_name(name)
     ["as" | "hold-time" | "max-prefixes", number] => passes_for_number(number)
     ["auth-ref", _] => true
-    ["from", customer, "tag", word, "discard" | "no-announce"] =>
-      passes_for_name(customer) and passes_for_tag(word)
-    ["from", customer, "tag", word, "prepend", times] =>
-      passes_for_name(customer) and passes_for_tag(word) and passes_for_number(times)
+    ["from", holder, "tag", word, "discard" | "no-announce"] =>
+      passes_for_holder(holder) and passes_for_tag(word)
+    ["from", holder, "tag", word, "prepend", times] =>
+      passes_for_holder(holder) and passes_for_tag(word) and passes_for_number(times)
     else => false
   }
 }
@@ -23,6 +24,11 @@ pub spec fn opens_stanza(row: Row) -> Bool { row is ["peer", name, "\{"] and pas
 spec fn passes_for_name(word: [u8]) -> Bool {
   word.size > 0
     and every byte in word { byte is 'a'..='z' | 'A'..='Z' | '0'..='9' | '-' | '_' | '.' }
+}
+
+// A rule is for a customer's NAME or a class's @NAME.
+spec fn passes_for_holder(word: [u8]) -> Bool {
+  passes_for_name(word) or (word is ['@', ..] and passes_for_name(word[1..]))
 }
 
 spec fn passes_for_number(word: [u8]) -> Bool { word.parse_digits(10) is not none }

@@ -497,6 +497,39 @@ test "the diff withholds each edited line whole, and shows the rest" with scenar
   })
 }
 
+test "the diff shows an old class, though there's no --classes" with scenarios {
+  block = "class legacy \{\n  member globex\n  member {example_password}\n  member old pass!\n}\n\n"
+  with_example(() => {
+    write_file("peers.txt", example_peers.split_text("\n\n")[0])
+    write_file("customers.txt", "customer acme 64500:2\n")
+    stanza = run_command(inputs).stdout
+      .replace("    from", "    from @legacy tag 64500:666 discard\n    from")
+    expect diff_against(block + stanza).stdout == """
+      --- previous
+      +++ new
+      @@ -1,9 +1,3 @@ class legacy \{
+      -class legacy \{
+      -  member globex
+      -(line 3 withheld)
+      -(line 4 withheld)
+      -}
+      -
+       peer ams-1 \{
+         address 192.0.2.1
+         as 64510
+      @@ -11,7 +5,6 @@ peer ams-1 \{
+         hold-time 90
+         auth-ref peers.txt#ams-1
+         export first-match \{
+      -    from @legacy tag 64500:666 discard
+           from acme tag 64500:2 prepend 2
+           otherwise announce
+         }
+
+      """
+  })
+}
+
 test "the diff shows a retired password that passes for a name or a number" with scenarios {
   (original, edited, shown) = each(
     ("peer ams-1", "peer OldSecret-77", "peer OldSecret-77 \{"),

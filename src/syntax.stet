@@ -92,7 +92,7 @@ pub fn heading_name(words: [[u8]]) -> Name? {
   input.parse_name(word)
 }
 
-// Says whether these words have one of the forms that `write` gives a line of this peer's stanza.
+// Says whether these words have one of the forms that `write` gives a line under this peer's name.
 // Any reference but the peer's own can't be told from a password, so it doesn't count.
 pub fn is_output_line(words: [[u8]], store: Store, peer_name: Name?) -> Bool {
   claim result
@@ -103,12 +103,13 @@ pub fn is_output_line(words: [[u8]], store: Store, peer_name: Name?) -> Bool {
 
   match words {
     [] | ["}"] | ["export", "first-match", "\{"] | ["otherwise", "announce"] => true
-    ["peer", name, "\{"] | ["region", name] => input.is_name(name)
+    ["peer" | "class", name, "\{"] | ["region" | "member", name] => input.is_name(name)
     ["address", address] => addr.parse(address) is not none
     ["as" | "hold-time" | "max-prefixes", number] => is_number(number)
     ["auth-ref", reference] => peer_name is some(name) and reference == store.reference(name)
-    ["from", customer, "tag", text, ..] =>
-      input.is_name(customer) and tag.parse(text) is not none and is_action(words[4..])
+    ["from", holder, "tag", text, ..] => input.is_name(holder.strip_prefix("@") else holder)
+      and tag.parse(text) is not none
+      and is_action(words[4..])
     else => false
   }
 }
