@@ -110,6 +110,7 @@ spec fn is_safe_destination(path: Path) -> Bool {
       and io.is_same_file(path, options.scheme.path()) returned false
       and io.is_same_file(path, options.peers.path()) returned false
       and io.is_same_file(path, options.customers.path()) returned false
+      and if options.classes is some(file) { io.is_same_file(path, file.path()) returned false }
   }
 }
 
@@ -143,6 +144,7 @@ spec fn was_given(role: Role, refusal: Refusal) -> Bool {
     :scheme => (any scheme.parse(_) failed given { given == refusal })
     :peers => (any peers.parse(_, _) failed given { given == refusal })
       or any Scanner.find(_, _) returned some(line) { line == refusal.line }
+    :classes => (any classes.parse(_, _) failed given { given == refusal })
     :customers => (any customers.parse(_, _) failed given { given == refusal })
     :previous => false
   }

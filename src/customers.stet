@@ -1,6 +1,6 @@
 // The tags that each customer is allowed to use.
 import ./input { Line, Name }
-import ./scheme { Scheme }
+import ./scheme { Scheme, is_published }
 import ./tag { Tag }
 
 pub data Customers { allowed: Map<Name, Set<Tag>> }
@@ -54,12 +54,7 @@ fn parse_tags(line: Line, words: [[u8]], published: Scheme) -> Set<Tag> {
   }
 
   var tags = Set<Tag>()
-  for word in words {
-    granted = tag.parse(word) else fail line.refusal(:bad_tag)
-    if not published.meanings.has(granted) { fail line.refusal(:unknown_tag) }
-    tags.add(granted)
-  }
-
+  for word in words { tags.add(published.parse_tag(line, word)) }
   tags
 }
 
@@ -67,17 +62,17 @@ fn parse_tags(line: Line, words: [[u8]], published: Scheme) -> Set<Tag> {
 pub spec fn is_read_from(allowed: Map<Name, Set<Tag>>, lines: [Line]) -> Bool {
   opaque
   (every line in lines {
-    any name, _ in allowed { name == name_on(line) }
+    any name, _ in allowed { name == line.name() }
   })
     and every name, tags in allowed {
-      any line in lines { name == name_on(line) and lists(line, tags) }
+      any line in lines { name == line.name() and lists(line, tags) }
     }
 }
 
 spec fn lists(line: Line, tags: Set<Tag>) -> Bool {
   opaque
   every granted: Tag {
-    tags.has(granted) == any word in tags_on(line) { tag.parse(word) == granted }
+    tags.has(granted) == any word in line.after_name() { tag.parse(word) == granted }
   }
 }
 
@@ -87,22 +82,11 @@ spec fn has_mistake(lines: [Line], index: Int, published: Scheme) -> Bool {
 
   line = lines[index]
   line.keyword() != "customer"
-    or input.parse_name(name_on(line)) is none
-    or (any earlier in 0..index { name_on(lines[earlier]) == name_on(line) })
-    or any word in tags_on(line) { not is_published(word, published) }
+    or input.parse_name(line.name()) is none
+    or (any earlier in 0..index { lines[earlier].name() == line.name() })
+    or any word in line.after_name() { not is_published(word, published) }
 }
 
 pub spec fn has_bad_tag(line: Line) -> Bool {
-  any word in tags_on(line) { tag.parse(word) is none }
-}
-
-spec fn is_published(word: [u8], published: Scheme) -> Bool {
-  tag.parse(word) is some(granted) and published.meanings.has(granted)
-}
-
-spec fn name_on(line: Line) -> [u8] { line.text.word_list().get(1) else [] }
-
-spec fn tags_on(line: Line) -> [[u8]] {
-  words = line.text.word_list()
-  words[min(2, words.size)..]
+  any word in line.after_name() { tag.parse(word) is none }
 }

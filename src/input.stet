@@ -23,6 +23,8 @@ pub table Problem   | message: LogLine {
   bad_prefix_limit  | "a prefix limit must be from 1 to 4294967295"
   empty_password    | "the password is empty"
   exposed_password  | "this password is also part of a name, a number or a word of the output"
+  expected_class    | "expected 'class NAME TAG...', 'class NAME all' or 'class NAME all except TAG...'"
+  repeated_class    | "a class with this name is already listed"
   expected_customer | "expected 'customer NAME TAG...'"
   repeated_customer | "a customer with this name is already listed"
   unknown_tag       | "a tag on this line isn't in the scheme"
@@ -111,6 +113,14 @@ pub spec fn Line.keyword(self) -> [u8] { @text.word_list().first() else [] }
 pub spec fn Line.arguments(self) -> [[u8]] {
   words = @text.word_list()
   words[min(1, words.size)..]
+}
+
+// The second word, which names a class or a customer.
+pub spec fn Line.name(self) -> [u8] { @text.word_list().get(1) else [] }
+
+pub spec fn Line.after_name(self) -> [[u8]] {
+  words = @text.word_list()
+  words[min(2, words.size)..]
 }
 
 pub fn Line.refusal(self, problem: Problem) -> Refusal { Refusal { line: @number, problem } }

@@ -1,8 +1,9 @@
-// The command: it reads the three input files, and prints or saves the policy, or prints a diff.
+// The command: it reads the input files, and prints or saves the policy, or prints a diff.
 import cli
 import io
 import system
 import ./changes
+import ./classes
 import ./customers
 import ./input { Refusal }
 import ./password { Scanner }
@@ -76,6 +77,7 @@ claim never uses Stdout except [io.write_stdout, cli.read, cli.report]
 data Options {
   scheme: cli.File,     // the published tags, and what each one asks for
   peers: cli.File,      // the peers, with their session settings and passwords
+  classes: cli.File?,   // named sets of tags that customers can share
   customers: cli.File,  // the tags that each customer is allowed
   store: Place?,        // where references say that the passwords are, if not in the peers file
   out: cli.File?,       // save the policy here, and print nothing
@@ -90,6 +92,7 @@ Options is cli.Cli { store as "--store PLACE" }
 table Role  | title: LogLine {
   scheme    | "the scheme"
   peers     | "the peers file"
+  classes   | "the classes file"
   customers | "the customers file"
   previous  | "the previous output"
 }
@@ -124,6 +127,10 @@ fn run(options: Options) fails Failure {
     fails :refused(:peers, passed) and passed == refusal
   }
 
+  claim every classes.parse(_, _) failed refusal {
+    fails :refused(:classes, passed) and passed == refusal
+  }
+
   claim every customers.parse(_, _) failed refusal {
     fails :refused(:customers, passed) and passed == refusal
   }
@@ -134,10 +141,12 @@ fn run(options: Options) fails Failure {
 
   scheme_file = read_input(:scheme, options.scheme.path())
   peers_file = read_input(:peers, options.peers.path())
+  classes_file = if options.classes is some(file) { read_input(:classes, file.path()) } else { [] }
   customers_file = read_input(:customers, options.customers.path())
 
   published = scheme.parse(scheme_file) catch e { fail Failure.refused(:scheme, e) }
   roster = peers.parse(peers_file, published.regions) catch e { fail Failure.refused(:peers, e) }
+  _ = classes.parse(classes_file, published) catch e { fail Failure.refused(:classes, e) }
   allowed = customers.parse(customers_file, published) catch e {
     fail Failure.refused(:customers, e)
   }
@@ -187,6 +196,10 @@ fn deliver(output: [u8], options: Options) {
   if io.is_same_file(out.path(), options.scheme.path()) { fail Failure.would_overwrite(:scheme) }
   if io.is_same_file(out.path(), options.customers.path()) {
     fail Failure.would_overwrite(:customers)
+  }
+
+  if options.classes is some(file) and io.is_same_file(out.path(), file.path()) {
+    fail Failure.would_overwrite(:classes)
   }
 
   io.save(out.path(), output)

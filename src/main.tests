@@ -6,16 +6,19 @@ import server/scenarios {
 
 const example_scheme: Str = embed "../example/scheme.txt"
 const example_peers: Str = embed "../example/peers.txt"
+const example_classes: Str = embed "../example/classes.txt"
 const example_customers: Str = embed "../example/customers.txt"
 const example_policy: Str = embed "../example/policy.conf"
 const example_password = "tulip-Example-41"
 
 const inputs = "--scheme scheme.txt --peers peers.txt --customers customers.txt"
+const with_classes = "{inputs} --classes classes.txt"
 
 fn with_example(scene: fn()) {
   files: List<(Str, [u8])> = [
     ("scheme.txt", example_scheme),
     ("peers.txt", example_peers),
+    ("classes.txt", example_classes),
     ("customers.txt", example_customers),
   ]
   scenarios.run(main, autostart: false, files: files, scene)
@@ -55,6 +58,43 @@ test "a refusal names the file and the line, and nothing is printed" with scenar
   with_example(() => {
     append(path, line)
     expect run_command(inputs) == failed(1, message)
+  })
+}
+
+test "classes that nobody is in leave no trace" with scenarios {
+  contents = each("", example_classes, "class acme all\r\n", "class {example_password} all")
+  with_example(() => {
+    write_file("classes.txt", contents)
+    expect run_command(with_classes) == CommandResult { stdout: example_policy }
+  })
+}
+
+test "the classes are checked after the peers and before the customers" with scenarios {
+  with_example(() => {
+    write_file("classes.txt", "class standard 64500:2\n\nclass unused all except 64500:667\n")
+    write_file("customers.txt", "customer acme @gold\n")
+    expect run_command(with_classes)
+      == failed(1, "line 3 of the classes file: a tag on this line isn't in the scheme")
+
+    append("peers.txt", "as 64512")
+    expect run_command(with_classes)
+      == failed(1, "line 13 of the peers file: the peer already has this setting")
+  })
+}
+
+test "the classes are read after the peers and before the customers" with scenarios {
+  with_example(() => {
+    expect run_command("--scheme scheme.txt --peers peers.txt --classes no --customers no")
+      == failed(2, "can't read the classes file: no such file or folder")
+    expect run_command("--scheme scheme.txt --peers no --classes no --customers no")
+      == failed(2, "can't read the peers file: no such file or folder")
+  })
+}
+
+test "a lone CR in the classes file is refused" with scenarios {
+  with_example(() => {
+    append("classes.txt", "# new\rclass trial")
+    expect run_command(with_classes) == failed(1, "line 4 of the classes file: {lone_return}")
   })
 }
 
@@ -263,6 +303,8 @@ test "a password is never repeated from the wrong file or the command line" with
     "--scheme peers.txt --peers peers.txt --customers customers.txt",
     "--scheme scheme.txt --peers peers.txt --customers peers.txt",
     "--scheme {example_password} --peers peers.txt --customers customers.txt",
+    "{inputs} --classes peers.txt",
+    "{inputs} --classes {example_password}",
     "{inputs} --store {example_password}",
     "{inputs} --password={example_password}",
     "{inputs} {example_password}",
@@ -301,6 +343,14 @@ test "--out can't overwrite an input" with scenarios {
     before = read_file(path)
     expect run_command("{inputs} --out ./{path}") == failed(2, "--out would overwrite the {title}")
     expect read_file(path) == before
+  })
+}
+
+test "--out can't overwrite the classes file" with scenarios {
+  with_example(() => {
+    expect run_command("{with_classes} --out ./classes.txt")
+      == failed(2, "--out would overwrite the classes file")
+    expect read_file("classes.txt") == example_classes
   })
 }
 

@@ -114,6 +114,17 @@ fn parse_scope(line: Line, words: [[u8]]) -> Scope {
   }
 }
 
+// Reads a tag that a line of another file gives to a class or a customer.
+pub fn Scheme.parse_tag(self, line: Line, word: [u8]) -> Tag {
+  granted = tag.parse(word) else fail line.refusal(:bad_tag)
+  if not @meanings.has(granted) { fail line.refusal(:unknown_tag) }
+  granted
+}
+
+pub spec fn is_published(word: [u8], published: Scheme) -> Bool {
+  tag.parse(word) is some(granted) and published.meanings.has(granted)
+}
+
 // The tags are those that the lines define, and each has the meaning that's written after it.
 pub spec fn is_read_from(meanings: Map<Tag, Meaning>, lines: [Line]) -> Bool {
   opaque
