@@ -2,7 +2,7 @@
 import diff { Row }
 import ./input { Name }
 import ./password { Scanner }
-import ./policy { Stanza }
+import ./policy { Policy }
 import ./syntax
 
 const context_lines = 3
@@ -122,11 +122,11 @@ spec fn is_withheld(line: [u8], above: [List<u8>], store: syntax.Store, scanner:
 // inputs were, unless that line has a current password.
 pub proof fn own_output_is_shown(
   previous: [u8],
-  stanzas: [Stanza],
+  compiled: Policy,
   store: syntax.Store,
   scanner: Scanner,
 ) {
-  require syntax.spells(previous, stanzas, store)
+  require syntax.spells(previous, compiled, store)
 
   spec lines = previous.line_list()
   claim every i in 0..lines.size {
@@ -135,5 +135,5 @@ pub proof fn own_output_is_shown(
     }
   }
 
-  syntax.policy_passes(previous, stanzas, store)
+  syntax.policy_passes(previous, compiled, store)
 }

@@ -39,24 +39,38 @@ proof fn no_password_is_overlooked(output: [u8], roster: Roster, lines: [input.L
   claim hides_password_lines(output, lines)
 }
 
-// The text is the policy for the three files that the command line names.
+// The text is the policy for the files that the command line names.
 spec fn is_the_policy(text: [u8]) -> Bool {
   any cli.read<Options>(_, _, _, _, _) returned options {
     any scheme.parse(scheme_file) returned published {
       any peers.parse(peers_file, _) returned roster {
-        any customers.parse(customers_file, _) returned allowed {
+        any customers.parse(customers_file, _, defined) returned allowed {
           was_read(options.scheme, scheme_file)
             and was_read(options.peers, peers_file)
+            and are_the_classes(defined, options, published)
             and was_read(options.customers, customers_file)
             and syntax.has_stanza_for_each(text, roster)
             and syntax.routes_strictly(text, published, roster, allowed)
-            and any policy.compile(_, compiled, _) returned stanzas {
-              identical(compiled, roster)
-                and any syntax.Store.new(_) returned store { syntax.spells(text, stanzas, store) }
+            and any policy.compile(_, given, _) returned compiled {
+              identical(given, roster)
+                and any syntax.Store.new(_) returned store { syntax.spells(text, compiled, store) }
             }
         }
       }
     }
+  }
+}
+
+// The classes are those of the file that --classes names. Without that option there are none.
+spec fn are_the_classes(
+  defined: classes.Classes,
+  options: Options,
+  published: scheme.Scheme,
+) -> Bool {
+  any classes.parse(contents, given) returned parsed {
+    identical(parsed, defined)
+      and identical(given, published)
+      and if options.classes is some(file) { was_read(file, contents) } else { contents.size == 0 }
   }
 }
 
@@ -145,7 +159,7 @@ spec fn was_given(role: Role, refusal: Refusal) -> Bool {
     :peers => (any peers.parse(_, _) failed given { given == refusal })
       or any Scanner.find(_, _) returned some(line) { line == refusal.line }
     :classes => (any classes.parse(_, _) failed given { given == refusal })
-    :customers => (any customers.parse(_, _) failed given { given == refusal })
+    :customers => (any customers.parse(_, _, _) failed given { given == refusal })
     :previous => false
   }
 }

@@ -1,32 +1,38 @@
-// The tags that each customer is allowed to use.
+// The tags that each customer is allowed to use, by its own line or through its classes.
+import ./classes { Classes }
 import ./input { Line, Name }
 import ./scheme { Scheme, is_published }
 import ./tag { Tag }
 
-pub data Customers { allowed: Map<Name, Set<Tag>> }
+// What one customer's line has. `tags` doesn't include those of its classes.
+pub data Allowance { tags: Set<Tag>, classes: Set<Name> }
 
-pub fn parse(file: [u8], published: Scheme) -> Customers {
+pub data Customers { allowed: Map<Name, Allowance>, classes: read Classes }
+
+pub fn parse(file: [u8], published: Scheme, defined: Classes) -> Customers {
   spec listed = input.lines(file)
 
   // A file is refused exactly when a line has a mistake, and then with the first such line.
   claim if succeeds {
-    every i in 0..listed.size { not has_mistake(listed, i, published) }
+    every i in 0..listed.size { not has_mistake(listed, i, published, defined) }
   }
 
   claim if fails refusal {
     any i in 0..listed.size {
       refusal.line == listed[i].number
-        and has_mistake(listed, i, published)
-        and (every j in 0..i { not has_mistake(listed, j, published) })
+        and has_mistake(listed, i, published, defined)
+        and (every j in 0..i { not has_mistake(listed, j, published, defined) })
         and (refusal.problem is not :bad_tag or has_bad_tag(listed[i]))
     }
   }
 
-  claim if succeeds { is_read_from(result.allowed, listed) }
+  claim if succeeds {
+    is_read_from(result.allowed, listed) and identical(result.classes, defined)
+  }
 
-  var allowed = Map<Name, Set<Tag>>()
+  var allowed = Map<Name, Allowance>()
   for index, line in input.lines(file) {
-    invariant every i in 0..index { not has_mistake(listed, i, published) }
+    invariant every i in 0..index { not has_mistake(listed, i, published, defined) }
     invariant is_read_from(allowed, listed[..index])
 
     words = line.words()
@@ -34,59 +40,76 @@ pub fn parse(file: [u8], published: Scheme) -> Customers {
     name = input.parse_name(word) else fail line.refusal(:bad_name)
     if allowed.has(name) { fail line.refusal(:repeated_customer) }
 
-    allowed[name] = parse_tags(line, words[2..], published)
+    allowed[name] = parse_allowance(line, words[2..], published, defined)
   }
 
-  Customers { allowed }
+  Customers { allowed, classes: defined }
 }
 
-fn parse_tags(line: Line, words: [[u8]], published: Scheme) -> Set<Tag> {
-  claim fails == any word in words { not is_published(word, published) }
+fn parse_allowance(line: Line, words: [[u8]], published: Scheme, defined: Classes) -> Allowance {
+  claim fails == any word in words { not is_known(word, published, defined) }
   claim if fails refusal {
     refusal.line == line.number
-      and (refusal.problem is not :bad_tag or any word in words { tag.parse(word) is none })
+      and (refusal.problem is not :bad_tag or any word in words { is_bad_tag(word) })
   }
 
-  claim if succeeds {
-    every granted: Tag {
-      result.has(granted) == any word in words { tag.parse(word) == granted }
+  claim if succeeds { lists(words, result) }
+
+  var tags = Set<Tag>(), joined = Set<Name>()
+  for word in words {
+    if word.strip_prefix("@") is some(rest) {
+      class = input.parse_name(rest) else fail line.refusal(:unknown_class)
+      if not defined.tags.has(class) { fail line.refusal(:unknown_class) }
+      joined.add(class)
+    } else {
+      tags.add(published.parse_tag(line, word))
     }
   }
 
-  var tags = Set<Tag>()
-  for word in words { tags.add(published.parse_tag(line, word)) }
-  tags
+  Allowance { tags, classes: joined }
 }
 
-// The customers are those that the lines name, and each has just the tags on its own line.
-pub spec fn is_read_from(allowed: Map<Name, Set<Tag>>, lines: [Line]) -> Bool {
+// The customers are those that the lines name, and each has just the tags and classes on its line.
+pub spec fn is_read_from(allowed: Map<Name, Allowance>, lines: [Line]) -> Bool {
   opaque
   (every line in lines {
     any name, _ in allowed { name == line.name() }
   })
-    and every name, tags in allowed {
-      any line in lines { name == line.name() and lists(line, tags) }
+    and every name, allowance in allowed {
+      any line in lines { name == line.name() and lists(line.after_name(), allowance) }
     }
 }
 
-spec fn lists(line: Line, tags: Set<Tag>) -> Bool {
+spec fn lists(words: [[u8]], allowance: Allowance) -> Bool {
   opaque
-  every granted: Tag {
-    tags.has(granted) == any word in line.after_name() { tag.parse(word) == granted }
-  }
+  (every granted: Tag {
+    allowance.tags.has(granted) == any word in words { tag.parse(word) == granted }
+  })
+    and every class: Name {
+      allowance.classes.has(class) == any word in words { names_class(word, class) }
+    }
 }
 
-// The line doesn't name a new customer, or has a word after that which isn't a published tag.
-spec fn has_mistake(lines: [Line], index: Int, published: Scheme) -> Bool {
+// The line doesn't name a new customer, or has a word after that which is neither a published tag
+// nor a defined class.
+spec fn has_mistake(lines: [Line], index: Int, published: Scheme, defined: Classes) -> Bool {
   require 0 <= index < lines.size
 
   line = lines[index]
   line.keyword() != "customer"
     or input.parse_name(line.name()) is none
     or (any earlier in 0..index { lines[earlier].name() == line.name() })
-    or any word in line.after_name() { not is_published(word, published) }
+    or any word in line.after_name() { not is_known(word, published, defined) }
 }
 
-pub spec fn has_bad_tag(line: Line) -> Bool {
-  any word in line.after_name() { tag.parse(word) is none }
+spec fn is_known(word: [u8], published: Scheme, defined: Classes) -> Bool {
+  is_published(word, published) or any class, _ in defined.tags { names_class(word, class) }
 }
+
+spec fn names_class(word: [u8], class: [u8]) -> Bool { word is ['@', ..] and word[1..] == class }
+
+pub spec fn has_bad_tag(line: Line) -> Bool {
+  any word in line.after_name() { is_bad_tag(word) }
+}
+
+spec fn is_bad_tag(word: [u8]) -> Bool { word is not ['@', ..] and tag.parse(word) is none }

@@ -1,16 +1,27 @@
 import ./input { Problem, Refusal }
 
-fn parse_with_two_tags(file: Str) -> Customers {
-  parse(file, scheme.parse("1:1 discard\n1:2 prepend 2"))
+// Returns what each customer is allowed, given two tags and two classes.
+fn allowed_by(file: Str) -> Map<Name, Allowance> {
+  published = scheme.parse("1:1 discard\n1:2 prepend 2")
+  defined = classes.parse("class a all\nclass gold 1:1", published)
+  parse(file, published, defined).allowed
 }
 
 test "each customer has its own tags, which may be none" {
   (one, two) = (Tag { high: 1, low: 1 }, Tag { high: 1, low: 2 })
-  allowed = parse_with_two_tags("customer a 1:1 1:2\ncustomer b 1:2 01:2\ncustomer c").allowed
+  allowed = allowed_by("customer a 1:1 1:2\ncustomer b 1:2 01:2\ncustomer c")
 
   expect allowed.keys() == ["a", "b", "c"]
-  expect allowed["a"] == Set.of([one, two]) and allowed["b"] == Set.of([two])
-  expect allowed["c"].is_empty()
+  expect allowed["a"].tags == Set.of([one, two]) and allowed["b"].tags == Set.of([two])
+  expect allowed["c"].tags.is_empty()
+}
+
+test "a customer is in just the classes on its line, even if one has its name" {
+  allowed = allowed_by("customer a 1:1\ncustomer b @gold 1:2 @a @gold")
+
+  expect allowed["a"].classes.is_empty()
+  expect allowed["b"].classes.keys() == ["gold", "a"]
+  expect allowed["b"].tags.keys() == [Tag { high: 1, low: 2 }]
 }
 
 table Mistake | line: Str                | problem: Problem {
@@ -20,10 +31,16 @@ table Mistake | line: Str                | problem: Problem {
   large_tag   | "customer b 1:1 1:65536" | :bad_tag
   comma       | "customer b 1:1,1:2"     | :bad_tag
   unpublished | "customer b 1:1 1:3"     | :unknown_tag
+  only_class  | "customer @gold"         | :bad_name
+  no_mark     | "customer b gold"        | :bad_tag
+  undefined   | "customer b @gold @Gold" | :unknown_class
+  bare_mark   | "customer b @ gold"      | :unknown_class
+  two_marks   | "customer b @@gold"      | :unknown_class
+  marked_tag  | "customer b @1:1"        | :unknown_class
 }
 
 test "a mistake is refused with its line" {
   mistake = each(Mistake.all)
-  expect parse_with_two_tags("customer a 1:1\n{mistake.line}") fails Refusal { line: 2, problem }
+  expect allowed_by("customer a 1:1\n{mistake.line}") fails Refusal { line: 2, problem }
     and problem == mistake.problem
 }

@@ -28,6 +28,7 @@ pub table Problem   | message: LogLine {
   expected_customer | "expected 'customer NAME TAG...'"
   repeated_customer | "a customer with this name is already listed"
   unknown_tag       | "a tag on this line isn't in the scheme"
+  unknown_class     | "a class on this line isn't defined"
 }
 
 // A refusal has no room for text from the input, since a password may be on any line by mistake.

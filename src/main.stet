@@ -131,7 +131,7 @@ fn run(options: Options) fails Failure {
     fails :refused(:classes, passed) and passed == refusal
   }
 
-  claim every customers.parse(_, _) failed refusal {
+  claim every customers.parse(_, _, _) failed refusal {
     fails :refused(:customers, passed) and passed == refusal
   }
 
@@ -146,8 +146,8 @@ fn run(options: Options) fails Failure {
 
   published = scheme.parse(scheme_file) catch e { fail Failure.refused(:scheme, e) }
   roster = peers.parse(peers_file, published.regions) catch e { fail Failure.refused(:peers, e) }
-  _ = classes.parse(classes_file, published) catch e { fail Failure.refused(:classes, e) }
-  allowed = customers.parse(customers_file, published) catch e {
+  defined = classes.parse(classes_file, published) catch e { fail Failure.refused(:classes, e) }
+  allowed = customers.parse(customers_file, published, defined) catch e {
     fail Failure.refused(:customers, e)
   }
 
@@ -161,14 +161,14 @@ fn run(options: Options) fails Failure {
 
   store = syntax.Store(options.store else options.peers.text())
   scanner = Scanner(roster.passwords())
-  stanzas = policy.compile(published, roster, allowed)
-  var output = syntax.write(stanzas, store).into_bytes()
-  proof syntax.text_keeps_promises(output, stanzas, store, published, roster, allowed)
+  compiled = policy.compile(published, roster, allowed)
+  var output = syntax.write(compiled, store).into_bytes()
+  proof syntax.text_keeps_promises(output, compiled, store, published, roster, allowed)
   if options.diff is some(file) {
     output = changes.describe(read(:previous, file.path()), output, store, scanner)
   }
 
-  // The stanzas are made without looking at a password, but one may have been used as a name too.
+  // The policy is made without looking at a password, but one may have been used as a name too.
   if scanner.find(output) is some(line) {
     fail Failure.refused(:peers, Refusal { line, problem: :exposed_password })
   }

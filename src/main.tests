@@ -69,6 +69,117 @@ test "classes that nobody is in leave no trace" with scenarios {
   })
 }
 
+test "a class gets one block, and one rule in a stanza for each of its tags" with scenarios {
+  with_example(() => {
+    write_file(
+      "customers.txt",
+      """
+        customer globex @standard
+        customer acme 64500:666 @standard 64500:2
+        customer initech 64500:2
+        """,
+    )
+    expect run_command(with_classes).stdout == """
+      class standard \{
+        member acme
+        member globex
+      }
+
+      peer ams-1 \{
+        address 192.0.2.1
+        as 64510
+        region europe
+        hold-time 90
+        auth-ref peers.txt#ams-1
+        export first-match \{
+          from acme tag 64500:666 discard
+          from @standard tag 64500:110 no-announce
+          from @standard tag 64500:2 prepend 2
+          from initech tag 64500:2 prepend 2
+          otherwise announce
+        }
+      }
+
+      peer sin-1 \{
+        address 2001:db8::1
+        as 64511
+        region asia
+        max-prefixes 5000
+        export first-match \{
+          from acme tag 64500:666 discard
+          from @standard tag 64500:13 prepend 3
+          from @standard tag 64500:2 prepend 2
+          from initech tag 64500:2 prepend 2
+          otherwise announce
+        }
+      }
+
+      """
+  })
+}
+
+test "classes may be empty, overlap, or have a customer's name" with scenarios {
+  with_example(() => {
+    write_file("peers.txt", example_peers.split_text("\n\n")[0])
+    write_file(
+      "classes.txt",
+      """
+        class safe all except 64500:666 64500:110
+        class acme 064500:02 64500:666
+        class Trial
+        """,
+    )
+    write_file(
+      "customers.txt",
+      """
+        customer acme 64500:110 64500:2
+        customer globex @safe @acme @safe
+        customer 9net 64500:2 @Trial
+        """,
+    )
+    expect run_command(with_classes).stdout == """
+      class Trial \{
+        member 9net
+      }
+
+      class acme \{
+        member globex
+      }
+
+      class safe \{
+        member globex
+      }
+
+      peer ams-1 \{
+        address 192.0.2.1
+        as 64510
+        region europe
+        hold-time 90
+        auth-ref peers.txt#ams-1
+        export first-match \{
+          from @acme tag 64500:666 discard
+          from acme tag 64500:110 no-announce
+          from @acme tag 64500:2 prepend 2
+          from @safe tag 64500:2 prepend 2
+          from 9net tag 64500:2 prepend 2
+          from acme tag 64500:2 prepend 2
+          otherwise announce
+        }
+      }
+
+      """
+  })
+}
+
+test "a class that isn't defined is refused, with or without --classes" with scenarios {
+  (arguments, class) = each((copy inputs, "standard"), (copy with_classes, "gold"))
+  with_example(() => {
+    write_file("customers.txt", "customer acme 64500:2\ncustomer globex @{class}\n")
+    expect run_command(arguments)
+      == failed(1, "line 2 of the customers file: a class on this line isn't defined")
+  })
+}
+
 test "the classes are checked after the peers and before the customers" with scenarios {
   with_example(() => {
     write_file("classes.txt", "class standard 64500:2\n\nclass unused all except 64500:667\n")
@@ -222,6 +333,15 @@ test "a password that would show as other text stops the run" with scenarios {
   with_example(() => {
     append("peers.txt", "password {secret}")
     expect run_command(inputs) == failed(1, "line 13 of the peers file: {exposed}")
+  })
+}
+
+test "a password that would show as a class or a member stops the run" with scenarios {
+  (class, member) = each((example_password, "acme"), ("gold", example_password))
+  with_example(() => {
+    write_file("classes.txt", "class {class} all\n")
+    write_file("customers.txt", "customer {member} @{class}\n")
+    expect run_command(with_classes) == failed(1, "line 6 of the peers file: {exposed}")
   })
 }
 
@@ -542,6 +662,31 @@ test "the diff withholds each edited line whole, and shows the rest" with scenar
            from acme tag 64500:2 prepend 2
            from globex tag 64500:2 prepend 2
            otherwise announce
+
+      """
+  })
+}
+
+test "the diff shows a new member as one line, under its class" with scenarios {
+  with_example(() => {
+    write_file("customers.txt", "customer acme @full\n")
+    for name in ["globex", "hooli", "initech", "stark"] {
+      append("customers.txt", "customer {name} @standard\n")
+    }
+
+    write_file("policy.conf", run_command(with_classes).stdout)
+    append("customers.txt", "customer umbrella @standard\n")
+    expect run_command("{with_classes} --diff policy.conf").stdout == """
+      --- previous
+      +++ new
+      @@ -7,6 +7,7 @@ class standard \{
+         member hooli
+         member initech
+         member stark
+      +  member umbrella
+       }
+      {" "}
+       peer ams-1 \{
 
       """
   })

@@ -8,65 +8,105 @@ import ./tag { Tag }
 
 part promises
 
-// A route from this customer that carries this tag gets the meaning's action.
-pub data Rule { customer: read Name, tag: Tag, meaning: read Meaning }
+// Among equally strict rules, these go in this order.
+pub type Holder = class | customer
+
+// A route that carries this tag gets the meaning's action, if it's from the customer of this name,
+// or from any member of the class.
+pub data Rule { holder: Holder, name: read Name, tag: Tag, meaning: read Meaning }
 
 pub data Stanza { peer: read Peer, rules: List<Rule> }
 
-pub fn compile(published: Scheme, roster: Roster, customers: Customers) -> List<Stanza> {
+pub data Block { class: Name, members: List<Name> }
+
+pub data Policy { blocks: List<Block>, stanzas: List<Stanza> }
+
+pub fn compile(published: Scheme, roster: Roster, customers: Customers) -> Policy {
   // Each peer gets exactly one stanza, and there are no others.
-  claim result.size == roster.peers.size
-  claim every i in 0..result.size { identical(result[i].peer, roster.peers[i]) }
-  claim every i in 0..result.size {
-    every j in 0..i { result[i].peer.name != result[j].peer.name }
+  claim result.stanzas.size == roster.peers.size
+  claim every i, stanza in result.stanzas { identical(stanza.peer, roster.peers[i]) }
+  claim every i, stanza in result.stanzas {
+    every j in 0..i { stanza.peer.name != result.stanzas[j].peer.name }
   }
 
-  claim every stanza in result { is_faithful(stanza.rules, stanza.peer, published, customers) }
+  claim every stanza in result.stanzas {
+    is_faithful(stanza.rules, stanza.peer, published, customers)
+  }
+
+  claim lists_members(result.blocks, customers)
 
   // No router is asked for more prepends than it can do.
-  claim every stanza in result {
+  claim every stanza in result.stanzas {
     every rule in stanza.rules {
       if rule.meaning.action is :prepend(times) { 1 <= times <= 16 }
     }
   }
 
-  var rules = all_rules(published, customers)
+  members = members_by_class(customers)
+  var rules = class_rules(published, customers, members) + customer_rules(published, customers)
   sort_strictest_first(edit rules)
-  roster.peers.map(peer => Stanza {
+  stanzas = roster.peers.map(peer => Stanza {
     peer,
     rules: rules.filter(rule => covers(rule.meaning.scope, peer)),
   })
+
+  Policy { blocks: blocks_for(members), stanzas }
 }
 
-fn all_rules(published: Scheme, customers: Customers) -> List<Rule> {
-  claim every rule in result {
-    is_allowed(customers, rule.customer, rule.tag)
-      and published.meanings.get(rule.tag) == rule.meaning
+// A class that has no members is left out.
+fn members_by_class(customers: Customers) -> Map<Name, List<Name>> {
+  var members = Map<Name, List<Name>>()
+  for customer, allowance in customers.allowed {
+    for class in allowance.classes { members.get_or_insert(class, []).push(customer) }
   }
 
-  claim every customer, tags in customers.allowed {
-    every tag in tags {
-      any rule in result { rule.customer == customer and rule.tag == tag }
-    }
-  }
+  members
+}
+
+fn blocks_for(members: Map<Name, List<Name>>) -> List<Block> {
+  var blocks = members.map((class, names) => Block { class, members: names.sorted() })
+  blocks.sort_by(block => block.class[..])
+  blocks
+}
+
+fn class_rules(
+  published: Scheme,
+  customers: Customers,
+  members: Map<Name, List<Name>>,
+) -> List<Rule> {
+  from published, customers
 
   var rules = List<Rule>()
-  for customer, tags in customers.allowed {
+  for name, tags in customers.classes.tags {
+    if not members.has(name) { continue }
     for tag in tags {
-      meaning = published.meanings.get(tag) else panic("a customer's tags are in the scheme")
-      rules.push(Rule { customer, tag, meaning })
+      meaning = published.meanings.get(tag) else panic("a class's tags are in the scheme")
+      rules.push(Rule { holder: :class, name, tag, meaning })
     }
   }
 
   rules
 }
 
-// Ties go by customer and tag, so that reordering an input file doesn't change the rules.
+fn customer_rules(published: Scheme, customers: Customers) -> List<Rule> {
+  var rules = List<Rule>()
+  for name, allowance in customers.allowed {
+    for tag in allowance.tags {
+      if allowance.classes.any(class => customers.classes.tags[class].has(tag)) { continue }
+      meaning = published.meanings.get(tag) else panic("a customer's tags are in the scheme")
+      rules.push(Rule { holder: :customer, name, tag, meaning })
+    }
+  }
+
+  rules
+}
+
+// Ties go by holder, name and tag, so that reordering an input file doesn't change the rules.
 fn sort_strictest_first(edit rules: List<Rule>) {
   claim is_permutation(rules, old rules)
   claim is_strictest_first(rules)
 
-  rules.sort_by(rule => (rule.customer, rule.tag.high, rule.tag.low))
+  rules.sort_by(rule => (Int(rule.holder), rule.name, rule.tag.high, rule.tag.low))
   rules.sort_with((a, b) => is_stricter(a.meaning.action, b.meaning.action))
 }
 

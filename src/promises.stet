@@ -2,11 +2,42 @@
 // no function with the code that it judges.
 part of policy
 
+// A customer is allowed its own tags, and those of all its classes.
 spec fn is_allowed(customers: Customers, customer: Str, tag: Tag) -> Bool {
-  customers.allowed.get(customer) is some(tags) and tags.has(tag)
+  is_own(customers, customer, tag) or is_inherited(customers, customer, tag)
 }
 
-// What a customer's tag asks for towards a peer. It's none if the tag has no effect there.
+spec fn is_own(customers: Customers, customer: Str, tag: Tag) -> Bool {
+  customers.allowed.get(customer) is some(allowance) and allowance.tags.has(tag)
+}
+
+spec fn is_inherited(customers: Customers, customer: Str, tag: Tag) -> Bool {
+  customers.allowed.get(customer) is some(allowance)
+    and any class in allowance.classes { is_in_class(customers, class, tag) }
+}
+
+spec fn is_in_class(customers: Customers, class: Str, tag: Tag) -> Bool {
+  customers.classes.tags.get(class) is some(tags) and tags.has(tag)
+}
+
+pub spec fn is_member(customers: Customers, class: Str, customer: Str) -> Bool {
+  customers.allowed.get(customer) is some(allowance) and allowance.classes.has(class)
+}
+
+spec fn has_member(customers: Customers, class: Str) -> Bool {
+  any _, allowance in customers.allowed { allowance.classes.has(class) }
+}
+
+// What a tag means towards a peer. It's none if the tag has no effect there.
+spec fn effect(published: Scheme, peer: Peer, tag: Tag) -> Action? {
+  meaning = try published.meanings.get(tag)
+  is_in_scope = meaning.scope is :everywhere
+    or (meaning.scope is :region(name) and name == peer.region)
+    or (meaning.scope is :as_number(number) and number == peer.as_number)
+  if is_in_scope { meaning.action } else { none }
+}
+
+// What a customer's tag asks for towards a peer, which is nothing unless it's allowed that tag.
 pub spec fn request(
   published: Scheme,
   customers: Customers,
@@ -14,11 +45,7 @@ pub spec fn request(
   customer: Str,
   tag: Tag,
 ) -> Action? {
-  meaning = try published.meanings.get(tag)
-  is_in_scope = meaning.scope is :everywhere
-    or (meaning.scope is :region(name) and name == peer.region)
-    or (meaning.scope is :as_number(number) and number == peer.as_number)
-  if is_in_scope and is_allowed(customers, customer, tag) { meaning.action } else { none }
+  if is_allowed(customers, customer, tag) { effect(published, peer, tag) } else { none }
 }
 
 pub spec fn is_at_least_as_strict(action: Action, other: Action) -> Bool {
@@ -38,8 +65,23 @@ spec fn is_strictest_first(rules: [Rule]) -> Bool {
   }
 }
 
-// The rules are exactly the requests that customers may make of this peer, with the strictest
-// first.
+// A class that has a member gets a rule for each of its tags. A customer gets one for each of its
+// own that none of its classes has.
+spec fn needs_rule(customers: Customers, holder: Holder, name: Str, tag: Tag) -> Bool {
+  match holder {
+    :class => has_member(customers, name) and is_in_class(customers, name, tag)
+    :customer => is_own(customers, name, tag) and not is_inherited(customers, name, tag)
+  }
+}
+
+spec fn has_rule(rules: [Rule], holder: Holder, name: Str, tag: Tag) -> Bool {
+  any rule in rules {
+    rule.holder == holder and rule.name == name and rule.tag == tag
+  }
+}
+
+// The rules are exactly those that are needed and have an effect towards this peer, with the
+// strictest first.
 pub spec fn is_faithful(
   rules: [Rule],
   peer: Peer,
@@ -48,20 +90,47 @@ pub spec fn is_faithful(
 ) -> Bool {
   is_strictest_first(rules)
     and (every rule in rules {
-      request(published, customers, peer, rule.customer, rule.tag) == rule.meaning.action
+      needs_rule(customers, rule.holder, rule.name, rule.tag)
+        and effect(published, peer, rule.tag) == rule.meaning.action
     })
-    and every customer, tags in customers.allowed {
-      every tag in tags {
-        if request(published, customers, peer, customer, tag) is not none {
-          any rule in rules { rule.customer == customer and rule.tag == tag }
+    and every holder: Holder {
+      every name: Name {
+        every tag: Tag {
+          if needs_rule(customers, holder, name, tag) and effect(published, peer, tag) is not none {
+            has_rule(rules, holder, name, tag)
+          }
         }
       }
     }
 }
 
+// The blocks are for just the classes that have a member, and list just their members.
+pub spec fn lists_members(blocks: [Block], customers: Customers) -> Bool {
+  (every block in blocks {
+    block.members.size > 0
+      and every member in block.members { is_member(customers, block.class, member) }
+  })
+    and every customer, allowance in customers.allowed {
+      every class in allowance.classes { is_listed(blocks, class, customer) }
+    }
+}
+
+pub spec fn is_listed(blocks: [Block], class: Str, customer: Str) -> Bool {
+  any block in blocks {
+    block.class == class and any member in block.members { member == customer }
+  }
+}
+
+pub spec fn is_for(rule: Rule, customers: Customers, customer: Str) -> Bool {
+  match rule.holder {
+    :class => is_member(customers, rule.name, customer)
+    :customer => rule.name == customer
+  }
+}
+
 // What a router does with a customer's route. It's none if the route is announced as it is.
-pub spec fn outcome(rules: [Rule], customer: Str, route: [Tag]) -> Action? {
-  first = try rules.find_where(rule => rule.customer == customer and route.has(rule.tag))
+pub spec fn outcome(rules: [Rule], customers: Customers, customer: Str, route: [Tag]) -> Action? {
+  first = try rules.find_where(rule => is_for(rule, customers, customer) and route.has(rule.tag))
   rules[first].meaning.action
 }
 
@@ -77,12 +146,13 @@ pub proof fn strictest_wins(
   // No other tag on the route can loosen what one tag asks for.
   claim every tag in route {
     if request(published, customers, stanza.peer, customer, tag) is some(asked) {
-      outcome(stanza.rules, customer, route) is some(done) and is_at_least_as_strict(done, asked)
+      outcome(stanza.rules, customers, customer, route) is some(done)
+        and is_at_least_as_strict(done, asked)
     }
   }
 
   // Nothing is done to a route unless its own customer asked for it, with a tag that it may use.
-  claim if outcome(stanza.rules, customer, route) is some(done) {
+  claim if outcome(stanza.rules, customers, customer, route) is some(done) {
     any tag in route {
       request(published, customers, stanza.peer, customer, tag) == done
     }
@@ -91,11 +161,12 @@ pub proof fn strictest_wins(
 
 pub proof fn order_of_tags_is_ignored(
   rules: [Rule],
+  customers: Customers,
   customer: Str,
   route: [Tag],
   reordered: [Tag],
 ) {
   require is_permutation(route, reordered)
 
-  claim outcome(rules, customer, route) == outcome(rules, customer, reordered)
+  claim outcome(rules, customers, customer, route) == outcome(rules, customers, customer, reordered)
 }

@@ -68,33 +68,77 @@ spec fn is_strictest(
 spec fn routed(text: [u8], peer_name: [u8], customer: [u8], route: [Tag]) -> Row? {
   rows = rows_of(text)
   start = try rows.find_where(row => row == heading_row(peer_name))
-  decision(rows[start..], customer, route)
+  decision(rows[start..], rows, customer, route)
 }
 
-spec fn decision(rows: [Row], customer: [u8], route: [Tag]) -> Row? {
+spec fn decision(rows: [Row], loaded: [Row], customer: [u8], route: [Tag]) -> Row? {
   row = try rows.first()
   match row {
-    ["from", name, "tag", word, ..]
-      if name == customer and route.any(tag => tag_word(tag) == word) => row[4..]
+    ["from", holder, "tag", word, ..]
+      if stands_for(holder, customer, loaded) and route.any(tag => tag_word(tag) == word) =>
+        row[4..]
     ["otherwise", ..] => row[1..]
     ["}"] => none
-    else => decision(rows[1..], customer, route)
+    else => decision(rows[1..], loaded, customer, route)
+  }
+}
+
+// A rule's NAME stands for that customer, and its @NAME for each member of that class's block.
+spec fn stands_for(holder: [u8], customer: [u8], loaded: [Row]) -> Bool {
+  if holder is ['@', ..] {
+    has_member_line(loaded, holder[1..], customer)
+  } else {
+    holder == customer
+  }
+}
+
+spec fn has_member_line(rows: [Row], class: [u8], customer: [u8]) -> Bool {
+  row = rows.last() else return false
+  above = rows[..rows.size - 1]
+  (row is ["member", name] and name == customer and open_class(above) == class)
+    or has_member_line(above, class, customer)
+}
+
+// The class whose block is still open after these lines.
+spec fn open_class(rows: [Row]) -> List<u8>? {
+  match try rows.last() {
+    ["class", name, "\{"] => name
+    ["member", _] => open_class(rows[..rows.size - 1])
+    else => none
   }
 }
 
 spec fn is_heading(row: Row) -> Bool { row is ["peer", ..] }
 
-// The text has these stanzas, word for word and line for line, and nothing else.
-pub spec fn spells(text: [u8], stanzas: [Stanza], store: Store) -> Bool {
+// The text has these blocks and stanzas, word for word and line for line, and nothing else.
+pub spec fn spells(text: [u8], compiled: Policy, store: Store) -> Bool {
   opaque
-  rows_of(text) == policy_rows(stanzas, store) + [[]]
+  rows_of(text) == policy_rows(compiled.blocks, compiled.stanzas, store) + [[]]
 }
 
-// A blank line comes between two stanzas.
-spec fn policy_rows(stanzas: [Stanza], store: Store) -> List<Row> {
-  last = stanzas.last() else return []
-  policy_rows(stanzas[..stanzas.size - 1], store) + gap(stanzas.size - 1) + stanza_rows(last, store)
+// The blocks come first, and a blank line comes between two stanzas.
+spec fn policy_rows(blocks: [Block], stanzas: [Stanza], store: Store) -> List<Row> {
+  last = stanzas.last() else return class_rows(blocks)
+  policy_rows(blocks, stanzas[..stanzas.size - 1], store)
+    + gap(stanzas.size - 1)
+    + stanza_rows(last, store)
 }
+
+spec fn class_rows(blocks: [Block]) -> List<Row> {
+  last = blocks.last() else return []
+  class_rows(blocks[..blocks.size - 1]) + block_rows(last)
+}
+
+spec fn block_rows(block: Block) -> List<Row> {
+  opaque
+  [class_row(block.class)] + member_rows(block.members) + [["}"], []]
+}
+
+spec fn class_row(name: [u8]) -> Row { ["class", name, "\{"] }
+
+spec fn member_rows(members: [Name]) -> List<Row> { members.map(member => member_row(member)) }
+
+spec fn member_row(name: [u8]) -> Row { ["member", name] }
 
 spec fn gap(index: Int) -> List<Row> {
   if index > 0 { [[]] } else { [] }
@@ -136,7 +180,14 @@ spec fn reference_rows(peer: Peer, store: Store) -> List<Row> {
 }
 
 spec fn rule_row(rule: Rule) -> Row {
-  ["from", rule.customer, "tag", tag_word(rule.tag)] + words_for(rule.meaning.action)
+  ["from", holder_word(rule), "tag", tag_word(rule.tag)] + words_for(rule.meaning.action)
+}
+
+spec fn holder_word(rule: Rule) -> List<u8> {
+  match rule.holder {
+    :class => "@" + rule.name.bytes
+    :customer => rule.name.bytes
+  }
 }
 
 spec fn tag_word(tag: Tag) -> List<u8> { signed_decimal(tag.high) + ":" + signed_decimal(tag.low) }

@@ -4,7 +4,7 @@ import system
 import ./customers { Customers }
 import ./input { Name }
 import ./peers { Peer, Roster }
-import ./policy { Rule, Stanza }
+import ./policy { Block, Policy, Rule, Stanza }
 import ./scheme { Action, Scheme }
 import ./tag { Tag }
 import ./word_lists { indent_is_skipped, is_word, one_word, words_join }
@@ -25,20 +25,42 @@ pub fn Store.new(place: Str) -> Store {
 
 pub fn Store.reference(self, peer_name: Str) -> Text { "{@prefix}{peer_name}" }
 
-pub fn write(stanzas: [Stanza], store: Store) -> Text {
-  claim spells(result, stanzas, store)
+pub fn write(compiled: Policy, store: Store) -> Text {
+  claim spells(result, compiled, store)
 
+  Policy { blocks, stanzas } = compiled
   var output = ""
-  for index, stanza in stanzas {
-    // What has been written so far reads back as the stanzas that are done.
-    invariant has_rows(output, policy_rows(stanzas[..index], store))
+  for index, block in blocks {
+    invariant has_rows(output, class_rows(blocks[..index]))
 
-    proof one_more_stanza(output, stanzas[..index + 1], store)
+    proof one_more_block(output, class_rows(blocks[..index]), block)
+    write_block(edit output, block)
+  }
+
+  for index, stanza in stanzas {
+    // What has been written so far reads back as the blocks, and the stanzas that are done.
+    invariant has_rows(output, policy_rows(blocks, stanzas[..index], store))
+
+    proof one_more_stanza(output, blocks, stanzas[..index + 1], store)
     if index > 0 { output.add("\n") }
     write_stanza(edit output, stanza, store)
   }
 
   output
+}
+
+fn write_block(edit output: Text, block: Block) {
+  claim output == old output + block_text(block)
+
+  output.add("class {block.class} \{\n")
+  spec opened = output
+  for index, member in block.members {
+    invariant output == opened + indented("  ", member_rows(block.members[..index]))
+
+    output.add("  member {member}\n")
+  }
+
+  output.add("}\n\n")
 }
 
 fn write_stanza(edit output: Text, stanza: Stanza, store: Store) {
@@ -69,7 +91,8 @@ fn write_rules(edit output: Text, rules: [Rule]) {
     invariant output
       == old output + indented("    ", rules[..index].map(earlier => rule_row(earlier)))
 
-    output.add("    from {rule.customer} tag {rule.tag} {action_words(rule.meaning.action)}\n")
+    mark = if rule.holder is :class { "@" } else { "" }
+    output.add("    from {mark}{rule.name} tag {rule.tag} {action_words(rule.meaning.action)}\n")
   }
 }
 

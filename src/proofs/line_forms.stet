@@ -1,14 +1,14 @@
 // The proof that every line of a policy passes for the program's own.
 part of syntax
 
-pub proof fn policy_passes(text: [u8], stanzas: [Stanza], store: Store) {
-  require spells(text, stanzas, store)
+pub proof fn policy_passes(text: [u8], compiled: Policy, store: Store) {
+  require spells(text, compiled, store)
 
   spec lines = text.line_list()
   claim every i in 0..lines.size { passes(lines[i].word_list(), rows_in(lines[..i]), store) }
 
   lines_have_the_rows(text)
-  stanzas_pass(stanzas, store)
+  stanzas_pass(compiled.blocks, compiled.stanzas, store)
   prove every i in 0..lines.size { rows_in(lines[..i]) == rows_of(text)[..i] }
 }
 
@@ -27,13 +27,13 @@ proof fn lines_have_the_rows(text: [u8]) {
   }
 }
 
-proof fn stanzas_pass(stanzas: [Stanza], store: Store) {
-  claim all_pass(policy_rows(stanzas, store), store)
+proof fn stanzas_pass(blocks: [Block], stanzas: [Stanza], store: Store) {
+  claim all_pass(policy_rows(blocks, stanzas, store), store)
 
   if stanzas.last() is some(last) {
     earlier = stanzas[..stanzas.size - 1]
-    stanzas_pass(earlier, store)
-    stanza_passes(policy_rows(earlier, store) + gap(earlier.size), last, store)
+    stanzas_pass(blocks, earlier, store)
+    stanza_passes(policy_rows(blocks, earlier, store) + gap(earlier.size), last, store)
   }
 }
 

@@ -40,6 +40,18 @@ proof fn indented_join(indent: [u8], rows: [Row], more: [Row]) {
   claim indented(indent, rows + more) == indented(indent, rows) + indented(indent, more)
 }
 
+spec fn block_text(block: Block) -> List<u8> {
+  line_of("", class_row(block.class))
+    + indented("  ", member_rows(block.members))
+    + line_of("", ["}"])
+    + line_of("", [])
+}
+
+proof fn one_more_block(text: [u8], rows: [Row], block: Block) {
+  require has_rows(text, rows)
+  claim has_rows(text + block_text(block), rows + block_rows(block))
+}
+
 spec fn stanza_text(stanza: Stanza, store: Store) -> List<u8> {
   line_of("", heading_row(stanza.peer.name))
     + settings_text(stanza.peer, store)
@@ -50,18 +62,18 @@ spec fn stanza_text(stanza: Stanza, store: Store) -> List<u8> {
     + line_of("", ["}"])
 }
 
-proof fn one_more_stanza(text: [u8], stanzas: [Stanza], store: Store) {
+proof fn one_more_stanza(text: [u8], blocks: [Block], stanzas: [Stanza], store: Store) {
   require stanzas.size > 0
-  require has_rows(text, policy_rows(stanzas[..stanzas.size - 1], store))
+  require has_rows(text, policy_rows(blocks, stanzas[..stanzas.size - 1], store))
   claim has_rows(
     text
       + (if stanzas.size > 1 { "\n" } else { "" })
       + stanza_text(stanzas[stanzas.size - 1], store),
-    policy_rows(stanzas, store),
+    policy_rows(blocks, stanzas, store),
   )
 
   last = stanzas[stanzas.size - 1]
-  rows = policy_rows(stanzas[..stanzas.size - 1], store)
+  rows = policy_rows(blocks, stanzas[..stanzas.size - 1], store)
   stanza_has_rows(last, store)
   if stanzas.size > 1 {
     one_more_line(text, rows, "", [])
