@@ -829,12 +829,51 @@ type Reach = everywhere | region(Small) | as_number(Small)
 data Published { wish: Wish, reach: Reach }
 data Session { region: Small, as_number: Small }
 
-// Tag 1:N is `tags[N]`, peer pN is `sessions[N]`, and a grant is a customer and a tag.
-data Network { tags: [Published; 4], sessions: List<Session>, grants: List<(Small, Small)> }
-  where sessions.size > 0
+// If `is_all`, the listed tags are the exceptions.
+data Class { is_all: Bool, listed: List<Small> }
+
+// Tag 1:N is `tags[N]`, peer pN is `sessions[N]`, and class cN is `classes[N]`. Customers have the
+// same names as classes. A grant is a customer and a tag, and a membership a customer and a class.
+data Network {
+  tags: [Published; 4],
+  sessions: List<Session>,
+  classes: [Class; 4],
+  grants: List<(Small, Small)>,
+  memberships: List<(Small, Small)>,
+} where sessions.size > 0
+
+fn Network.is_published(self, tag: Small) -> Bool { @tags[tag].wish is not :nothing }
 
 fn Network.is_granted(self, customer: Small, tag: Small) -> Bool {
-  @tags[tag].wish is not :nothing and @grants.has((customer, tag))
+  @is_published(tag) and @grants.has((customer, tag))
+}
+
+fn Network.is_in_class(self, class: Small, tag: Small) -> Bool {
+  @is_published(tag) and @classes[class].listed.has(tag) != @classes[class].is_all
+}
+
+fn Network.is_inherited(self, customer: Small, tag: Small) -> Bool {
+  @memberships.any(((member, class)) => member == customer and @is_in_class(class, tag))
+}
+
+fn Network.is_allowed(self, customer: Small, tag: Small) -> Bool {
+  @is_granted(customer, tag) or @is_inherited(customer, tag)
+}
+
+fn Network.has_member(self, class: Small) -> Bool {
+  @memberships.any(((_, joined)) => joined == class)
+}
+
+// The same network, with each customer's allowed tags all on its own line.
+fn Network.spelled_out(self) -> Network {
+  var grants = List<(Small, Small)>()
+  for customer in 0..4 {
+    for tag in 0..4 {
+      if @is_allowed(customer, tag) { grants.push((customer, tag)) }
+    }
+  }
+
+  Network { ..self, grants, memberships: [] }
 }
 
 fn Network.write_inputs(self) {
@@ -858,8 +897,19 @@ fn Network.write_inputs(self) {
     peers_file.add("region r{session.region}\nas {session.as_number + 1}\n")
   }
 
-  for customer in 0..4 {
+  var classes_file = ""
+  for index, class in reverse @classes {
+    listed = class.listed.filter(tag => @is_published(tag)).map(tag => " 1:{tag}").join("")
+    form = if not class.is_all { "" } else if listed == "" { " all" } else { " all except" }
+    classes_file.add("class c{index}{form}{listed}\n")
+  }
+
+  for customer in reverse 0..4 {
     customers_file.add("\ncustomer c{customer}")
+    for (member, class) in @memberships {
+      if member == customer { customers_file.add(" @c{class}") }
+    }
+
     for (holder, tag) in @grants {
       if holder == customer and @is_granted(holder, tag) { customers_file.add(" 1:{tag}") }
     }
@@ -867,28 +917,41 @@ fn Network.write_inputs(self) {
 
   write_file("scheme.txt", scheme_file)
   write_file("peers.txt", peers_file)
+  write_file("classes.txt", classes_file)
   write_file("customers.txt", customers_file)
+}
+
+fn Network.wish_towards(self, session: Session, tag: Small) -> Wish {
+  Published { wish, reach } = @tags[tag]
+  reaches = wish is :discard
+    or reach is :everywhere
+    or reach == :region(session.region)
+    or reach == :as_number(session.as_number)
+  if reaches { wish } else { :nothing }
 }
 
 fn Network.strictest_wish(self, session: Session, customer: Small, route: [Small]) -> Wish {
   var strictest = Wish.nothing
   for tag in route {
-    Published { wish, reach } = @tags[tag]
-    reaches = wish is :discard
-      or reach is :everywhere
-      or reach == :region(session.region)
-      or reach == :as_number(session.as_number)
-    if reaches and @is_granted(customer, tag) and Int(wish) > Int(strictest) { strictest = wish }
+    wish = @wish_towards(session, tag)
+    if @is_allowed(customer, tag) and Int(wish) > Int(strictest) { strictest = wish }
   }
 
   strictest
 }
 
 // Reads a printed stanza from the top, as a router would.
-fn routed(stanza: Str, customer: Small, route: [Small]) -> Str? {
+fn routed(blocks: [Str], stanza: Str, customer: Small, route: [Small]) -> Str? {
+  var holders: List<Text> = ["c{customer}"]
+  for block in blocks {
+    if block.lines().has("  member c{customer}") { holders.push("@{block.words().list()[1]}") }
+  }
+
   for line in stanza.lines() {
     for tag in route {
-      if line.strip_prefix("    from c{customer} tag 1:{tag} ") is some(action) { return action }
+      for holder in holders {
+        if line.strip_prefix("    from {holder} tag 1:{tag} ") is some(action) { return action }
+      }
     }
 
     if line.strip_prefix("    otherwise ") is some(action) { return action }
@@ -897,28 +960,100 @@ fn routed(stanza: Str, customer: Small, route: [Small]) -> Str? {
   none
 }
 
-test "a router that reads the printed policy does what the model does" (
+test "a router that reads the printed policy does what the model does, with classes or without" (
   network: Network,
   route: List<Small>,
 ) with scenarios {
+  (written, arguments) =
+    each((copy network, copy with_classes), (network.spelled_out(), copy inputs))
   with_example(() => {
-    network.write_inputs()
-    ran = run_command(inputs)
+    written.write_inputs()
+    ran = run_command(arguments)
     expect ran.exit_code == 0 and not ran.stdout.contains("Secret")
 
-    stanzas = ran.stdout.split_text("\n\n")
+    parts = ran.stdout.split_text("\n\n")
+    blocks = parts.filter(part => part.starts_with("class "))
+    stanzas = parts[blocks.size..]
     expect stanzas.size == network.sessions.size
     for index, session in network.sessions {
       expect stanzas[index].starts_with("peer p{index} \{\n")
       expect stanzas[index].contains("\n  auth-ref peers.txt#p{index}\n")
       for customer in 0..4 {
-        expect routed(stanzas[index], customer, route)
+        expect routed(blocks, stanzas[index], customer, route)
           == network.strictest_wish(session, customer, route).words
       }
     }
 
     // No line of the program's own is withheld from a diff.
-    expect diff_against(ran.stdout) == CommandResult {}
+    write_file("policy.conf", ran.stdout)
+    expect run_command("{arguments} --diff policy.conf") == CommandResult {}
+  })
+}
+
+fn Network.blocks(self) -> Text {
+  var text = ""
+  for class in 0..4 {
+    if not @has_member(class) { continue }
+    text.add("class c{class} \{\n")
+    for customer in 0..4 {
+      if @memberships.has((customer, class)) { text.add("  member c{customer}\n") }
+    }
+
+    text.add("}\n\n")
+  }
+
+  text
+}
+
+fn Network.rules(self, session: Session) -> Text {
+  var text = ""
+  for wish in reverse Wish.all[1..] {
+    var for_classes = "", for_customers = ""
+    for holder in 0..4 {
+      for tag in 0..4 {
+        if @wish_towards(session, tag) != wish { continue }
+        rule = "c{holder} tag 1:{tag} {wish.words}\n"
+        if @has_member(holder) and @is_in_class(holder, tag) { for_classes.add("    from @{rule}") }
+        if @is_granted(holder, tag) and not @is_inherited(holder, tag) {
+          for_customers.add("    from {rule}")
+        }
+      }
+    }
+
+    text.add(for_classes + for_customers)
+  }
+
+  text
+}
+
+test "the blocks and the rules are the model's, in its order" (network: Network) with scenarios {
+  with_example(() => {
+    network.write_inputs()
+    parts = run_command(with_classes).stdout.split_text("  export first-match \{\n")
+    expect parts[0].cut_text("peer p0").0 == network.blocks()
+    for index, session in network.sessions {
+      expect parts[index + 1].cut_text("    otherwise").0 == network.rules(session)
+    }
+  })
+}
+
+// The customer is either new, or was listed with no tags. Its name may sort anywhere.
+test "joining a class that has a member adds one line, and changes nothing else" (
+  network: Network,
+  class: Small,
+  member: Small,
+  position: Small,
+  was_listed: Bool,
+) with scenarios {
+  name = ["0", "c1a", "c2.", "z"][position]
+  with_example(() => {
+    Network { ..network, memberships: network.memberships + [(member, class)] }.write_inputs()
+    if was_listed { append("customers.txt", "\ncustomer {name}") }
+    before = run_command(with_classes).stdout
+
+    append("customers.txt", if was_listed { " @c{class}" } else { "\ncustomer {name} @c{class}" })
+    after = run_command(with_classes).stdout
+    expect after != before and after.replace_first("  member {name}\n", "") == before
   })
 }
 
@@ -951,7 +1086,7 @@ test "the diff between any two networks withholds nothing, and leads to the new 
   renames_customers: Bool,
   has_store: Bool,
 ) with scenarios {
-  arguments = if has_store { "{inputs} --store vault:a}#%" } else { copy inputs }
+  arguments = if has_store { "{with_classes} --store vault:a}#%" } else { copy with_classes }
   with_example(() => {
     before.write_inputs()
     previous = run_command(arguments).stdout
@@ -969,7 +1104,33 @@ test "the diff between any two networks withholds nothing, and leads to the new 
   })
 }
 
-// Changes one byte of one file, or cuts the file off there.
+const members_of_classes = "customer acme 64500:666 @standard\ncustomer globex @full @standard\n"
+
+// Types the password over one word, or after it, or after its `@`.
+test "a password typed among the classes or their members is never repeated" with scenarios {
+  (path, contents) = each(("classes.txt", example_classes), ("customers.txt", members_of_classes))
+  with_example(() => {
+    write_file("customers.txt", members_of_classes)
+    for word in Set.of(contents.words().list()) {
+      for typed in [copy example_password, "{word} {example_password}", "@{example_password}"] {
+        write_file(path, contents.replace_first(word, typed))
+        ran = run_command(with_classes)
+        expect ran.exit_code <= 1
+        expect not ran.stdout.contains(example_password)
+          and not ran.stderr.contains(example_password)
+      }
+    }
+  })
+}
+
+// Changes one byte of a file, or cuts the file off there.
+fn damaged(contents: Str, position: u16, new_byte: u8?) -> List<u8> {
+  var bytes = copy contents.bytes
+  index = Int(position) % bytes.size
+  if new_byte is some(byte) { bytes[index] = byte } else { bytes.truncate(index) }
+  bytes
+}
+
 test "a damaged file is compiled or refused, and shows no password" (
   file: Small,
   position: u16,
@@ -981,15 +1142,30 @@ test "a damaged file is compiled or refused, and shows no password" (
     ("customers.txt", example_customers),
     ("policy.conf", example_policy),
   ][file]
-  var damaged = copy contents.bytes
-  index = Int(position) % damaged.size
-  if new_byte is some(byte) { damaged[index] = byte } else { damaged.truncate(index) }
-
   with_example(() => {
     write_file("policy.conf", "")
-    write_file(path, damaged)
+    write_file(path, damaged(contents, position, new_byte))
     ran = run_command("{inputs} --diff policy.conf")
     expect (ran.exit_code == 0 and ran.stderr == "") or (ran.exit_code == 1 and ran.stdout == "")
     expect not ran.stdout.contains(example_password) and not ran.stderr.contains(example_password)
+  })
+}
+
+test "a damaged class or membership is compiled or refused" (
+  is_class: Bool,
+  position: u16,
+  new_byte: u8?,
+) with scenarios {
+  (path, contents) = if is_class {
+    ("classes.txt", example_classes)
+  } else {
+    ("customers.txt", members_of_classes)
+  }
+
+  with_example(() => {
+    write_file("customers.txt", members_of_classes)
+    write_file(path, damaged(contents, position, new_byte))
+    ran = run_command(with_classes)
+    expect (ran.exit_code == 0 and ran.stderr == "") or (ran.exit_code == 1 and ran.stdout == "")
   })
 }
