@@ -6,7 +6,7 @@ import ./peers { Peer, Roster }
 import ./scheme { Action, Meaning, Scheme, Scope }
 import ./tag { Tag }
 
-part promises
+part promises, proofs/policy
 
 // Among equally strict rules, these go in this order.
 pub type Holder = class | customer
@@ -33,7 +33,11 @@ pub fn compile(published: Scheme, roster: Roster, customers: Customers) -> Polic
     is_faithful(stanza.rules, stanza.peer, published, customers)
   }
 
+  // Each class that has a member gets one block, in byte order.
   claim lists_members(result.blocks, customers)
+  claim every i, block in result.blocks {
+    every j in 0..i { result.blocks[j].class < block.class }
+  }
 
   // No router is asked for more prepends than it can do.
   claim every stanza in result.stanzas {
@@ -43,8 +47,15 @@ pub fn compile(published: Scheme, roster: Roster, customers: Customers) -> Polic
   }
 
   members = members_by_class(customers)
-  var rules = class_rules(published, customers, members) + customer_rules(published, customers)
+  var rules = all_rules(published, customers, members)
   sort_strictest_first(edit rules)
+  prove are_the_needed_rules(rules, published, customers)
+  prove every peer in roster.peers {
+    is_faithful(rules.filter(rule => covers(rule.meaning.scope, peer)), peer, published, customers)
+  } by {
+    covering_rules_are_faithful(rules, peer, published, customers)
+  }
+
   stanzas = roster.peers.map(peer => Stanza {
     peer,
     rules: rules.filter(rule => covers(rule.meaning.scope, peer)),
@@ -55,6 +66,8 @@ pub fn compile(published: Scheme, roster: Roster, customers: Customers) -> Polic
 
 // A class that has no members is left out.
 fn members_by_class(customers: Customers) -> Map<Name, List<Name>> {
+  claim groups_members(result, customers)
+
   var members = Map<Name, List<Name>>()
   for customer, allowance in customers.allowed {
     for class in allowance.classes { members.get_or_insert(class, []).push(customer) }
@@ -64,9 +77,33 @@ fn members_by_class(customers: Customers) -> Map<Name, List<Name>> {
 }
 
 fn blocks_for(members: Map<Name, List<Name>>) -> List<Block> {
+  claim every block in result {
+    members.get(block.class) is some(names) and is_permutation(block.members, names)
+  }
+
+  claim every class, _ in members {
+    any block in result { block.class == class }
+  }
+
+  claim every i in 0..result.size {
+    every j in 0..i { result[j].class < result[i].class }
+  }
+
   var blocks = members.map((class, names) => Block { class, members: names.sorted() })
   blocks.sort_by(block => block.class[..])
   blocks
+}
+
+fn all_rules(
+  published: Scheme,
+  customers: Customers,
+  members: Map<Name, List<Name>>,
+) -> List<Rule> {
+  from published, customers
+  proved require groups_members(members, customers)
+  claim are_the_needed_rules(result, published, customers)
+
+  class_rules(published, customers, members) + customer_rules(published, customers)
 }
 
 fn class_rules(
@@ -75,6 +112,18 @@ fn class_rules(
   members: Map<Name, List<Name>>,
 ) -> List<Rule> {
   from published, customers
+  claim every rule in result {
+    rule.holder is :class
+      and members.has(rule.name)
+      and is_in_class(customers, rule.name, rule.tag)
+      and published.meanings.get(rule.tag) == rule.meaning
+  }
+
+  claim every name, tags in customers.classes.tags {
+    every tag in tags {
+      if members.has(name) { has_rule(result, :class, name, tag) }
+    }
+  }
 
   var rules = List<Rule>()
   for name, tags in customers.classes.tags {
@@ -89,6 +138,18 @@ fn class_rules(
 }
 
 fn customer_rules(published: Scheme, customers: Customers) -> List<Rule> {
+  claim every rule in result {
+    rule.holder is :customer
+      and needs_rule(customers, :customer, rule.name, rule.tag)
+      and published.meanings.get(rule.tag) == rule.meaning
+  }
+
+  claim every name, allowance in customers.allowed {
+    every tag in allowance.tags {
+      is_inherited(customers, name, tag) or has_rule(result, :customer, name, tag)
+    }
+  }
+
   var rules = List<Rule>()
   for name, allowance in customers.allowed {
     for tag in allowance.tags {

@@ -170,3 +170,28 @@ pub proof fn order_of_tags_is_ignored(
 
   claim outcome(rules, customers, customer, route) == outcome(rules, customers, customer, reordered)
 }
+
+// Two lists of customers that allow the same tags give a route the same action at a peer, however
+// those tags are divided between classes and the customer's own line.
+pub proof fn classes_change_no_action(
+  stanza: Stanza,
+  customers: Customers,
+  other_stanza: Stanza,
+  other_customers: Customers,
+  published: Scheme,
+  customer: Str,
+  route: [Tag],
+) {
+  require identical(stanza.peer, other_stanza.peer)
+  require is_faithful(stanza.rules, stanza.peer, published, customers)
+  require is_faithful(other_stanza.rules, other_stanza.peer, published, other_customers)
+  require every tag in route {
+    is_allowed(customers, customer, tag) == is_allowed(other_customers, customer, tag)
+  }
+
+  claim outcome(stanza.rules, customers, customer, route)
+    == outcome(other_stanza.rules, other_customers, customer, route)
+
+  strictest_wins(stanza, published, customers, customer, route)
+  strictest_wins(other_stanza, published, other_customers, customer, route)
+}

@@ -78,7 +78,16 @@ proof fn headings_are_peers(blocks: [Block], stanzas: [Stanza], store: Store) {
   if stanzas.last() is some(last) {
     headings_are_peers(blocks, stanzas[..stanzas.size - 1], store)
     one_heading(last, store)
+  } else {
+    blocks_have_no_heading(blocks)
   }
+}
+
+proof fn blocks_have_no_heading(blocks: [Block]) {
+  claim every row in class_rows(blocks) { not is_heading(row) }
+  claim class_rows(blocks).filter(row => is_heading(row)).size == 0
+
+  if blocks.size > 0 { blocks_have_no_heading(blocks[..blocks.size - 1]) }
 }
 
 proof fn one_heading(stanza: Stanza, store: Store) {
@@ -117,7 +126,87 @@ proof fn router_follows_rules(
   below = rows[through.size..]
   prove rows == above + stanza_rows(stanza, store) + below
   no_other_heading(blocks, stanzas[..index], store, stanza.peer.name)
+  prove every rule in stanza.rules { is_understood(rule, rows, customers, customer) } by {
+    members_are_read(blocks, stanzas, store, rule.name, customer)
+  }
+
   stanza_decides(stanza, store, below, rows, customers, customer, route)
+}
+
+// The router takes the rule to be for this customer just when it's meant to be.
+spec fn is_understood(rule: Rule, loaded: [Row], customers: Customers, customer: Str) -> Bool {
+  stands_for(holder_word(rule), customer, loaded) == policy.is_for(rule, customers, customer)
+}
+
+proof fn members_are_read(
+  blocks: [Block],
+  stanzas: [Stanza],
+  store: Store,
+  class: Str,
+  customer: Str,
+) {
+  claim has_member_line(policy_rows(blocks, stanzas, store), class, customer)
+    == policy.is_listed(blocks, class, customer)
+  claim has_member_line(policy_rows(blocks, stanzas, store) + [[]], class, customer)
+    == policy.is_listed(blocks, class, customer)
+
+  if stanzas.last() is some(last) {
+    earlier = stanzas[..stanzas.size - 1]
+    members_are_read(blocks, earlier, store, class, customer)
+    stanza_has_no_member(last, store)
+    no_more_members(
+      policy_rows(blocks, earlier, store),
+      gap(earlier.size) + stanza_rows(last, store),
+      class,
+      customer,
+    )
+  } else {
+    blocks_are_read(blocks, class, customer)
+  }
+}
+
+proof fn stanza_has_no_member(stanza: Stanza, store: Store) {
+  claim every row in stanza_rows(stanza, store) { row is not ["member", _] }
+}
+
+proof fn no_more_members(rows: [Row], more: [Row], class: [u8], customer: [u8]) {
+  require every row in more { row is not ["member", _] }
+  claim has_member_line(rows + more, class, customer) == has_member_line(rows, class, customer)
+
+  if more.size > 0 {
+    no_more_members(rows, more[..more.size - 1], class, customer)
+  }
+}
+
+proof fn blocks_are_read(blocks: [Block], class: Str, customer: Str) {
+  claim has_member_line(class_rows(blocks), class, customer)
+    == policy.is_listed(blocks, class, customer)
+
+  if blocks.last() is some(last) {
+    earlier = blocks[..blocks.size - 1]
+    blocks_are_read(earlier, class, customer)
+    block_is_read(class_rows(earlier), last.class, last.members, class, customer)
+    no_more_members(
+      class_rows(earlier) + [class_row(last.class)] + member_rows(last.members),
+      [["}"], []],
+      class,
+      customer,
+    )
+  }
+}
+
+proof fn block_is_read(above: [Row], name: [u8], members: [Name], class: [u8], customer: [u8]) {
+  spec rows = above + [class_row(name)] + member_rows(members)
+  claim open_class(rows) == name
+  claim has_member_line(rows, class, customer)
+    == (has_member_line(above, class, customer)
+      or (name == class and any member in members { member == customer }))
+
+  if members.size > 0 {
+    earlier = members[..members.size - 1]
+    block_is_read(above, name, earlier, class, customer)
+    prove rows[..rows.size - 1] == above + [class_row(name)] + member_rows(earlier)
+  }
 }
 
 proof fn earlier_rows_come_first(blocks: [Block], stanzas: [Stanza], store: Store, count: Int) {
@@ -148,6 +237,7 @@ proof fn stanza_decides(
   customer: Str,
   route: [Tag],
 ) {
+  require every rule in stanza.rules { is_understood(rule, loaded, customers, customer) }
   claim decision(stanza_rows(stanza, store) + below, loaded, customer, route)
     == verdict(stanza.rules, customers, customer, route)
 
@@ -185,6 +275,7 @@ proof fn rules_decide(
   customer: Str,
   route: [Tag],
 ) {
+  require every rule in rules { is_understood(rule, loaded, customers, customer) }
   require rest.size > 0 and rest[0] == ["otherwise", "announce"]
   claim decision(rules.map(rule => rule_row(rule)) + rest, loaded, customer, route)
     == verdict(rules, customers, customer, route)

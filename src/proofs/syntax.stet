@@ -50,6 +50,15 @@ spec fn block_text(block: Block) -> List<u8> {
 proof fn one_more_block(text: [u8], rows: [Row], block: Block) {
   require has_rows(text, rows)
   claim has_rows(text + block_text(block), rows + block_rows(block))
+
+  heading = class_row(block.class)
+  members = member_rows(block.members)
+  one_more_line(text, rows, "", heading)
+  opened = text + line_of("", heading)
+  more_lines(opened, rows + [heading], "  ", members)
+  filled = opened + indented("  ", members)
+  one_more_line(filled, rows + [heading] + members, "", ["}"])
+  one_more_line(filled + line_of("", ["}"]), rows + [heading] + members + [["}"]], "", [])
 }
 
 spec fn stanza_text(stanza: Stanza, store: Store) -> List<u8> {
