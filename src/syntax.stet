@@ -31,8 +31,6 @@ pub fn write(compiled: Policy, store: Store) -> Text {
   Policy { blocks, stanzas } = compiled
   var output = ""
   for index, block in blocks {
-    invariant has_rows(output, class_rows(blocks[..index]))
-
     proof one_more_block(output, class_rows(blocks[..index]), block)
     write_block(edit output, block)
   }

@@ -153,7 +153,6 @@ proof fn members_are_read(
   if stanzas.last() is some(last) {
     earlier = stanzas[..stanzas.size - 1]
     members_are_read(blocks, earlier, store, class, customer)
-    stanza_has_no_member(last, store)
     no_more_members(
       policy_rows(blocks, earlier, store),
       gap(earlier.size) + stanza_rows(last, store),
@@ -163,10 +162,6 @@ proof fn members_are_read(
   } else {
     blocks_are_read(blocks, class, customer)
   }
-}
-
-proof fn stanza_has_no_member(stanza: Stanza, store: Store) {
-  claim every row in stanza_rows(stanza, store) { row is not ["member", _] }
 }
 
 proof fn no_more_members(rows: [Row], more: [Row], class: [u8], customer: [u8]) {
@@ -186,12 +181,6 @@ proof fn blocks_are_read(blocks: [Block], class: Str, customer: Str) {
     earlier = blocks[..blocks.size - 1]
     blocks_are_read(earlier, class, customer)
     block_is_read(class_rows(earlier), last.class, last.members, class, customer)
-    no_more_members(
-      class_rows(earlier) + [class_row(last.class)] + member_rows(last.members),
-      [["}"], []],
-      class,
-      customer,
-    )
   }
 }
 
@@ -205,7 +194,6 @@ proof fn block_is_read(above: [Row], name: [u8], members: [Name], class: [u8], c
   if members.size > 0 {
     earlier = members[..members.size - 1]
     block_is_read(above, name, earlier, class, customer)
-    prove rows[..rows.size - 1] == above + [class_row(name)] + member_rows(earlier)
   }
 }
 

@@ -53,10 +53,14 @@ proof fn one_more_block(text: [u8], rows: [Row], block: Block) {
 
   heading = class_row(block.class)
   members = member_rows(block.members)
+
+  // The heading comes first, and then the members.
   one_more_line(text, rows, "", heading)
   opened = text + line_of("", heading)
   more_lines(opened, rows + [heading], "  ", members)
   filled = opened + indented("  ", members)
+
+  // These close the block, and add the blank line after it.
   one_more_line(filled, rows + [heading] + members, "", ["}"])
   one_more_line(filled + line_of("", ["}"]), rows + [heading] + members + [["}"]], "", [])
 }
