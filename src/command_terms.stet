@@ -51,8 +51,10 @@ spec fn is_the_policy(text: [u8]) -> Bool {
             and was_read(options.customers, customers_file)
             and syntax.has_stanza_for_each(text, roster)
             and syntax.routes_strictly(text, published, roster, allowed)
-            and any policy.compile(_, given, _) returned compiled {
-              identical(given, roster)
+            and any policy.compile(given_scheme, given_roster, given_customers) returned compiled {
+              identical(given_scheme, published)
+                and identical(given_roster, roster)
+                and identical(given_customers, allowed)
                 and any syntax.Store.new(_) returned store { syntax.spells(text, compiled, store) }
             }
         }
