@@ -10,10 +10,11 @@ Build it with `stet build`, which writes tmp/main. Then:
 
     cd example
     alias communities='../tmp/main --scheme scheme.txt --peers peers.txt --customers customers.txt'
-    communities                       # prints the policy
-    communities --diff policy.conf    # prints what has changed since that output, here nothing
-    communities --out policy.conf     # saves the policy, whole or not at all
-    communities --store vault:bgp     # writes references such as vault:bgp#ams-1
+    communities                        # prints the policy
+    communities --diff policy.conf     # prints what has changed since that output, here nothing
+    communities --out policy.conf      # saves the policy, whole or not at all
+    communities --store vault:bgp      # writes references such as vault:bgp#ams-1
+    communities --classes classes.txt  # lets customers join the classes in that file
 
 Without `--store`, a reference names the peers file. So `--store` is needed if peers with passwords
 come from a pipe or from standard input. A link to a regular file is taken to last, even one that
@@ -46,14 +47,33 @@ The last two apply towards all peers, unless they end with `region NAME` or `as 
       region europe
       password tulip-Example-41
 
-**Each customer** has one line, with the tags that it's allowed, which may be none. A file with no
-customers is refused, like one with no peers, since that's what a failed export looks like.
+**Each class** names a set of tags that customers can share. Its line lists the tags, which may be
+none, or says `all` for every tag of the scheme, or `all except` and at least one tag. The file is
+optional, and may have no classes.
 
-    customer acme 64500:2 64500:110 64500:666
+    class basic    64500:2
+    class standard all except 64500:666
+    class full     all
+
+**Each customer** has one line, with its own tags and an `@NAME` for each of its classes, in any
+order. It may have none of either. It's allowed its own tags and those of all its classes, so
+`except` takes nothing away that another class or its own line gives. A file with no customers is
+refused, like one with no peers, since that's what a failed export looks like.
+
+    customer acme    @standard 64500:666
+    customer globex  @standard
+    customer initech 64500:2
 
 ## The output
 
-Those three give this stanza. The first rule that matches a route decides what's done with it.
+Those four give this policy. Each class that has a member gets a block, and the others leave no
+trace. The first rule that matches a route decides what's done with it, and one that's `from @NAME`
+matches a route from any member of that class.
+
+    class standard {
+      member acme
+      member globex
+    }
 
     peer ams-1 {
       address 192.0.2.1
@@ -62,8 +82,9 @@ Those three give this stanza. The first rule that matches a route decides what's
       auth-ref peers.txt#ams-1
       export first-match {
         from acme tag 64500:666 discard
-        from acme tag 64500:110 no-announce
-        from acme tag 64500:2 prepend 2
+        from @standard tag 64500:110 no-announce
+        from @standard tag 64500:2 prepend 2
+        from initech tag 64500:2 prepend 2
         otherwise announce
       }
     }
@@ -88,23 +109,29 @@ The proofs are about runs that don't panic, and take Stet's libraries as correct
   tag's numbers.
 - The check of line endings refuses a file exactly when a line has a CR inside it, with the first
   such line. That each input goes through this check is only tested.
-- Apart from that, a line of the scheme or of the customers file is refused exactly when some line
-  has a mistake, such as a bad tag. Nothing is then printed or saved, the exit code is 1, and the
-  error gives the number of the first such line, or of a `regions` line that has a bad name. A run
-  stops at the first file that it can't read, or whose line it refuses.
-- Each tag has the meaning that's on its line, each customer has just the tags on its line, and
-  there are no other tags or customers.
+- Apart from that, a line of the scheme, the classes file or the customers file is refused exactly
+  when some line has a mistake, such as a bad tag or a class that isn't defined. Nothing is then
+  printed or saved, the exit code is 1, and the error gives the number of the first such line, or of
+  a `regions` line that has a bad name. A run stops at the first file that it can't read, or whose
+  line it refuses.
+- Each tag has the meaning that's on its line, each class has just the tags that its line gives,
+  each customer has just the tags and classes on its line, and there are no other tags, classes or
+  customers.
 - If the peers file is accepted, there's one peer for each `peer` line, with every setting and
   password that's under that line. No two have the same name or address, and each is in a region
   that the scheme lists.
 
 **Proved: the text that's printed or saved**
-- The policy is for the three files that the command line names, which list at least one peer and
-  one customer. It has exactly one stanza for each peer, in order, with that peer's settings and
-  rules and no other words.
+- The policy is for the files that the command line names, which list at least one peer and one
+  customer. It has one block for each class that has a member, in byte order, with just that class's
+  members. Then it has exactly one stanza for each peer, in order, with that peer's settings and
+  rules. It has no other words.
+- A stanza has rules for just the tags that apply towards its peer: those of each class that has a
+  member, and each customer's own that none of its classes has.
 - A router that reads this text gives a route the strictest action that its customer's allowed tags
   ask for towards that peer, whatever their order. If they ask for none, it announces the route.
-  That router is the one in src/router.stet, which takes the first rule that matches.
+  So it makes no difference whether a tag is allowed by a class or by the customer's own line. That
+  router is the one in src/router.stet, which reads the blocks, and takes the first matching rule.
 - No rule asks for more than 16 prepends.
 - References are made from `--store`, or else from the name of the peers file, which the system
   has then said is a regular file.
@@ -114,7 +141,7 @@ The proofs are about runs that don't panic, and take Stet's libraries as correct
 - Before the previous output is compared with the policy, just the lines that are listed above are
   withheld, going by the policy's store and every peer's password. The others are kept whole. The
   diff is made from that comparison alone. Turning the comparison into hunks under the right peers'
-  names is only tested.
+  and classes' names is only tested.
 - If this program wrote the previous output with the same store, a line is only withheld if it
   contains a current password.
 
@@ -135,6 +162,9 @@ printed or saved without passing it. It doesn't know other encodings, such as ba
 - That valid files lead to an output, and how a reference spells its store.
 - That a regular file needs `--store` too if it's given as /dev/stdin or /dev/fd/N, and doesn't if
   it's given by a link.
+- The order in which the files are read and checked.
+- The order of a class's members and of equally strict rules, and that none is written twice.
+- That a customer with no tags of its own who joins a class that has a member adds just one line.
 - That a diff shows every change, so that applying it gives the new policy.
 - That the cli library's messages repeat no password.
 - That `--out` saves all or nothing, even if the disk or the power fails, or two runs overlap.
