@@ -1,7 +1,10 @@
 # Notes
 
 ## Open questions about the spec
-There are none.
+- The ticket "Say which word is wrong" doesn't mention passwords, but the wrong word may be one.
+  Rule 1 outranks it, so such an error has the word's number alone. We do the same for one word of
+  a password with spaces that's on the line in full, though the error would have only that part of
+  it. Is that wanted?
 
 ## Rules that must always hold
 1. No password of the peers file appears in the output, in a diff or in an error. The output says
@@ -17,16 +20,26 @@ There are none.
    that it would get if each customer's allowed tags were all on its own line.
 9. When a customer with no tags of its own joins a class that already has a member, the policy
    gains one `member` line and nothing else changes.
+10. The word's number in an error is that of the first wrong word on the line that it names, and a
+    word that's shown is that very word.
+11. Pointing to a word changes neither which inputs are refused, nor the line, nor the exit code.
 
 ## Other rules that a user would notice
 - The team's syntax, for the inputs and the output, is the one that README.md defines.
 - Of two prepends the longer one wins, and they aren't added up.
 - A run stops at its first refusal. Errors name a file by its role, and never by its path. They give
-  a line's number and never its text, since any line may hold a misplaced password.
+  a line's number, and none of its text but a wrong tag or class, since any line may hold a
+  misplaced password.
+- A wrong tag or class isn't shown if it contains a password, if showing it would spell one that the
+  error otherwise lacks, such as `99)`, or if it contains one word of a password that's on its line.
+  A password elsewhere on the line doesn't hide it.
+- For that, the passwords are the values of all the peers file's `password` lines, even if that file
+  has mistakes. A retired password, or one in a comment or after a misspelled `password`, isn't
+  known, and is shown if it's typed as a tag.
 - The inputs go in this order: scheme, peers, classes, customers. All of them are read, and their
   line endings checked, before any other mistake is looked for.
-- A password that's one of an error's fixed words, such as `password`, doesn't count as appearing in
-  that error.
+- A password that's one of an error's fixed words, such as `password`, or one of its numbers,
+  doesn't count as appearing in that error.
 - A password that's also ordinary text of the output, such as a peer's name or AS number, stops the
   run until one of them is changed. A very short password can be refused by chance. So can one that
   a diff's own marks would spell, such as `+peer`, since rule 1 outranks rule 7.
