@@ -39,6 +39,7 @@ pub fn parse(file: [u8], published: Scheme) -> Classes {
   Classes { tags }
 }
 
+// `words` follow the class's name, so they begin at the line's third.
 fn parse_definition(line: Line, words: [[u8]], published: Scheme) -> Set<Tag> {
   claim succeeds == is_definition(words, published)
   claim if fails refusal { refusal.line == line.number }
@@ -46,9 +47,9 @@ fn parse_definition(line: Line, words: [[u8]], published: Scheme) -> Set<Tag> {
 
   match words {
     ["all"] => all_except(Set(), published)
-    ["all", "except", _, ..] => all_except(parse_tags(line, words[2..], published), published)
+    ["all", "except", _, ..] => all_except(parse_tags(line, 5, words[2..], published), published)
     ["all", ..] => fail line.refusal(:expected_class)
-    else => parse_tags(line, words, published)
+    else => parse_tags(line, 3, words, published)
   }
 }
 
@@ -60,7 +61,7 @@ fn all_except(excepted: Set<Tag>, published: Scheme) -> Set<Tag> {
   Set.of(published.meanings.keys()).difference(excepted)
 }
 
-fn parse_tags(line: Line, words: [[u8]], published: Scheme) -> Set<Tag> {
+fn parse_tags(line: Line, first_number: Int, words: [[u8]], published: Scheme) -> Set<Tag> {
   claim succeeds == are_published(words, published)
   claim if fails refusal { refusal.line == line.number }
   claim if succeeds {
@@ -68,7 +69,10 @@ fn parse_tags(line: Line, words: [[u8]], published: Scheme) -> Set<Tag> {
   }
 
   var tags = Set<Tag>()
-  for word in words { tags.add(published.parse_tag(line, word)) }
+  for index, word in words {
+    tags.add(published.parse_tag(line, first_number + index, word))
+  }
+
   tags
 }
 

@@ -26,25 +26,25 @@ test "there may be no classes, and `all` may be no tags" {
   expect parse("class a all", scheme.parse("")).tags["a"].is_empty()
 }
 
-table Mistake    | line: Str                    | problem: Problem {
-  no_keyword     | "b 1:1"                      | :expected_class
-  only_keyword   | "class"                      | :expected_class
-  no_name        | "class 1:1 1:2"              | :bad_name
-  marked_name    | "class @b 1:1"               | :bad_name
-  same_name      | "class a 1:1"                | :repeated_class
-  large_tag      | "class b 1:1 1:65536"        | :bad_tag
-  unpublished    | "class b 1:1 1:4"            | :unknown_tag
-  other_class    | "class b @a"                 | :bad_tag
-  all_and_tag    | "class b all 1:1"            | :expected_class
-  tag_and_all    | "class b 1:1 all"            | :bad_tag
-  only_except    | "class b except 1:1"         | :bad_tag
-  empty_except   | "class b all except"         | :expected_class
-  except_all     | "class b all except all"     | :bad_tag
-  except_no_such | "class b all except 1:1 1:4" | :unknown_tag
+table Mistake    | line: Str                    | problem: Problem | word: Int? {
+  no_keyword     | "b 1:1"                      | :expected_class  | none
+  only_keyword   | "class"                      | :expected_class  | none
+  no_name        | "class 1:1 1:2"              | :bad_name        | none
+  marked_name    | "class @b 1:1"               | :bad_name        | none
+  same_name      | "class a 1:1"                | :repeated_class  | none
+  large_tag      | "class b 1:1 1:65536"        | :bad_tag         | 4
+  unpublished    | "class b 1:1 1:4"            | :unknown_tag     | 4
+  other_class    | "class b @a"                 | :bad_tag         | 3
+  all_and_tag    | "class b all 1:1"            | :expected_class  | none
+  tag_and_all    | "class b 1:1 all"            | :bad_tag         | 4
+  only_except    | "class b except 1:1"         | :bad_tag         | 3
+  empty_except   | "class b all except"         | :expected_class  | none
+  except_all     | "class b all except all"     | :bad_tag         | 5
+  except_no_such | "class b all except 1:1 1:4" | :unknown_tag     | 6
 }
 
-test "a mistake is refused with its line" {
+test "a mistake is refused with its line, and a wrong tag with its word's number" {
   mistake = each(Mistake.all)
-  expect parse_with_three_tags("class a 1:1\n{mistake.line}") fails Refusal { line: 2, problem }
-    and problem == mistake.problem
+  expect parse_with_three_tags("class a 1:1\n{mistake.line}") fails refusal
+    and refusal == Refusal { line: 2, problem: mistake.problem, word: mistake.word }
 }

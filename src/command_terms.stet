@@ -142,6 +142,7 @@ spec fn wording_of(failure: Failure) -> List<u8> {
   opaque
   words = match failure {
     :refused(role, refusal) => "line {refusal.line} of {role.title}: {refusal.problem.message}"
+      + if refusal.word is some(number) { " (word {number})" } else { "" }
     :no_peers => "the peers file lists no peers"
     :no_customers => "the customers file lists no customers"
     :no_store => "--store is needed, since the peers don't come from a named file"

@@ -46,6 +46,7 @@ pub fn parse(file: [u8], published: Scheme, defined: Classes) -> Customers {
   Customers { allowed, classes: defined }
 }
 
+// `words` follow the customer's name, so they begin at the line's third.
 fn parse_allowance(line: Line, words: [[u8]], published: Scheme, defined: Classes) -> Allowance {
   claim fails == any word in words { not is_known(word, published, defined) }
   claim if fails refusal {
@@ -56,13 +57,14 @@ fn parse_allowance(line: Line, words: [[u8]], published: Scheme, defined: Classe
   claim if succeeds { lists(words, result) }
 
   var tags = Set<Tag>(), joined = Set<Name>()
-  for word in words {
+  for index, word in words {
+    number = 3 + index
     if word.strip_prefix("@") is some(rest) {
-      class = input.parse_name(rest) else fail line.refusal(:unknown_class)
-      if not defined.tags.has(class) { fail line.refusal(:unknown_class) }
+      class = input.parse_name(rest) else fail line.refusal_at(number, :unknown_class)
+      if not defined.tags.has(class) { fail line.refusal_at(number, :unknown_class) }
       joined.add(class)
     } else {
-      tags.add(published.parse_tag(line, word))
+      tags.add(published.parse_tag(line, number, word))
     }
   }
 

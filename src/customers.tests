@@ -24,23 +24,26 @@ test "a customer is in just the classes on its line, even if one has its name" {
   expect allowed["b"].tags.keys() == [Tag { high: 1, low: 2 }]
 }
 
-table Mistake | line: Str                | problem: Problem {
-  no_keyword  | "b 1:1"                  | :expected_customer
-  no_name     | "customer 1:1 1:2"       | :bad_name
-  same_name   | "customer a 1:2"         | :repeated_customer
-  large_tag   | "customer b 1:1 1:65536" | :bad_tag
-  comma       | "customer b 1:1,1:2"     | :bad_tag
-  unpublished | "customer b 1:1 1:3"     | :unknown_tag
-  only_class  | "customer @gold"         | :bad_name
-  no_mark     | "customer b gold"        | :bad_tag
-  undefined   | "customer b @gold @Gold" | :unknown_class
-  bare_mark   | "customer b @ gold"      | :unknown_class
-  two_marks   | "customer b @@gold"      | :unknown_class
-  marked_tag  | "customer b @1:1"        | :unknown_class
+table Mistake | line: Str                | problem: Problem   | word: Int? {
+  no_keyword  | "b 1:1"                  | :expected_customer | none
+  no_name     | "customer 1:1 1:2"       | :bad_name          | none
+  same_name   | "customer a 1:2"         | :repeated_customer | none
+  large_tag   | "customer b 1:1 1:65536" | :bad_tag           | 4
+  comma       | "customer b 1:1,1:2"     | :bad_tag           | 3
+  unpublished | "customer b 1:1 1:3"     | :unknown_tag       | 4
+  only_class  | "customer @gold"         | :bad_name          | none
+  no_mark     | "customer b gold"        | :bad_tag           | 3
+  undefined   | "customer b @gold @Gold" | :unknown_class     | 4
+  bare_mark   | "customer b @ gold"      | :unknown_class     | 3
+  two_marks   | "customer b @@gold"      | :unknown_class     | 3
+  marked_tag  | "customer b @1:1"        | :unknown_class     | 3
+  several     | "customer b @a 1:3 @x y" | :unknown_tag       | 4
+  own_name    | "customer b 1:1 b"       | :bad_tag           | 4
+  spaced      | " customer\tb  @a \t@x"  | :unknown_class     | 4
 }
 
-test "a mistake is refused with its line" {
+test "a mistake is refused with its line, and a wrong tag or class with its word's number" {
   mistake = each(Mistake.all)
-  expect allowed_by("customer a 1:1\n{mistake.line}") fails Refusal { line: 2, problem }
-    and problem == mistake.problem
+  expect allowed_by("customer a 1:1\n{mistake.line}") fails refusal
+    and refusal == Refusal { line: 2, problem: mistake.problem, word: mistake.word }
 }

@@ -32,7 +32,8 @@ pub table Problem   | message: LogLine {
 }
 
 // A refusal has no room for text from the input, since a password may be on any line by mistake.
-pub data Refusal { line: Int, problem: Problem }
+// `word` is the number of a wrong tag or class among the line's words, counted from 1.
+pub data Refusal { line: Int, problem: Problem, word: Int? = none }
 
 // `text` isn't blank, and has no white space at either end.
 pub data Line { number: Int, text: [u8] }
@@ -125,6 +126,10 @@ pub spec fn Line.after_name(self) -> [[u8]] {
 }
 
 pub fn Line.refusal(self, problem: Problem) -> Refusal { Refusal { line: @number, problem } }
+
+pub fn Line.refusal_at(self, word: Int, problem: Problem) -> Refusal {
+  Refusal { line: @number, problem, word }
+}
 
 // A name can't hold a space, a quote or a brace, so it can't change the shape of a stanza.
 pub type Name = Text where is_name(it)

@@ -58,7 +58,7 @@ claim before changes.describe(_, _, _, scanner) {
 // A save goes to the file that --out names, and only once that's known not to be an input.
 claim before io.save(path, _, _) { is_safe_destination(path) }
 
-// An error is made of fixed words, and at most the number of the line that was refused.
+// An error is made of fixed words, and at most the numbers of the line and word that were refused.
 claim before io.report(_, message) { is_plain_error(message) }
 
 // The cli library words other mistakes in the options. It's never given an unknown option, which it
@@ -218,8 +218,7 @@ fn report(failure: Failure) -> u8 {
   claim before io.report(_, message) { message == wording_of(failure) }
 
   match failure {
-    :refused(role, refusal) =>
-      stop(1, "line {refusal.line} of {role.title}: {refusal.problem.message}")
+    :refused(role, refusal) => stop(1, describe(role, refusal))
     :no_peers => stop(1, "the peers file lists no peers")
     :no_customers => stop(1, "the customers file lists no customers")
     :no_store => stop(2, "--store is needed, since the peers don't come from a named file")
@@ -227,6 +226,12 @@ fn report(failure: Failure) -> u8 {
     :would_overwrite(role) => stop(2, "--out would overwrite {role.title}")
     :unwritten(reason) => stop(3, "can't write the output: {reason}")
   }
+}
+
+fn describe(role: Role, refusal: Refusal) -> LogLine {
+  mistake: LogLine = "line {refusal.line} of {role.title}: {refusal.problem.message}"
+  number = refusal.word else return mistake
+  "{mistake} (word {number})"
 }
 
 fn stop(exit_code: u8, message: LogLine) -> u8 { io.report(exit_code, "communities: {message}") }

@@ -51,8 +51,8 @@ test "--store says where the passwords are, and can't add syntax" with scenarios
 test "a refusal names the file and the line, and nothing is printed" with scenarios {
   bad_tag = "a tag must be two numbers from 0 to 65535, joined by a colon"
   (path, line, message) = each(
-    ("scheme.txt", "64500:65536 discard", "line 8 of the scheme: {bad_tag}"),
-    ("customers.txt", "customer initech 64500", "line 3 of the customers file: {bad_tag}"),
+    ("scheme.txt", "64500:65536 discard", "line 8 of the scheme: {bad_tag} (word 1)"),
+    ("customers.txt", "customer initech 64500", "line 3 of the customers file: {bad_tag} (word 3)"),
     ("peers.txt", "as 64512", "line 13 of the peers file: the peer already has this setting"),
   )
   with_example(() => {
@@ -176,7 +176,7 @@ test "a class that isn't defined is refused, with or without --classes" with sce
   with_example(() => {
     write_file("customers.txt", "customer acme 64500:2\ncustomer globex @{class}\n")
     expect run_command(arguments)
-      == failed(1, "line 2 of the customers file: a class on this line isn't defined")
+      == failed(1, "line 2 of the customers file: a class on this line isn't defined (word 3)")
   })
 }
 
@@ -185,7 +185,7 @@ test "the classes are checked after the peers and before the customers" with sce
     write_file("classes.txt", "class standard 64500:2\n\nclass unused all except 64500:667\n")
     write_file("customers.txt", "customer acme @gold\n")
     expect run_command(with_classes)
-      == failed(1, "line 3 of the classes file: a tag on this line isn't in the scheme")
+      == failed(1, "line 3 of the classes file: a tag on this line isn't in the scheme (word 5)")
 
     append("peers.txt", "as 64512")
     expect run_command(with_classes)

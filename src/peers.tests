@@ -45,7 +45,7 @@ table Mistake       | lines: Str                                   | problem: Pr
 
 test "a mistake is refused with its line" {
   mistake = each(Mistake.all)
-  expect parse_in_europe(first_peer + mistake.lines) fails Refusal { line: 5, problem }
+  expect parse_in_europe(first_peer + mistake.lines) fails Refusal { line: 5, problem, word: none }
     and problem == mistake.problem
 }
 
@@ -55,7 +55,7 @@ test "a wrong value is refused at its own line" {
     ("as 1 2", Problem.bad_as_number),
     ("region eurpoe", Problem.unknown_region),
   )
-  expect parse_in_europe("peer ams\n{setting}") fails Refusal { line: 2, problem }
+  expect parse_in_europe("peer ams\n{setting}") fails Refusal { line: 2, problem, word: none }
     and problem == expected
 }
 
@@ -63,5 +63,6 @@ test "a setting has to belong to a peer" {
   expect parse_in_europe("password hunter2\n" + first_peer) fails Refusal {
     line: 1,
     problem: :expected_peer,
+    word: none,
   }
 }

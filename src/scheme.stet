@@ -45,7 +45,7 @@ pub fn parse(file: [u8]) -> Scheme {
     words = line.words()
     if words[0] == "regions" { continue }
 
-    defined = tag.parse(words[0]) else fail line.refusal(:bad_tag)
+    defined = tag.parse(words[0]) else fail line.refusal_at(1, :bad_tag)
     meaning = parse_meaning(line, words[1..])
     if meaning.scope is :region(name) and not regions.has(name) {
       fail line.refusal(:unknown_region)
@@ -115,9 +115,9 @@ fn parse_scope(line: Line, words: [[u8]]) -> Scope {
 }
 
 // Reads a tag that a line of another file gives to a class or a customer.
-pub fn Scheme.parse_tag(self, line: Line, word: [u8]) -> Tag {
-  granted = tag.parse(word) else fail line.refusal(:bad_tag)
-  if not @meanings.has(granted) { fail line.refusal(:unknown_tag) }
+pub fn Scheme.parse_tag(self, line: Line, word_number: Int, word: [u8]) -> Tag {
+  granted = tag.parse(word) else fail line.refusal_at(word_number, :bad_tag)
+  if not @meanings.has(granted) { fail line.refusal_at(word_number, :unknown_tag) }
   granted
 }
 

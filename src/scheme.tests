@@ -19,25 +19,25 @@ test "every count of prepends from 1 to 16 is read" {
   expect meaning_of("prepend {times}").action == :prepend(times)
 }
 
-table Mistake       | line: Str                            | problem: Problem {
-  large_tag         | "65536:1 discard"                    | :bad_tag
-  no_tag            | "discard"                            | :bad_tag
-  same_tag          | "01:01 prepend 1"                    | :repeated_tag
-  no_action         | "1:2"                                | :bad_action
-  unknown_action    | "1:2 drop"                           | :bad_action
-  scoped_discard    | "1:2 discard region europe"          | :bad_action
-  no_times          | "1:2 prepend"                        | :bad_action
-  zero_times        | "1:2 prepend 0"                      | :bad_times
-  many_times        | "1:2 prepend 17"                     | :bad_times
-  bare_region       | "1:2 no-announce europe"             | :bad_scope
-  two_scopes        | "1:2 no-announce region europe as 1" | :bad_scope
-  misspelled_region | "1:2 no-announce region eurpoe"      | :unknown_region
-  zero_as           | "1:2 no-announce as 0"               | :bad_as_number
-  odd_region        | "regions asia, africa"               | :bad_name
+table Mistake       | line: Str                            | problem: Problem | word: Int? {
+  large_tag         | "65536:1 discard"                    | :bad_tag         | 1
+  no_tag            | "discard"                            | :bad_tag         | 1
+  same_tag          | "01:01 prepend 1"                    | :repeated_tag    | none
+  no_action         | "1:2"                                | :bad_action      | none
+  unknown_action    | "1:2 drop"                           | :bad_action      | none
+  scoped_discard    | "1:2 discard region europe"          | :bad_action      | none
+  no_times          | "1:2 prepend"                        | :bad_action      | none
+  zero_times        | "1:2 prepend 0"                      | :bad_times       | none
+  many_times        | "1:2 prepend 17"                     | :bad_times       | none
+  bare_region       | "1:2 no-announce europe"             | :bad_scope       | none
+  two_scopes        | "1:2 no-announce region europe as 1" | :bad_scope       | none
+  misspelled_region | "1:2 no-announce region eurpoe"      | :unknown_region  | none
+  zero_as           | "1:2 no-announce as 0"               | :bad_as_number   | none
+  odd_region        | "regions asia, africa"               | :bad_name        | none
 }
 
-test "a mistake is refused with its line" {
+test "a mistake is refused with its line, and a wrong tag with its word's number" {
   mistake = each(Mistake.all)
-  expect parse("regions europe\n1:1 discard\n\n{mistake.line}\n") fails Refusal { line: 4, problem }
-    and problem == mistake.problem
+  expect parse("regions europe\n1:1 discard\n\n{mistake.line}\n") fails refusal
+    and refusal == Refusal { line: 4, problem: mistake.problem, word: mistake.word }
 }
