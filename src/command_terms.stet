@@ -141,8 +141,9 @@ spec fn is_plain_error(message: [u8]) -> Bool {
 spec fn wording_of(failure: Failure) -> List<u8> {
   opaque
   words = match failure {
-    :refused(role, refusal) => "line {refusal.line} of {role.title}: {refusal.problem.message}"
-      + if refusal.word is some(number) { " (word {number})" } else { "" }
+    :refused(role, refusal, word) =>
+      "line {refusal.line} of {role.title}: {refusal.problem.message}"
+        + ending_of(refusal.word, word)
     :no_peers => "the peers file lists no peers"
     :no_customers => "the customers file lists no customers"
     :no_store => "--store is needed, since the peers don't come from a named file"
@@ -152,6 +153,12 @@ spec fn wording_of(failure: Failure) -> List<u8> {
   }
 
   "communities: " + words
+}
+
+spec fn ending_of(word_number: Int?, word: quote.Word?) -> List<u8> {
+  number = word_number else return []
+  shown = word else return " (word {number})"
+  " (word {number}" + system.unquoted_line(": {shown}") + ")"
 }
 
 // The refusal is the one that this file's reader gave, or has the line of a password that was

@@ -9,6 +9,7 @@ import ./input { Refusal }
 import ./password { Scanner }
 import ./peers { Roster }
 import ./policy
+import ./quote
 import ./scheme
 import ./syntax
 
@@ -58,7 +59,7 @@ claim before changes.describe(_, _, _, scanner) {
 // A save goes to the file that --out names, and only once that's known not to be an input.
 claim before io.save(path, _, _) { is_safe_destination(path) }
 
-// An error is made of fixed words, and at most the numbers of the line and word that were refused.
+// An error is made of fixed words, and at most the refused line's number and its wrong word.
 claim before io.report(_, message) { is_plain_error(message) }
 
 // The cli library words other mistakes in the options. It's never given an unknown option, which it
@@ -97,9 +98,9 @@ table Role  | title: LogLine {
   previous  | "the previous output"
 }
 
-// No case holds any text, so no error can repeat a password.
+// The only text that a case holds is a wrong word, which `refuse` has searched for passwords.
 type Failure =
-  | refused(Role, Refusal)
+  | refused(Role, Refusal, quote.Word?)
   | no_peers
   | no_customers
   | no_store
@@ -113,29 +114,29 @@ fn read(role: Role, path: Path) -> List<u8> {
 
 fn read_input(role: Role, path: Path) -> List<u8> {
   file = read(role, path)
-  input.check_line_endings(file) catch e { fail Failure.refused(role, e) }
+  input.check_line_endings(file) catch e { fail Failure.refused(role, e, none) }
   file
 }
 
 fn run(options: Options) fails Failure {
   // A refusal is passed on with its own file and line, and none is lost or made up.
   claim every scheme.parse(_) failed refusal {
-    fails :refused(:scheme, passed) and passed == refusal
+    fails :refused(:scheme, passed, _) and passed == refusal
   }
 
   claim every peers.parse(_, _) failed refusal {
-    fails :refused(:peers, passed) and passed == refusal
+    fails :refused(:peers, passed, _) and passed == refusal
   }
 
   claim every classes.parse(_, _) failed refusal {
-    fails :refused(:classes, passed) and passed == refusal
+    fails :refused(:classes, passed, _) and passed == refusal
   }
 
   claim every customers.parse(_, _, _) failed refusal {
-    fails :refused(:customers, passed) and passed == refusal
+    fails :refused(:customers, passed, _) and passed == refusal
   }
 
-  claim if fails :refused(role, refusal) {
+  claim if fails :refused(role, refusal, _) {
     was_given(role, refusal) or is_about_line_endings(refusal)
   }
 
@@ -144,11 +145,17 @@ fn run(options: Options) fails Failure {
   classes_file = if options.classes is some(file) { read_input(:classes, file.path()) } else { [] }
   customers_file = read_input(:customers, options.customers.path())
 
-  published = scheme.parse(scheme_file) catch e { fail Failure.refused(:scheme, e) }
-  roster = peers.parse(peers_file, published.regions) catch e { fail Failure.refused(:peers, e) }
-  defined = classes.parse(classes_file, published) catch e { fail Failure.refused(:classes, e) }
+  published = scheme.parse(scheme_file) catch e { fail refuse(:scheme, e, scheme_file, peers_file) }
+  roster = peers.parse(peers_file, published.regions) catch e {
+    fail Failure.refused(:peers, e, none)
+  }
+
+  defined = classes.parse(classes_file, published) catch e {
+    fail refuse(:classes, e, classes_file, peers_file)
+  }
+
   allowed = customers.parse(customers_file, published, defined) catch e {
-    fail Failure.refused(:customers, e)
+    fail refuse(:customers, e, customers_file, peers_file)
   }
 
   // This is what a pipe looks like when the command that decrypts or exports the list has failed.
@@ -170,11 +177,21 @@ fn run(options: Options) fails Failure {
 
   // The policy is made without looking at a password, but one may have been used as a name too.
   if scanner.find(output) is some(line) {
-    fail Failure.refused(:peers, Refusal { line, problem: :exposed_password })
+    fail Failure.refused(:peers, Refusal { line, problem: :exposed_password }, none)
   }
 
   proof no_password_is_overlooked(output, roster, input.lines(peers_file))
   deliver(output, options) catch io.Error(e) { fail Failure.unwritten(e.reason) }
+}
+
+// Adds the wrong word to a refusal of this file, if it can be shown. The passwords don't come from
+// the roster, since the scheme is refused before there is one.
+fn refuse(role: Role, refusal: Refusal, file: [u8], peers_file: [u8]) -> Failure {
+  found = quote.find(file, refusal) else return :refused(role, refusal, none)
+  quoting = error_line(describe(role, refusal, found.word))
+  plain = error_line(describe(role, refusal, none))
+  is_secret = peers.passwords_in(peers_file).any(secret => found.exposes(secret, quoting, plain))
+  :refused(role, refusal, if is_secret { none } else { found.word })
 }
 
 // A pipe is gone after this run, and a name such as /dev/stdin means another file to each process.
@@ -218,7 +235,7 @@ fn report(failure: Failure) -> u8 {
   claim before io.report(_, message) { message == wording_of(failure) }
 
   match failure {
-    :refused(role, refusal) => stop(1, describe(role, refusal))
+    :refused(role, refusal, word) => stop(1, describe(role, refusal, word))
     :no_peers => stop(1, "the peers file lists no peers")
     :no_customers => stop(1, "the customers file lists no customers")
     :no_store => stop(2, "--store is needed, since the peers don't come from a named file")
@@ -228,13 +245,18 @@ fn report(failure: Failure) -> u8 {
   }
 }
 
-fn describe(role: Role, refusal: Refusal) -> LogLine {
+fn describe(role: Role, refusal: Refusal, word: quote.Word?) -> LogLine {
   mistake: LogLine = "line {refusal.line} of {role.title}: {refusal.problem.message}"
   number = refusal.word else return mistake
-  "{mistake} (word {number})"
+  shown = word else return "{mistake} (word {number})"
+
+  // The word can't be passed alone, since unquoted_line escapes a `{"` at the start of its text.
+  "{mistake} (word {number}{system.unquoted_line(": {shown}")})"
 }
 
-fn stop(exit_code: u8, message: LogLine) -> u8 { io.report(exit_code, "communities: {message}") }
+fn stop(exit_code: u8, message: LogLine) -> u8 { io.report(exit_code, error_line(message)) }
+
+fn error_line(message: LogLine) -> LogLine { "communities: {message}" }
 
 fn main() -> u8 {
   // The options are read, and success means that the output was delivered.
@@ -248,7 +270,7 @@ fn main() -> u8 {
 
   // Every failure is reported, and a refusal exits with 1.
   claim after run(_) failed failure {
-    (result == 1) == (failure is :refused(_, _) | :no_peers | :no_customers)
+    (result == 1) == (failure is :refused(_, _, _) | :no_peers | :no_customers)
   }
 
   claim after run(_) failed failure {

@@ -48,16 +48,138 @@ test "--store says where the passwords are, and can't add syntax" with scenarios
   })
 }
 
+const bad_tag = "a tag must be two numbers from 0 to 65535, joined by a colon"
+const unknown_tag = "a tag on this line isn't in the scheme"
+const unknown_class = "a class on this line isn't defined"
+
 test "a refusal names the file and the line, and nothing is printed" with scenarios {
-  bad_tag = "a tag must be two numbers from 0 to 65535, joined by a colon"
   (path, line, message) = each(
-    ("scheme.txt", "64500:65536 discard", "line 8 of the scheme: {bad_tag} (word 1)"),
-    ("customers.txt", "customer initech 64500", "line 3 of the customers file: {bad_tag} (word 3)"),
+    ("scheme.txt", "64500:65536 discard", "line 8 of the scheme: {bad_tag} (word 1: 64500:65536)"),
+    (
+      "customers.txt",
+      "customer initech 64500",
+      "line 3 of the customers file: {bad_tag} (word 3: 64500)",
+    ),
     ("peers.txt", "as 64512", "line 13 of the peers file: the peer already has this setting"),
   )
   with_example(() => {
     append(path, line)
     expect run_command(inputs) == failed(1, message)
+  })
+}
+
+test "an error ends with a customer's first wrong word, as it was typed" with scenarios {
+  (contents, line, message) = each(
+    (
+      "customer globex 64500:2\ncustomer acme 64500:2 64500:110 64500:99 64500:666 64500:98\n",
+      2,
+      "{unknown_tag} (word 5: 64500:99)",
+    ),
+    (
+      "customer acme @standard\r\n\r\n  customer\tglobex   @full \t@standrad\r\n",
+      3,
+      "{unknown_class} (word 4: @standrad)",
+    ),
+    ("customer acme @full 64500:2, 64500:99 @nope\n", 1, "{bad_tag} (word 4: 64500:2,)"),
+    ("customer acme 64500:2 64500:13\u{a0}64500:110 64500:99\n", 1, "{bad_tag} (word 4)"),
+    ("\u{feff} customer acme @\n", 1, "{unknown_class} (word 3: @)"),
+  )
+  mode = each("", "--out policy.conf")
+  with_example(() => {
+    write_file("customers.txt", contents)
+    expect run_command("{with_classes} {mode}")
+      == failed(1, "line {line} of the customers file: {message}")
+    expect read_file("policy.conf") is none
+  })
+}
+
+test "a class's wrong word is counted with `all except`, and shown up to 40 bytes" with scenarios {
+  tags = "64500:2,64500:13,64500:110,64500:666"
+  (words, message) = each(
+    ("all except 64500:666 064500:0667", "{unknown_tag} (word 6: 064500:0667)"),
+    ("{tags},0:0", "{bad_tag} (word 3: {tags},0:0)"),
+    ("{tags},0:00", "{bad_tag} (word 3)"),
+  )
+  with_example(() => {
+    append("classes.txt", "class basic {words}\n")
+    expect run_command(with_classes) == failed(1, "line 4 of the classes file: {message}")
+  })
+}
+
+test "a wrong word of printable ASCII is never escaped, and no other is shown" with scenarios {
+  with_example(() => {
+    for code in 0..256 {
+      byte = u8(code)
+      if byte.is_space() { continue }
+      word = concat([[byte], "\"", [byte]])
+      write_file("customers.txt", concat(["customer acme ", word]))
+      problem = if byte == '@' { unknown_class } else { bad_tag }
+      shown = if 33 <= code <= 126 { ": {word.utf8_lossy()}" } else { "" }
+      expect run_command(inputs)
+        == failed(1, "line 1 of the customers file: {problem} (word 3{shown})")
+    }
+  })
+}
+
+test "a wrong word that contains a password isn't shown, in any file" with scenarios {
+  word = each(copy example_password, "1:{example_password},", "tulip%2DExample%252d41")
+  (path, line, message) = each(
+    ("scheme.txt", "{word} discard", "line 8 of the scheme: {bad_tag} (word 1)"),
+    ("classes.txt", "class a all except {word}", "line 4 of the classes file: {bad_tag} (word 5)"),
+    ("customers.txt", "customer a {word}", "line 3 of the customers file: {bad_tag} (word 3)"),
+    (
+      "customers.txt",
+      "customer a @{word}",
+      "line 3 of the customers file: {unknown_class} (word 3)",
+    ),
+  )
+  with_example(() => {
+    append(path, line)
+    expect run_command(with_classes) == failed(1, message)
+  })
+}
+
+// Each password is the second peer's, and the words follow `customer acme`.
+table Clash        | password: Str   | words: Str           | ending: Str {
+  tag              | "64500:99"      | "64500:99"           | "(word 3)"
+  part_of_tag      | "00:9"          | "64500:99"           | "(word 3)"
+  past_the_end     | "99)"           | "64500:99"           | "(word 3)"
+  from_before      | "word 3: 645"   | "64500:99"           | "(word 3)"
+  encoded_edge     | "Ab)"           | "%41b"               | "(word 3)"
+  with_spaces      | "two words"     | "two words"          | "(word 3)"
+  last_part        | "64500:2 words" | "64500:2 words!"     | "(word 4)"
+  with_plus        | "two words"     | "two+words"          | "(word 3)"
+  both_pluses      | "a+2 words"     | "a%2B2+words"        | "(word 3)"
+  typed_fixed_word | "tag"           | "tag"                | "(word 3)"
+  fixed_word       | "tag"           | "64500:99"           | "(word 3: 64500:99)"
+  word_number      | "3"             | "64500:99"           | "(word 3: 64500:99)"
+  longer           | "64500:999"     | "64500:99"           | "(word 3: 64500:99)"
+  part_by_chance   | "two words"     | "two"                | "(word 3: two)"
+  later_on_line    | "two words"     | "64500:99 two words" | "(word 3: 64500:99)"
+}
+
+test "a wrong word is hidden just when showing it would give a password away" with scenarios {
+  clash = each(Clash.all)
+  with_example(() => {
+    append("peers.txt", "password {clash.password}")
+    write_file("customers.txt", "customer acme {clash.words}")
+    ran = run_command(inputs)
+    expect ran.exit_code == 1 and ran.stderr.ends_with(" {clash.ending}\n")
+  })
+}
+
+test "the scheme's wrong word is searched for passwords, though the peers are wrong too"
+    with scenarios {
+  peers_file = each(
+    example_peers.replace("region europe", "region mars"),
+    "peer\npassword\npassword other\n\tpassword\t {example_password} \r\n",
+    "\u{feff}password {example_password}",
+  )
+  (word, ending) = each((example_password, "(word 1)"), ("64500:70000", "(word 1: 64500:70000)"))
+  with_example(() => {
+    write_file("peers.txt", peers_file)
+    append("scheme.txt", "{word} prepend 3\n")
+    expect run_command(inputs) == failed(1, "line 8 of the scheme: {bad_tag} {ending}")
   })
 }
 
@@ -176,7 +298,7 @@ test "a class that isn't defined is refused, with or without --classes" with sce
   with_example(() => {
     write_file("customers.txt", "customer acme 64500:2\ncustomer globex @{class}\n")
     expect run_command(arguments)
-      == failed(1, "line 2 of the customers file: a class on this line isn't defined (word 3)")
+      == failed(1, "line 2 of the customers file: {unknown_class} (word 3: @{class})")
   })
 }
 
@@ -185,7 +307,7 @@ test "the classes are checked after the peers and before the customers" with sce
     write_file("classes.txt", "class standard 64500:2\n\nclass unused all except 64500:667\n")
     write_file("customers.txt", "customer acme @gold\n")
     expect run_command(with_classes)
-      == failed(1, "line 3 of the classes file: a tag on this line isn't in the scheme (word 5)")
+      == failed(1, "line 3 of the classes file: {unknown_tag} (word 5: 64500:667)")
 
     append("peers.txt", "as 64512")
     expect run_command(with_classes)

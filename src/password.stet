@@ -34,6 +34,18 @@ spec fn encodes(line: [u8], secret: [u8]) -> Bool {
       or encodes(decoded, secret))
 }
 
+// Unlike a reference, a typed word may have a plus for a space and no other encoding.
+pub fn Password.can_be_read_in(self, text: [u8]) -> Bool {
+  scanner = Scanner([self])
+  scanner.find(text) is not none
+    or scanner.find(text.percent_decode_lenient(plus_is_space: true)) is not none
+}
+
+// Says whether the text contains any of the words that the password is made of.
+pub fn Password.has_part_in(self, text: [u8]) -> Bool {
+  @bytes().words().any(part => text.contains(part))
+}
+
 // Searches a text for many passwords in one pass.
 pub type Scanner { pub readonly passwords: List<read Password>, width: Size, hidden: Hidden<Index> }
   claim every password in @passwords { is_indexed(password, @width, index_in(@hidden)) }

@@ -90,6 +90,20 @@ pub fn parse(file: [u8], regions: Set<Text>) -> Roster {
   roster
 }
 
+// Returns the password on each `password` line, even if `parse` would refuse the file.
+pub fn passwords_in(file: [u8]) -> List<Password> {
+  var passwords = List<Password>()
+  for line in input.lines(file) {
+    keyword = line.words()[0]
+    value = line.text[keyword.size..].trim()
+    if keyword == "password" and not value.is_empty() {
+      passwords.push(Password(line.number, value))
+    }
+  }
+
+  passwords
+}
+
 fn parse_peer(heading: Line, settings: [Line], regions: Set<Text>) -> Peer {
   claim if succeeds { heading.keyword() == "peer" and describes(heading, result) }
   claim if succeeds { regions.has(result.region) }
