@@ -1,5 +1,5 @@
 // The named sets of tags that customers can share.
-import ./input { Line, Name }
+import ./input { Line, Name, Refusal }
 import ./scheme { Scheme, is_published }
 import ./tag { Tag }
 
@@ -8,7 +8,8 @@ pub data Classes { tags: Map<Name, Set<Tag>> }
 pub fn parse(file: [u8], published: Scheme) -> Classes {
   spec listed = input.lines(file)
 
-  // A file is refused exactly when a line has a mistake, and then with the first such line.
+  // A file is refused exactly when a line has a mistake, and then with the first such line,
+  // and the first wrong tag on it if that's the mistake.
   claim if succeeds {
     every i in 0..listed.size { not has_mistake(listed, i, published) }
   }
@@ -17,7 +18,8 @@ pub fn parse(file: [u8], published: Scheme) -> Classes {
     any i in 0..listed.size {
       refusal.line == listed[i].number
         and has_mistake(listed, i, published)
-        and every j in 0..i { not has_mistake(listed, j, published) }
+        and (every j in 0..i { not has_mistake(listed, j, published) })
+        and points_to_word(refusal, listed[i].after_name(), published)
     }
   }
 
@@ -42,7 +44,10 @@ pub fn parse(file: [u8], published: Scheme) -> Classes {
 // `words` follow the class's name, so they begin at the line's third.
 fn parse_definition(line: Line, words: [[u8]], published: Scheme) -> Set<Tag> {
   claim succeeds == is_definition(words, published)
-  claim if fails refusal { refusal.line == line.number }
+  claim if fails refusal {
+    refusal.line == line.number and points_to_word(refusal, words, published)
+  }
+
   claim if succeeds { defines(words, result, published) }
 
   match words {
@@ -63,7 +68,10 @@ fn all_except(excepted: Set<Tag>, published: Scheme) -> Set<Tag> {
 
 fn parse_tags(line: Line, first_number: Int, words: [[u8]], published: Scheme) -> Set<Tag> {
   claim succeeds == are_published(words, published)
-  claim if fails refusal { refusal.line == line.number }
+  claim if fails refusal {
+    refusal.line == line.number and is_at_first_wrong(refusal, first_number, words, published)
+  }
+
   claim if succeeds {
     every granted: Tag { result.has(granted) == mentions(words, granted) }
   }
@@ -109,6 +117,32 @@ spec fn has_mistake(lines: [Line], index: Int, published: Scheme) -> Bool {
     or input.parse_name(line.name()) is none
     or (any earlier in 0..index { lines[earlier].name() == line.name() })
     or not is_definition(line.after_name(), published)
+}
+
+// A refusal about a word is at the first wrong tag among these, which follow `class NAME`. No other
+// refusal has a word.
+spec fn points_to_word(refusal: Refusal, words: [[u8]], published: Scheme) -> Bool {
+  opaque
+  if not input.is_about_word(refusal.problem) { return refusal.word is none }
+  match words {
+    ["all", "except", ..] => is_at_first_wrong(refusal, 5, words[2..], published)
+    ["all", ..] => false
+    else => is_at_first_wrong(refusal, 3, words, published)
+  }
+}
+
+spec fn is_at_first_wrong(
+  refusal: Refusal,
+  first_number: Int,
+  words: [[u8]],
+  published: Scheme,
+) -> Bool {
+  number = refusal.word else return false
+  index = number - first_number
+  0 <= index < words.size
+    and are_published(words[..index], published)
+    and not is_published(words[index], published)
+    and refusal.problem == scheme.problem_with_tag(words[index])
 }
 
 spec fn is_definition(words: [[u8]], published: Scheme) -> Bool {

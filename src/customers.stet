@@ -1,6 +1,6 @@
 // The tags that each customer is allowed to use, by its own line or through its classes.
 import ./classes { Classes }
-import ./input { Line, Name }
+import ./input { Line, Name, Refusal }
 import ./scheme { Scheme, is_published }
 import ./tag { Tag }
 
@@ -12,7 +12,8 @@ pub data Customers { allowed: Map<Name, Allowance>, classes: read Classes }
 pub fn parse(file: [u8], published: Scheme, defined: Classes) -> Customers {
   spec listed = input.lines(file)
 
-  // A file is refused exactly when a line has a mistake, and then with the first such line.
+  // A file is refused exactly when a line has a mistake, and then with the first such line,
+  // and the first wrong tag or class on it if that's the mistake.
   claim if succeeds {
     every i in 0..listed.size { not has_mistake(listed, i, published, defined) }
   }
@@ -23,6 +24,11 @@ pub fn parse(file: [u8], published: Scheme, defined: Classes) -> Customers {
         and has_mistake(listed, i, published, defined)
         and (every j in 0..i { not has_mistake(listed, j, published, defined) })
         and (refusal.problem is not :bad_tag or has_bad_tag(listed[i]))
+        and if input.is_about_word(refusal.problem) {
+          is_at_first_wrong(refusal, listed[i].after_name(), published, defined)
+        } else {
+          refusal.word is none
+        }
     }
   }
 
@@ -52,6 +58,8 @@ fn parse_allowance(line: Line, words: [[u8]], published: Scheme, defined: Classe
   claim if fails refusal {
     refusal.line == line.number
       and (refusal.problem is not :bad_tag or any word in words { is_bad_tag(word) })
+      and input.is_about_word(refusal.problem)
+      and is_at_first_wrong(refusal, words, published, defined)
   }
 
   claim if succeeds { lists(words, result) }
@@ -102,6 +110,28 @@ spec fn has_mistake(lines: [Line], index: Int, published: Scheme, defined: Class
     or input.parse_name(line.name()) is none
     or (any earlier in 0..index { lines[earlier].name() == line.name() })
     or any word in line.after_name() { not is_known(word, published, defined) }
+}
+
+// The refusal has the number of the first wrong word among these, which follow `customer NAME`, and
+// says what's wrong with it.
+spec fn is_at_first_wrong(
+  refusal: Refusal,
+  words: [[u8]],
+  published: Scheme,
+  defined: Classes,
+) -> Bool {
+  opaque
+  number = refusal.word else return false
+  index = number - 3
+  0 <= index < words.size
+    and (every word in words[..index] { is_known(word, published, defined) })
+    and not is_known(words[index], published, defined)
+    and refusal.problem
+      == if words[index] is ['@', ..] {
+        :unknown_class
+      } else {
+        scheme.problem_with_tag(words[index])
+      }
 }
 
 spec fn is_known(word: [u8], published: Scheme, defined: Classes) -> Bool {

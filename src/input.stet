@@ -35,6 +35,11 @@ pub table Problem   | message: LogLine {
 // `word` is the number of a wrong tag or class among the line's words, counted from 1.
 pub data Refusal { line: Int, problem: Problem, word: Int? = none }
 
+// These are the problems whose errors point to a word.
+pub spec fn is_about_word(problem: Problem) -> Bool {
+  problem is :bad_tag | :unknown_tag | :unknown_class
+}
+
 // `text` isn't blank, and has no white space at either end.
 pub data Line { number: Int, text: [u8] }
 

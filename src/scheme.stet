@@ -29,6 +29,15 @@ pub fn parse(file: [u8]) -> Scheme {
     }
   }
 
+  // A bad tag is its line's first word, and no other refusal points to a word.
+  claim if fails refusal {
+    if input.is_about_word(refusal.problem) {
+      refusal.problem is :bad_tag and refusal.word == 1
+    } else {
+      refusal.word is none
+    }
+  }
+
   claim if succeeds { is_read_from(result.meanings, listed) }
   claim if succeeds {
     every name: Text { result.regions.has(name) == lists_region(listed, name) }
@@ -70,6 +79,7 @@ fn parse_regions(lines: [Line]) -> Set<Text> {
 
   claim if fails refusal {
     refusal.problem is :bad_name
+      and refusal.word is none
       and any line in lines { refusal.line == line.number and has_bad_region(line) }
   }
 
@@ -88,7 +98,9 @@ fn parse_regions(lines: [Line]) -> Set<Text> {
 fn parse_meaning(line: Line, words: [[u8]]) -> Meaning {
   claim every meaning: Meaning { spells(words, meaning) == (succeeds and result == meaning) }
   claim if fails refusal {
-    refusal.line == line.number and refusal.problem is not :bad_tag
+    refusal.line == line.number
+      and not input.is_about_word(refusal.problem)
+      and refusal.word is none
   }
 
   match words {
@@ -123,6 +135,11 @@ pub fn Scheme.parse_tag(self, line: Line, word_number: Int, word: [u8]) -> Tag {
 
 pub spec fn is_published(word: [u8], published: Scheme) -> Bool {
   tag.parse(word) is some(granted) and published.meanings.has(granted)
+}
+
+// Says what's wrong with a word that isn't a published tag.
+pub spec fn problem_with_tag(word: [u8]) -> input.Problem {
+  if tag.parse(word) is none { :bad_tag } else { :unknown_tag }
 }
 
 // The tags are those that the lines define, and each has the meaning that's written after it.
