@@ -161,6 +161,48 @@ spec fn ending_of(word_number: Int?, word: quote.Word?) -> List<u8> {
   " (word {number}" + system.unquoted_line(": {shown}") + ")"
 }
 
+// The word is safe to quote, going by the files that the options name for this role and the peers.
+spec fn quotes_safely(options: Options, role: Role, refusal: Refusal, word: quote.Word) -> Bool {
+  any io.read(path, _) returned file {
+    any io.read(peers_path, _) returned peers_file {
+      is_path_for(role, options, path)
+        and is_path_for(:peers, options, peers_path)
+        and is_safe_quote(role, refusal, word, file, peers_file)
+    }
+  }
+}
+
+spec fn is_path_for(role: Role, options: Options, path: Path) -> Bool {
+  match role {
+    :scheme => path == options.scheme.path()
+    :peers => path == options.peers.path()
+    :classes => options.classes is some(file) and path == file.path()
+    :customers => path == options.customers.path()
+    :previous => options.diff is some(file) and path == file.path()
+  }
+}
+
+// The refusal points to this word of the file, and its error keeps the secret of each `password`
+// line, whatever else the peers file has.
+spec fn is_safe_quote(
+  role: Role,
+  refusal: Refusal,
+  word: quote.Word,
+  file: [u8],
+  peers_file: [u8],
+) -> Bool {
+  opaque
+  quoting = wording_of(:refused(role, refusal, word))
+  plain = wording_of(:refused(role, refusal, none))
+  any text: List<u8> {
+    quote.is_from(file, refusal, text, word) and every line in input.lines(peers_file) {
+      if peers.gives_password(line) {
+        quote.keeps_secret(peers.value_of(line), text, word, quoting, plain)
+      }
+    }
+  }
+}
+
 // The refusal is the one that this file's reader gave, or has the line of a password that was
 // found.
 spec fn was_given(role: Role, refusal: Refusal) -> Bool {

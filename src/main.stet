@@ -140,6 +140,9 @@ fn run(options: Options) fails Failure {
     was_given(role, refusal) or is_about_line_endings(refusal)
   }
 
+  // A word that's shown is the one that the refusal points to, and gives no password away.
+  claim if fails :refused(role, refusal, some(word)) { quotes_safely(options, role, refusal, word) }
+
   scheme_file = read_input(:scheme, options.scheme.path())
   peers_file = read_input(:peers, options.peers.path())
   classes_file = if options.classes is some(file) { read_input(:classes, file.path()) } else { [] }
@@ -187,6 +190,11 @@ fn run(options: Options) fails Failure {
 // Adds the wrong word to a refusal of this file, if it can be shown. The passwords don't come from
 // the roster, since the scheme is refused before there is one.
 fn refuse(role: Role, refusal: Refusal, file: [u8], peers_file: [u8]) -> Failure {
+  claim result is :refused(passed_role, passed, _) and passed_role == role and passed == refusal
+  claim if result is :refused(_, _, some(word)) {
+    is_safe_quote(role, refusal, word, file, peers_file)
+  }
+
   found = quote.find(file, refusal) else return :refused(role, refusal, none)
   quoting = error_line(describe(role, refusal, found.word))
   plain = error_line(describe(role, refusal, none))
@@ -233,6 +241,7 @@ fn help_text(request: cli.Error) -> Text {
 
 fn report(failure: Failure) -> u8 {
   claim before io.report(_, message) { message == wording_of(failure) }
+  claim any io.report(_, message) returned _ { message == wording_of(failure) }
 
   match failure {
     :refused(role, refusal, word) => stop(1, describe(role, refusal, word))
@@ -246,6 +255,8 @@ fn report(failure: Failure) -> u8 {
 }
 
 fn describe(role: Role, refusal: Refusal, word: quote.Word?) -> LogLine {
+  claim "communities: " + result == wording_of(:refused(role, refusal, word))
+
   mistake: LogLine = "line {refusal.line} of {role.title}: {refusal.problem.message}"
   number = refusal.word else return mistake
   shown = word else return "{mistake} (word {number})"

@@ -35,7 +35,14 @@ spec fn encodes(line: [u8], secret: [u8]) -> Bool {
 }
 
 // Unlike a reference, a typed word may have a plus for a space and no other encoding.
+pub spec fn is_readable(text: [u8], secret: [u8]) -> Bool {
+  opaque
+  gives_away(text, secret) or gives_away(text.percent_decoded_leniently(true), secret)
+}
+
 pub fn Password.can_be_read_in(self, text: [u8]) -> Bool {
+  claim result == is_readable(text, @bytes())
+
   scanner = Scanner([self])
   scanner.find(text) is not none
     or scanner.find(text.percent_decode_lenient(plus_is_space: true)) is not none
@@ -43,6 +50,8 @@ pub fn Password.can_be_read_in(self, text: [u8]) -> Bool {
 
 // Says whether the text contains any of the words that the password is made of.
 pub fn Password.has_part_in(self, text: [u8]) -> Bool {
+  claim result == any part in @bytes().word_list() { text.contains(part) }
+
   @bytes().words().any(part => text.contains(part))
 }
 

@@ -92,6 +92,12 @@ pub fn parse(file: [u8], regions: Set<Text>) -> Roster {
 
 // Returns the password on each `password` line, even if `parse` would refuse the file.
 pub fn passwords_in(file: [u8]) -> List<Password> {
+  claim every line in input.lines(file) {
+    if gives_password(line) {
+      any password in result { password.equals(value_of(line)) }
+    }
+  }
+
   var passwords = List<Password>()
   for line in input.lines(file) {
     keyword = line.words()[0]
@@ -195,6 +201,10 @@ pub spec fn is_read_from(peers: [Peer], lines: [Line]) -> Bool {
 }
 
 spec fn count_headings(lines: [Line]) -> Int { lines.count(line => line.keyword() == "peer") }
+
+pub spec fn gives_password(line: Line) -> Bool {
+  line.keyword() == "password" and value_of(line).size > 0
+}
 
 // What follows the line's first word.
 pub spec fn value_of(line: Line) -> [u8] {
