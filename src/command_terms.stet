@@ -197,7 +197,7 @@ spec fn is_safe_quote(
   any text: List<u8> {
     quote.is_from(file, refusal, text, word) and every line in input.lines(peers_file) {
       if peers.gives_password(line) {
-        quote.keeps_secret(peers.value_of(line), text, word, quoting, plain)
+        password.keeps_secret(peers.value_of(line), text, word, quoting, plain)
       }
     }
   }

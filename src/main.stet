@@ -198,7 +198,7 @@ fn refuse(role: Role, refusal: Refusal, file: [u8], peers_file: [u8]) -> Failure
   found = quote.find(file, refusal) else return :refused(role, refusal, none)
   quoting = error_line(describe(role, refusal, found.word))
   plain = error_line(describe(role, refusal, none))
-  is_secret = peers.passwords_in(peers_file).any(secret => found.exposes(secret, quoting, plain))
+  is_secret = found.exposes_any(peers.passwords_in(peers_file), quoting, plain)
   :refused(role, refusal, if is_secret { none } else { found.word })
 }
 

@@ -35,17 +35,30 @@ spec fn encodes(line: [u8], secret: [u8]) -> Bool {
 }
 
 // Unlike a reference, a typed word may have a plus for a space and no other encoding.
-pub spec fn is_readable(text: [u8], secret: [u8]) -> Bool {
+spec fn is_readable(text: [u8], secret: [u8]) -> Bool {
   opaque
   gives_away(text, secret) or gives_away(text.percent_decoded_leniently(true), secret)
+}
+
+// An error quotes this word of this line, and would otherwise be `plain`. The secret isn't in the
+// word, and is only in that error if it's in both. If it's on the line, the word has no part of it.
+pub spec fn keeps_secret(secret: [u8], line: [u8], word: [u8], quoting: [u8], plain: [u8]) -> Bool {
+  opaque
+  not is_readable(word, secret)
+    and (not is_readable(quoting, secret) or is_readable(plain, secret))
+    and if is_readable(line, secret) {
+      every part in secret.word_list() { not word.contains(part) }
+    }
+}
+
+pub spec fn Password.is_kept(self, line: [u8], word: [u8], quoting: [u8], plain: [u8]) -> Bool {
+  keeps_secret(@bytes(), line, word, quoting, plain)
 }
 
 pub fn Password.can_be_read_in(self, text: [u8]) -> Bool {
   claim result == is_readable(text, @bytes())
 
-  scanner = Scanner([self])
-  scanner.find(text) is not none
-    or scanner.find(text.percent_decode_lenient(plus_is_space: true)) is not none
+  Scanner([self]).can_read_any_in(text)
 }
 
 // Says whether the text contains any of the words that the password is made of.
@@ -112,6 +125,12 @@ pub fn Scanner.find(self, text: [u8]) -> Int? {
   }
 
   none
+}
+
+pub fn Scanner.can_read_any_in(self, text: [u8]) -> Bool {
+  claim result == any password in @passwords { is_readable(text, password.bytes()) }
+
+  @find(text) is not none or @find(text.percent_decode_lenient(plus_is_space: true)) is not none
 }
 
 // One round isn't enough, since a URL has its password encoded already, and a reference to that

@@ -1,6 +1,6 @@
 // The wrong word that an error may show.
 import ./input { Refusal }
-import ./password { Password, is_readable }
+import ./password { Password, Scanner }
 
 const max_word_bytes = 40  // This limit comes from the ticket.
 
@@ -22,18 +22,31 @@ pub fn find(file: [u8], refusal: Refusal) -> Quote? {
 }
 
 // `quoting` is the error with the word, and `plain` is the same error with its number alone.
-pub fn Quote.exposes(self, password: Password, quoting: [u8], plain: [u8]) -> Bool {
-  claim every secret: List<u8> {
-    if password.equals(secret) {
-      result == not keeps_secret(secret, @line, @word, quoting, plain)
+pub fn Quote.exposes_any(self, passwords: [Password], quoting: [u8], plain: [u8]) -> Bool {
+  claim result == any password in passwords { not password.is_kept(@line, @word, quoting, plain) }
+
+  var partly_shown = List<read Password>()
+  for index, password in passwords {
+    invariant every listed in partly_shown {
+      listed.has_part_in(@word) and any given in passwords { identical(given, listed) }
     }
+
+    invariant every earlier in passwords[..index] {
+      earlier.is_kept(@line, @word, quoting, plain)
+        or (earlier.can_be_read_in(@line)
+          and any listed in partly_shown { identical(listed, earlier) })
+    }
+
+    if password.can_be_read_in(@word) { return true }
+
+    // A password may run across the word's edge, as `99)` does.
+    if password.can_be_read_in(quoting) and not password.can_be_read_in(plain) { return true }
+    if password.has_part_in(@word) { partly_shown.push(password) }
   }
 
-  password.can_be_read_in(@word)
-    // A password may run across the word's edge, as `99)` does.
-    or (password.can_be_read_in(quoting) and not password.can_be_read_in(plain))
-    // One that has spaces is split into several words when it's pasted into a line.
-    or (password.has_part_in(@word) and password.can_be_read_in(@line))
+  // One that has spaces is split into several words when it's pasted into a line. The line may be
+  // long, so it's searched only once.
+  Scanner(partly_shown).can_read_any_in(@line)
 }
 
 // The text is that of the line that the refusal names, and the word has the refusal's number there.
@@ -43,15 +56,4 @@ pub spec fn is_from(file: [u8], refusal: Refusal, text: [u8], word: [u8]) -> Boo
     and (any line in input.lines(file) { line.number == refusal.line and line.text == text })
     and 1 <= number <= text.word_list().size
     and text.word_list()[number - 1] == word
-}
-
-// The secret isn't in the word, and is only in the error if it would be there without the word. If
-// it's on the word's line, the word has none of its parts.
-pub spec fn keeps_secret(secret: [u8], line: [u8], word: [u8], quoting: [u8], plain: [u8]) -> Bool {
-  opaque
-  not is_readable(word, secret)
-    and (not is_readable(quoting, secret) or is_readable(plain, secret))
-    and if is_readable(line, secret) {
-      every part in secret.word_list() { not word.contains(part) }
-    }
 }
