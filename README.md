@@ -21,7 +21,15 @@ come from a pipe or from standard input. A link to a regular file is taken to la
 goes through /dev/stdin, so give `--store` with such a link yourself.
 
 It exits with 0 on success, 1 if an input is refused, 2 for a wrong option or a file that can't be
-read, and 3 if the output can't be written. A refusal gives the file and the line's number.
+read, and 3 if the output can't be written. A refusal gives the file and the line's number. If
+a tag is malformed or isn't in the scheme, or a class isn't defined, it ends with the first such
+word's number, counting all the line's words from 1, and the word as it was typed:
+
+    communities: line 42 of the customers file: a tag on this line isn't in the scheme (word 98: 64500:9998)
+
+It ends with the number alone, as in `(word 98)`, if the word has more than 40 bytes, has anything
+but printable ASCII, or would give away a password of the peers file. **A retired password that's
+typed as a tag is shown,** since it can't be told from any other mistake.
 
 ## The inputs
 
@@ -114,6 +122,9 @@ The proofs are about runs that don't panic, and take Stet's libraries as correct
   printed or saved, the exit code is 1, and the error gives the number of the first such line, or of
   a `regions` line that has a bad name. A run stops at the first file that it can't read, or whose
   line it refuses.
+- A refusal of one of those lines has a word's number just if it's for a malformed tag, a tag that
+  isn't in the scheme or a class that isn't defined. The number is that of the first wrong tag or
+  class on the line, and the error says what's wrong with that word.
 - Each tag has the meaning that's on its line, each class has just the tags that its line gives,
   each customer has just the tags and classes on its line, and there are no other tags, classes or
   customers.
@@ -145,20 +156,28 @@ The proofs are about runs that don't panic, and take Stet's libraries as correct
 - If this program wrote the previous output with the same store, a line is only withheld if it
   contains a current password.
 
-**Proved: errors.** Each is fixed words, with at most the number of a line, and nothing else is
-written to standard error. The exception is a mistake in the options, which the cli library words
-before any file has been read. The fixed words aren't searched for passwords.
+**Proved: errors.** Each is fixed words, with at most the number of a line, the number of a word and
+that word, and nothing else is written to standard error. The exception is a mistake in the options,
+which the cli library words before any file has been read. A word that's shown is the one with that
+number, on that line of that file. The fixed words and the numbers aren't searched for passwords.
 
 **Checked on every run.** The policy or the diff is searched for passwords, and the run is refused
 if one is there. It's proved that the search covers every `password` line of the peers file, that it
 finds a password as it is or percent-encoded any number of times, and that nothing but the help is
 printed or saved without passing it. It doesn't know other encodings, such as base64 in `--store`.
 
+A wrong word is searched in the same way, and left out if it fails. It's proved that this covers
+every `password` line, even in a peers file that has mistakes. A word that's shown contains no
+password, puts none in the error that wouldn't be there without it, and contains no word of a
+password that's on its line.
+
 **Only tested**
 - That a valid peers file is accepted, which of its lines a refusal names, and that a setting which
   isn't given stays unset.
 - Which words are valid names, that each count from 1 to 16 is accepted, and which problem an error
   reports.
+- That a wrong word is shown in just the cases that are given above, and that the library which
+  prints it escapes nothing in it.
 - That valid files lead to an output, and how a reference spells its store.
 - That a regular file needs `--store` too if it's given as /dev/stdin or /dev/fd/N, and doesn't if
   it's given by a link.
