@@ -117,14 +117,14 @@ The proofs are about runs that don't panic, and take Stet's libraries as correct
   tag's numbers.
 - The check of line endings refuses a file exactly when a line has a CR inside it, with the first
   such line. That each input goes through this check is only tested.
-- Apart from that, a line of the scheme, the classes file or the customers file is refused exactly
-  when some line has a mistake, such as a bad tag or a class that isn't defined. Nothing is then
-  printed or saved, the exit code is 1, and the error gives the number of the first such line, or of
-  a `regions` line that has a bad name. A run stops at the first file that it can't read, or whose
-  line it refuses.
-- A refusal of one of those lines has a word's number just if it's for a malformed tag, a tag that
-  isn't in the scheme or a class that isn't defined. The number is that of the first wrong tag or
-  class on the line, and the error says what's wrong with that word.
+- The scheme, the classes file and the customers file pass their other checks exactly when no line
+  has a mistake, such as a bad tag or a class that isn't defined. The error gives the number of the
+  first such line, or of a `regions` line that has a bad name.
+- In those three files, an error about a malformed tag, a tag that isn't in the scheme or a class
+  that isn't defined has the number of the line's first wrong tag or class, and says what's wrong
+  with that word. Their other errors have no word's number.
+- If a file can't be read, or a line has one of those mistakes, no policy or diff is printed or
+  saved. A refusal exits with 1.
 - Each tag has the meaning that's on its line, each class has just the tags that its line gives,
   each customer has just the tags and classes on its line, and there are no other tags, classes or
   customers.
@@ -144,15 +144,15 @@ The proofs are about runs that don't panic, and take Stet's libraries as correct
   So it makes no difference whether a tag is allowed by a class or by the customer's own line. That
   router is the one in src/router.stet, which reads the blocks, and takes the first matching rule.
 - No rule asks for more than 16 prepends.
-- References are made from `--store`, or else from the name of the peers file, which the system
-  has then said is a regular file.
+- Each peer that has a password gets a reference, which ends with that peer's name. Without
+  `--store`, references are only written if the system has said that the peers file is a regular
+  file. That a reference begins with `--store` or that file's name is only tested.
 - A run that succeeds has printed or saved its output once, and one that can't print exits with 3.
   That goes for `--help` too, which reads no file.
 - A save goes to `--out`, and only after the system has said that it isn't one of the inputs.
-- Before the previous output is compared with the policy, just the lines that are listed above are
-  withheld, going by the policy's store and every peer's password. The others are kept whole. The
-  diff is made from that comparison alone. Turning the comparison into hunks under the right peers'
-  and classes' names is only tested.
+- Just the lines that "The output" lists are withheld from the previous output, and the others are
+  kept whole. The diff is made only by comparing what's left with the policy. That its hunks are
+  under the right peers' and classes' names is only tested.
 - If this program wrote the previous output with the same store, a line is only withheld if it
   contains a current password.
 
@@ -166,19 +166,25 @@ if one is there. It's proved that the search covers every `password` line of the
 finds a password as it is or percent-encoded any number of times, and that nothing but the help is
 printed or saved without passing it. It doesn't know other encodings, such as base64 in `--store`.
 
-A wrong word is searched in the same way, and left out if it fails. It's proved that this covers
-every `password` line, even in a peers file that has mistakes. A word that's shown contains no
-password, puts none in the error that wouldn't be there without it, and contains no word of a
-password that's on its line.
+A wrong word is searched in the same way, and left out if a password is found. It's proved that
+this covers every `password` line, even in a peers file that has mistakes. A word that's shown
+contains no password, and doesn't complete one in the error. If a password with spaces is on the
+line in full, spaced as in the peers file, the word contains none of its words either.
+
+**Both searches look for the whole value of a `password` line,** with any quotes or `# comment`
+that it has. So a part of that value, or a mistyped copy, can be shown.
 
 **Only tested**
 - That a valid peers file is accepted, which of its lines a refusal names, and that a setting which
   isn't given stays unset.
-- Which words are valid names, that each count from 1 to 16 is accepted, and which problem an error
-  reports.
+- Which words are valid names, and the ranges of AS numbers, hold times and prefix limits. That
+  each count of prepends from 1 to 16 is accepted.
+- Which problem an error reports, such as that a line with a wrong tag gets an error about that tag.
+- That a run exits with 2 for a wrong option or a file that can't be read, and with 3 if it can't
+  save.
 - That a wrong word is shown in just the cases that are given above, and that the library which
   prints it escapes nothing in it.
-- That valid files lead to an output, and how a reference spells its store.
+- That valid files lead to an output.
 - That a regular file needs `--store` too if it's given as /dev/stdin or /dev/fd/N, and doesn't if
   it's given by a link.
 - The order in which the files are read and checked.
