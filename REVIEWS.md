@@ -68,3 +68,76 @@ Each of these was seen. None breaks a written rule, but each could hurt.
 6. **The gaps that README.md names are real.** A diff shows `region old-Secret-9`, and a password in
    base64 in `--store` reaches the policy. Also, `--peers //dev/stdin < peers.txt` needs no
    `--store`, and writes references to `//dev/stdin`.
+
+## 2027-01-07, at 54da194
+
+A second review of the same code, which looked where the first didn't. It found two very small bugs,
+and no wrong policy, panic or lost data. The first review's two bugs are still open.
+
+### What was tried
+- 1,500 diffs between the program's own outputs, after one to three edits to peers, customers,
+  memberships or tags. Each led to the new policy, and each changed line's owner was named in its
+  hunk. The 500 larger ones were at most three times as long as GNU diff's.
+- 13 edits at 200 peers, 300 customers and 185 tags. Each diff took at most half a second, and was
+  as short as GNU diff's, but for a swap of two peers, which was a third longer.
+- Previous outputs that were empty, random bytes, or had a byte-order mark or stray CRs.
+- `--out` as `peers.txt/`, `no/../peers.txt`, a hard link, a dangling link, a device and a
+  descriptor. Signals during reading and during a large run. Closed, full and non-blocking streams.
+  Options that lack their value. Odd addresses and numbers.
+- 2,000 passwords with `%`, `+` and spaces, encoded up to three times in `--store`. All were
+  refused. Every character beyond ASCII in `--store` decoded back from its reference.
+- Four tags for each peer's AS. At 2,000 peers and 4,001 tags, 300 customers that list them all took
+  10 seconds, and 1,000 classes of `all` took 43 seconds, for a policy of 370 MB.
+
+### Bugs
+Run these in example/, with README.md's alias.
+
+**3. After a rename, the hunk's header has only the old name.**
+
+    sed s/ams-1/ams-0/ policy.conf > old.conf
+    communities --diff old.conf
+
+- Right: `@@ -1,9 +1,9 @@ peer ams-0 { -> peer ams-1 {`. NOTES.md says that if the removed lines are
+  one's and the added lines another's, "as after a rename", the header says `OLD -> NEW`.
+- Seen: `@@ -1,9 +1,9 @@ peer ams-0 {`, and the same for a renamed class. Both names are in the
+  hunk's lines, so it may be NOTES.md that should change.
+
+**4. A save through a link into a missing folder gives two errors, and the wrong reason.**
+
+    ln -s gone/policy.conf link
+    communities --out link
+
+- Right: one error, such as the `can't write the output: no such file or folder` that
+  `--out gone/policy.conf` gives. README.md calls it proved that nothing but the program's errors is
+  written to standard error, apart from a mistake in the options.
+- Seen: first `A save was denied, because the path is a link that this program can't follow. …`,
+  with no `communities:` before it, and then
+  `communities: can't write the output: access is denied`. The exit code is 3, as it should be, and
+  no path is shown.
+
+### For the owner to decide
+Each of these was seen. None clearly breaks a written rule, but each could hurt.
+
+7. **An empty previous output is accepted, so the diff hides every removal.** Drop sin-1 from the
+   peers file, and give `--diff <(false)`, which is what a failed `git show` looks like. It exits
+   with 0, shows the whole policy as added, and never mentions sin-1. The same happens if one pipe
+   is given as both `--peers /dev/stdin` and `--diff /dev/stdin`. Empty peers and customers are
+   refused.
+8. **A file that's cut short can also make an action reach further** (see case 1). A classes file
+   that ends at `class standard all` gives its members the `discard` that `except` kept from them. A
+   scheme that ends at `64500:110 no-announce` withdraws those routes in every region, not just
+   Europe.
+9. **A mistyped AS in a scope does nothing, with no warning.** With `64500:120 no-announce as 64151`
+   for 64511, and a customer who has that tag, the policy is unchanged and the route is announced.
+   NOTES.md allows this, though a mistyped region is refused.
+10. **A diff prints a CR from the previous output as it is,** though the inputs refuse one. An old
+    line that begins with a CR and spaces is printed with that CR after its `-`, so a terminal would
+    overwrite the mark, and a removed rule would look unchanged. CR CR LF endings, which a second
+    conversion leaves, make every line a change.
+11. **An invisible character can spoil a password or hide a line.** With a no-break space pasted
+    after `tulip-Example-41`, the real password is unguarded, as in case 3. A `customer` line that
+    follows a comment and a U+2028 or U+0085, which some editors show as a line break, is dropped
+    with no warning.
+12. **One customer's name can stop every run.** With the password `cisco`, adding
+    `customer san-francisco 64500:2` is refused, as NOTES.md says. The error gives only the
+    password's line, so it doesn't say which name to change.
