@@ -139,6 +139,20 @@ test "a wrong word that contains a password isn't shown, in any file" with scena
   })
 }
 
+test "a pasted password isn't shown, though the peers file doesn't give it exactly" with scenarios {
+  commented = example_peers.replace(example_password, "{example_password} # rotated in May")
+  (peers_file, path, line, place, number) = each(
+    (copy commented, "customers.txt", "customer a tulip-Example-41", "3 of the customers file", 3),
+    (copy example_peers, "customers.txt", "customer a tulip-Exam", "3 of the customers file", 3),
+    ("", "scheme.txt", "tulip:Example-41 discard", "8 of the scheme", 1),
+  )
+  with_example(() => {
+    write_file("peers.txt", peers_file)
+    append(path, "{line}\n")
+    expect run_command(inputs) == failed(1, "line {place}: {bad_tag} (word {number})")
+  })
+}
+
 // Each password is the second peer's, and the words follow `customer acme`.
 table Clash        | password: Str   | words: Str           | ending: Str {
   tag              | "64500:99"      | "64500:99"           | "(word 3)"
