@@ -161,6 +161,10 @@ spec fn ending_of(word_number: Int?, word: quote.Word?) -> List<u8> {
   " (word {number}" + system.unquoted_line(": {shown}") + ")"
 }
 
+spec fn is_shaped_like_tag_or_class(word: [u8]) -> Bool {
+  word is ['@', ..] or (word.has(':') and every byte in word { byte is not 'a'..='z' | 'A'..='Z' })
+}
+
 // The word is safe to quote, going by the files that the options name for this role and the peers.
 spec fn quotes_safely(options: Options, role: Role, refusal: Refusal, word: quote.Word) -> Bool {
   any io.read(path, _) returned file {

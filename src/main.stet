@@ -143,6 +143,9 @@ fn run(options: Options) fails Failure {
   // A word that's shown is the one that the refusal points to, and gives no password away.
   claim if fails :refused(role, refusal, some(word)) { quotes_safely(options, role, refusal, word) }
 
+  // The peers file may not give a password exactly, so no other kind of word is shown at all.
+  claim if fails :refused(_, _, some(word)) { is_shaped_like_tag_or_class(word) }
+
   scheme_file = read_input(:scheme, options.scheme.path())
   peers_file = read_input(:peers, options.peers.path())
   classes_file = if options.classes is some(file) { read_input(:classes, file.path()) } else { [] }

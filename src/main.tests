@@ -153,6 +153,37 @@ test "a pasted password isn't shown, though the peers file doesn't give it exact
   })
 }
 
+table Piece | text: Str | is_letter: Bool {
+  at        | "@"       | false
+  colon     | ":"       | false
+  number    | "70000"   | false
+  dash      | "-"       | false
+  small     | "z"       | true
+  capital   | "A"       | true
+}
+
+test "a wrong word that's no known password is shown just if it's shaped like a tag or a class" (
+  first: Piece,
+  rest: [Piece?; 4],
+  file: Small,
+) with scenarios {
+  pieces = [first] + rest.filter_map(piece => piece)
+  word = pieces.map(piece => piece.text).join("")
+  is_shown = first is :at or (pieces.has(:colon) and not pieces.any(piece => piece.is_letter))
+  (path, line, number) = [
+    ("scheme.txt", "{word} discard\n", 1),
+    ("classes.txt", "class a {word}\n", 3),
+    ("classes.txt", "class a all except {word}\n", 5),
+    ("customers.txt", "customer a 64500:2 {word}\n", 4),
+  ][file]
+  with_example(() => {
+    append(path, line)
+    ran = run_command(with_classes)
+    ending = if is_shown { " (word {number}: {word})\n" } else { " (word {number})\n" }
+    expect ran.exit_code == 1 and ran.stderr.ends_with(ending)
+  })
+}
+
 // Each password is the second peer's, and the words follow `customer acme`.
 table Clash        | password: Str   | words: Str           | ending: Str {
   tag              | "64500:99"      | "64500:99"           | "(word 3)"
