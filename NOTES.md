@@ -1,10 +1,7 @@
 # Notes
 
 ## Open questions about the spec
-- The ticket "Say which word is wrong" doesn't mention passwords, but the wrong word may be one.
-  Rule 1 outranks it, so such an error has the word's number alone. We do the same for one word of
-  a password with spaces that's on the line in full, though the error would have only that part of
-  it. Is that wanted?
+None.
 
 ## Rules that must always hold
 1. No password of the peers file appears in the output, in a diff or in an error. The output says
@@ -23,6 +20,7 @@
 10. The word's number in an error is that of the first wrong word on the line that it names, and a
     word that's shown is that very word.
 11. Pointing to a word changes neither which inputs are refused, nor the line, nor the exit code.
+12. An error shows a wrong word only if it's shaped like a tag or a class.
 
 ## Other rules that a user would notice
 - The team's syntax, for the inputs and the output, is the one that README.md defines.
@@ -35,7 +33,7 @@
   A password elsewhere on the line doesn't hide it.
 - For that, the passwords are the values of all the peers file's `password` lines, even if that file
   has mistakes. A retired password, or one in a comment or after a misspelled `password`, isn't
-  known, and is shown if it's typed as a tag.
+  known, so only its shape can hide it.
 - The inputs go in this order: scheme, peers, classes, customers. All of them are read, and their
   line endings checked, before any other mistake is looked for.
 - A password that's one of an error's fixed words, such as `password`, or one of its numbers,

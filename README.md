@@ -27,9 +27,12 @@ word's number, counting all the line's words from 1, and the word as it was type
 
     communities: line 42 of the customers file: a tag on this line isn't in the scheme (word 98: 64500:9998)
 
-It ends with the number alone, as in `(word 98)`, if the word has more than 40 bytes, has anything
-but printable ASCII, or would give away a password of the peers file. **A retired password that's
-typed as a tag is shown,** since it can't be told from any other mistake.
+The word is only shown if it's shaped like a class or a tag: it begins with `@`, or it has a colon
+and no letters. Any other error ends with the number alone, as in `(word 98)`. So does one whose
+word has more than 40 bytes, has anything but printable ASCII, or would give away a password of the
+peers file. **A password of that shape can still be shown if the peers file doesn't give it
+exactly,** as when it's retired, is pasted short, or has a comment on its `password` line. Any
+password has that shape if it's typed after an `@`.
 
 ## The inputs
 
@@ -159,7 +162,8 @@ The proofs are about runs that don't panic, and take Stet's libraries as correct
 **Proved: errors.** Each is fixed words, with at most the number of a line, the number of a word and
 that word, and nothing else is written to standard error. The exception is a mistake in the options,
 which the cli library words before any file has been read. A word that's shown is the one with that
-number, on that line of that file. The fixed words and the numbers aren't searched for passwords.
+number, on that line of that file, and it begins with `@` or has a colon and no letters. The fixed
+words and the numbers aren't searched for passwords.
 
 **Checked on every run.** The policy or the diff is searched for passwords, and the run is refused
 if one is there. It's proved that the search covers every `password` line of the peers file, that it
@@ -172,7 +176,7 @@ contains no password, and doesn't complete one in the error. If a password with 
 line in full, spaced as in the peers file, the word contains none of its words either.
 
 **Both searches look for the whole value of a `password` line,** with any quotes or `# comment`
-that it has. So a part of that value, or a mistyped copy, can be shown.
+that it has. So a part of that value, or a mistyped copy, can get past them.
 
 **Only tested**
 - That a valid peers file is accepted, which of its lines a refusal names, and that a setting which
@@ -182,8 +186,8 @@ that it has. So a part of that value, or a mistyped copy, can be shown.
 - Which problem an error reports, such as that a line with a wrong tag gets an error about that tag.
 - That a run exits with 2 for a wrong option or a file that can't be read, and with 3 if it can't
   save.
-- That a wrong word is shown in just the cases that are given above, and that the library which
-  prints it escapes nothing in it.
+- That a wrong word is shown whenever the rules above allow it, and that the library which prints
+  it escapes nothing in it.
 - That valid files lead to an output.
 - That a regular file needs `--store` too if it's given as /dev/stdin or /dev/fd/N, and doesn't if
   it's given by a link.

@@ -55,11 +55,7 @@ const unknown_class = "a class on this line isn't defined"
 test "a refusal names the file and the line, and nothing is printed" with scenarios {
   (path, line, message) = each(
     ("scheme.txt", "64500:65536 discard", "line 8 of the scheme: {bad_tag} (word 1: 64500:65536)"),
-    (
-      "customers.txt",
-      "customer initech 64500",
-      "line 3 of the customers file: {bad_tag} (word 3: 64500)",
-    ),
+    ("customers.txt", "customer initech 64500", "line 3 of the customers file: {bad_tag} (word 3)"),
     ("peers.txt", "as 64512", "line 13 of the peers file: the peer already has this setting"),
   )
   with_example(() => {
@@ -107,22 +103,34 @@ test "a class's wrong word is counted with `all except`, and shown up to 40 byte
 }
 
 test "a wrong word of printable ASCII is never escaped, and no other is shown" with scenarios {
+  mark = each("", "@")
   with_example(() => {
     for code in 0..256 {
       byte = u8(code)
       if byte.is_space() { continue }
-      word = concat([[byte], "\"", [byte]])
+      word = concat([mark, [byte], "\":", [byte]])
       write_file("customers.txt", concat(["customer acme ", word]))
-      problem = if byte == '@' { unknown_class } else { bad_tag }
-      shown = if 33 <= code <= 126 { ": {word.utf8_lossy()}" } else { "" }
+      problem = if word[0] == '@' { unknown_class } else { bad_tag }
+      is_shown = 33 <= code <= 126 and (mark == "@" or not byte.is_letter())
+      shown = if is_shown { ": {word.utf8_lossy()}" } else { "" }
       expect run_command(inputs)
         == failed(1, "line 1 of the customers file: {problem} (word 3{shown})")
     }
   })
 }
 
+// A word's shape alone doesn't hide this one.
+const tag_like_password = "80417:7-33"
+
 test "a wrong word that contains a password isn't shown, in any file" with scenarios {
-  word = each(copy example_password, "1:{example_password},", "tulip%2DExample%252d41")
+  word = each(
+    copy example_password,
+    "1:{example_password},",
+    "tulip%2DExample%252d41",
+    copy tag_like_password,
+    "1:{tag_like_password},",
+    "%380417:7-%25333",
+  )
   (path, line, message) = each(
     ("scheme.txt", "{word} discard", "line 8 of the scheme: {bad_tag} (word 1)"),
     ("classes.txt", "class a all except {word}", "line 4 of the classes file: {bad_tag} (word 5)"),
@@ -134,6 +142,7 @@ test "a wrong word that contains a password isn't shown, in any file" with scena
     ),
   )
   with_example(() => {
+    append("peers.txt", "password {tag_like_password}\n")
     append(path, line)
     expect run_command(with_classes) == failed(1, message)
   })
@@ -185,22 +194,23 @@ test "a wrong word that's no known password is shown just if it's shaped like a 
 }
 
 // Each password is the second peer's, and the words follow `customer acme`.
-table Clash        | password: Str   | words: Str           | ending: Str {
-  tag              | "64500:99"      | "64500:99"           | "(word 3)"
-  part_of_tag      | "00:9"          | "64500:99"           | "(word 3)"
-  past_the_end     | "99)"           | "64500:99"           | "(word 3)"
-  from_before      | "word 3: 645"   | "64500:99"           | "(word 3)"
-  encoded_edge     | "Ab)"           | "%41b"               | "(word 3)"
-  with_spaces      | "two words"     | "two words"          | "(word 3)"
-  last_part        | "64500:2 words" | "64500:2 words!"     | "(word 4)"
-  with_plus        | "two words"     | "two+words"          | "(word 3)"
-  both_pluses      | "a+2 words"     | "a%2B2+words"        | "(word 3)"
-  typed_fixed_word | "tag"           | "tag"                | "(word 3)"
-  fixed_word       | "tag"           | "64500:99"           | "(word 3: 64500:99)"
-  word_number      | "3"             | "64500:99"           | "(word 3: 64500:99)"
-  longer           | "64500:999"     | "64500:99"           | "(word 3: 64500:99)"
-  part_by_chance   | "two words"     | "two"                | "(word 3: two)"
-  later_on_line    | "two words"     | "64500:99 two words" | "(word 3: 64500:99)"
+table Clash        | password: Str    | words: Str           | ending: Str {
+  tag              | "64500:99"       | "64500:99"           | "(word 3)"
+  part_of_tag      | "00:9"           | "64500:99"           | "(word 3)"
+  past_the_end     | "99)"            | "64500:99"           | "(word 3)"
+  from_before      | "word 3: 645"    | "64500:99"           | "(word 3)"
+  encoded_edge     | "Ab)"            | "@%41b"              | "(word 3)"
+  with_spaces      | "two words"      | "two words"          | "(word 3)"
+  tag_and_spaces   | "1:99 words"     | "1:99 words"         | "(word 3)"
+  last_part        | "64500:2 @words" | "64500:2 @words!"    | "(word 4)"
+  with_plus        | "two words"      | "@two+words"         | "(word 3)"
+  both_pluses      | "a+2 words"      | "@a%2B2+words"       | "(word 3)"
+  typed_fixed_word | "class"          | "@class"             | "(word 3)"
+  fixed_word       | "tag"            | "64500:99"           | "(word 3: 64500:99)"
+  word_number      | "3"              | "64500:99"           | "(word 3: 64500:99)"
+  longer           | "64500:999"      | "64500:99"           | "(word 3: 64500:99)"
+  part_by_chance   | "two words"      | "@two"               | "(word 3: @two)"
+  later_on_line    | "two words"      | "64500:99 two words" | "(word 3: 64500:99)"
 }
 
 test "a wrong word is hidden just when showing it would give a password away" with scenarios {
@@ -216,11 +226,11 @@ test "a wrong word is hidden just when showing it would give a password away" wi
 test "the scheme's wrong word is searched for passwords, though the peers are wrong too"
     with scenarios {
   peers_file = each(
-    example_peers.replace("region europe", "region mars"),
-    "peer\npassword\npassword other\n\tpassword\t {example_password} \r\n",
-    "\u{feff}password {example_password}",
+    example_peers.replace("europe", "mars").replace(example_password, tag_like_password),
+    "peer\npassword\npassword other\n\tpassword\t {tag_like_password} \r\n",
+    "\u{feff}password {tag_like_password}",
   )
-  (word, ending) = each((example_password, "(word 1)"), ("64500:70000", "(word 1: 64500:70000)"))
+  (word, ending) = each((tag_like_password, "(word 1)"), ("64500:70000", "(word 1: 64500:70000)"))
   with_example(() => {
     write_file("peers.txt", peers_file)
     append("scheme.txt", "{word} prepend 3\n")

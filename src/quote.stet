@@ -5,7 +5,13 @@ import ./password { Password, Scanner }
 const max_word_bytes = 40  // This limit comes from the ticket.
 
 // Anything but printable ASCII could garble a terminal.
-pub type Word = Text where it.size <= max_word_bytes and it.bytes.all(byte => ' ' <= byte <= '~')
+pub type Word = Text
+  where it.size <= max_word_bytes and it.bytes.all(byte => ' ' <= byte <= '~') and is_near_miss(it)
+
+// A word that doesn't look meant for a class or a tag may be a password that no search would find.
+fn is_near_miss(word: [u8]) -> Bool {
+  word.starts_with("@") or (word.has(':') and not word.any(byte => byte.is_letter()))
+}
 
 // `line` is the text that the word is from.
 pub data Quote { word: Word, line: [u8] }

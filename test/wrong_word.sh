@@ -28,8 +28,9 @@ expect_error() {
 }
 
 bad_tag='a tag must be two numbers from 0 to 65535, joined by a colon'
-expect_error '{"a\b"}' "$bad_tag (word 65539: "'{"a\b"})'
+expect_error '{"1:\2"}' "$bad_tag (word 65539: "'{"1:\2"})'
 expect_error 'Secret-30000-x 9998' "$bad_tag (word 65539)"
+expect_error '@Secret-30000-x 9998' "a class on this line isn't defined (word 65539)"
 
 # This word has a part of every password, so the whole line is searched for them. That takes
 # under a second, or minutes if it's done for each in turn.
