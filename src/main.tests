@@ -413,6 +413,20 @@ test "what follows a lone CR isn't lost in a comment or a password" with scenari
   })
 }
 
+const cut_short = "this line has no line ending, so the file may be cut short"
+
+test "a class that breaks off before its `except` gives nobody `discard`" with scenarios {
+  mode = each("", "--out policy.conf", "--diff policy.conf")
+  with_example(() => {
+    write_file("policy.conf", example_policy)
+    write_file("customers.txt", "customer acme @standard\n")
+    write_file("classes.txt", "# What we sell.\nclass standard all")
+    expect run_command("{with_classes} {mode}")
+      == failed(1, "line 2 of the classes file: {cut_short}")
+    expect read_file("policy.conf") == example_policy
+  })
+}
+
 table Ending | text: Str {
   lf         | "\n"
   cr_lf      | "\r\n"
