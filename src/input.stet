@@ -103,6 +103,11 @@ pub fn check_line_endings(file: [u8]) {
   }
 }
 
+// The file doesn't stop in mid-line. A byte-order mark alone is an empty file.
+pub spec fn is_whole(file: [u8]) -> Bool {
+  file.size == 0 or file == [0xef, 0xbb, 0xbf] or file[file.size - 1] == '\n'
+}
+
 fn all_lines(file: [u8]) -> List<[u8]> { (file.strip_prefix(byte_order_mark) else file).lines() }
 
 spec fn line_texts(file: [u8]) -> List<List<u8>> {

@@ -34,6 +34,15 @@ claim before io.save(_, output, _) {
 claim before io.write_stdout(output) { is_the_help(output) or hides_peers_file(output) }
 claim before io.save(_, output, _) { hides_peers_file(output) }
 
+// Nothing is printed or saved once a file has been read that stops in mid-line.
+claim before io.write_stdout(_) {
+  every io.read(_, _) returned file { input.is_whole(file) }
+}
+
+claim before io.save(_, _, _) {
+  every io.read(_, _) returned file { input.is_whole(file) }
+}
+
 // The regions that a peer may be in are the scheme's.
 claim before peers.parse(_, regions) {
   any scheme.parse(_) returned published { regions == published.regions }

@@ -427,6 +427,31 @@ test "a class that breaks off before its `except` gives nobody `discard`" with s
   })
 }
 
+test "any file that's cut in mid-line is refused, with the number of that line" with scenarios {
+  (path, title, contents) = each(
+    ("scheme.txt", "the scheme", example_scheme),
+    ("peers.txt", "the peers file", example_peers),
+    ("classes.txt", "the classes file", example_classes),
+    ("customers.txt", "the customers file", example_customers),
+    ("policy.conf", "the previous output", example_policy),
+  )
+  ending = each("\n", "\r\n")
+  whole = "{contents}  # a comment\n  \n".replace("\n", ending)
+  with_example(() => {
+    write_file("policy.conf", example_policy)
+    for size in 1..=whole.size {
+      kept = whole[..size]
+      write_file(path, kept)
+      ran = run_command("{with_classes} --diff policy.conf")
+      if kept.ends_with("\n") {
+        expect not ran.stderr.contains(cut_short)
+      } else {
+        expect ran == failed(1, "line {kept.count("\n") + 1} of {title}: {cut_short}")
+      }
+    }
+  })
+}
+
 table Ending | text: Str {
   lf         | "\n"
   cr_lf      | "\r\n"
