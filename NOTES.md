@@ -21,6 +21,7 @@ None.
     word that's shown is that very word.
 11. Pointing to a word changes neither which inputs are refused, nor the line, nor the exit code.
 12. An error shows a wrong word only if it's shaped like a tag or a class.
+13. No policy or diff comes from a file that stops in mid-line.
 
 ## Other rules that a user would notice
 - The team's syntax, for the inputs and the output, is the one that README.md defines.
@@ -35,7 +36,8 @@ None.
   has mistakes. A retired password, or one in a comment or after a misspelled `password`, isn't
   known, so only its shape can hide it.
 - The inputs go in this order: scheme, peers, classes, customers. All of them are read, and their
-  line endings checked, before any other mistake is looked for.
+  line endings checked, before any other mistake is looked for. In each file, a CR inside a line
+  comes before a last line with no ending. The previous output is read last, and may have such a CR.
 - A password that's one of an error's fixed words, such as `password`, or one of its numbers,
   doesn't count as appearing in that error.
 - A password that's also ordinary text of the output, such as a peer's name or AS number, stops the
@@ -67,7 +69,7 @@ None.
   `+` for a space. So a `--store` or a peers file's path that has one in it stops the run. No other
   encoding counts.
 - Changing a password doesn't change the output, so a diff doesn't show it.
-- A diff ignores line endings, exits with 0 even if there are changes, and withholds a reference to
+- A diff takes CR LF for LF, exits with 0 even if there are changes, and withholds a reference to
   another store. It needs the previous output to exist, and can't be combined with `--out`.
 - A diff shows each old line whole or withholds it whole. An old `prepend 64500` is shown. A `peer`
   line says whose reference may follow even if it's withheld for a password, but not if it lacks a

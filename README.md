@@ -40,6 +40,10 @@ example/ has one of each. Blank lines, indentation and lines that begin with `#`
 ends with LF or CR LF, and one that has a CR inside it is refused. A tag is two numbers from 0 to
 65535 joined by a colon. A name has letters, digits, `-`, `_` and `.`.
 
+An input or a previous output is refused if its last line has no line ending, even if that line is
+blank or a comment, since the file may be cut short. A file that's empty, or is a byte-order mark
+alone, has no last line. **A cut exactly at a line's end can't be noticed.**
+
 **The scheme** lists its regions, and gives each tag an action. From the strictest down, the actions
 are `discard`, `no-announce` and `prepend TIMES`, where TIMES is from 1 to 16 and more is stricter.
 The last two apply towards all peers, unless they end with `region NAME` or `as NUMBER`.
@@ -119,7 +123,9 @@ The proofs are about runs that don't panic, and take Stet's libraries as correct
 - Text is read as a tag exactly when it's two numbers in range joined by a colon, and those are the
   tag's numbers.
 - The check of line endings refuses a file exactly when a line has a CR inside it, with the first
-  such line. That each input goes through this check is only tested.
+  such line, or else when its last line has no ending, with that line. That each input is checked
+  for a CR is only tested.
+- No policy or diff is printed or saved if an input or the previous output stops in mid-line.
 - The scheme, the classes file and the customers file pass their other checks exactly when no line
   has a mistake, such as a bad tag or a class that isn't defined. The error gives the number of the
   first such line, or of a `regions` line that has a bad name.

@@ -216,7 +216,7 @@ spec fn was_given(role: Role, refusal: Refusal) -> Bool {
       or any Scanner.find(_, _) returned some(line) { line == refusal.line }
     :classes => (any classes.parse(_, _) failed given { given == refusal })
     :customers => (any customers.parse(_, _, _) failed given { given == refusal })
-    :previous => false
+    :previous => (any input.check_last_line(_) failed given { given == refusal })
   }
 }
 

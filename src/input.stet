@@ -2,6 +2,7 @@
 
 pub table Problem   | message: LogLine {
   lone_return       | "a line must end with LF or CR LF, and not with CR alone"
+  cut_short         | "this line has no line ending, so the file may be cut short"
   bad_tag           | "a tag must be two numbers from 0 to 65535, joined by a colon"
   bad_name          | "a name must be made of letters, digits, '-', '_' and '.'"
   bad_as_number     | "an AS number must be from 1 to 4294967295"
@@ -89,18 +90,36 @@ pub fn lines(file: [u8]) -> List<Line> {
 // comment or a password.
 pub fn check_line_endings(file: [u8]) {
   spec texts = line_texts(file)
+  spec has_lone_return = any text in texts { text.trim().has('\r') }
 
-  // A file is refused exactly when a line has a CR inside it, and then with the first such line.
-  claim fails == any text in texts { text.trim().has('\r') }
+  // A file is refused with the first line that has a CR inside it, or else with its last line if
+  // that has no ending. No other file is refused.
+  claim fails == (has_lone_return or not is_whole(file))
   claim if fails refusal {
-    1 <= refusal.line <= texts.size
-      and texts[refusal.line - 1].trim().has('\r')
-      and every text in texts[..refusal.line - 1] { not text.trim().has('\r') }
+    if has_lone_return {
+      1 <= refusal.line <= texts.size
+        and texts[refusal.line - 1].trim().has('\r')
+        and every text in texts[..refusal.line - 1] { not text.trim().has('\r') }
+    } else {
+      refusal.line == texts.size
+    }
   }
 
   for index, line in all_lines(file) {
     if line.trim().has('\r') { fail Refusal { line: index + 1, problem: :lone_return } }
   }
+
+  check_last_line(file)
+}
+
+// What's left of a line that broke off may still be valid, and mean something else.
+pub fn check_last_line(file: [u8]) {
+  claim fails == not is_whole(file)
+  claim if fails refusal { refusal.line == line_texts(file).size }
+
+  text = without_mark(file)
+  if text.is_empty() or text.ends_with("\n") { return }
+  fail Refusal { line: all_lines(file).size, problem: :cut_short }
 }
 
 // The file doesn't stop in mid-line. A byte-order mark alone is an empty file.
@@ -108,7 +127,9 @@ pub spec fn is_whole(file: [u8]) -> Bool {
   file.size == 0 or file == [0xef, 0xbb, 0xbf] or file[file.size - 1] == '\n'
 }
 
-fn all_lines(file: [u8]) -> List<[u8]> { (file.strip_prefix(byte_order_mark) else file).lines() }
+fn without_mark(file: [u8]) -> [u8] { file.strip_prefix(byte_order_mark) else file }
+
+fn all_lines(file: [u8]) -> List<[u8]> { without_mark(file).lines() }
 
 spec fn line_texts(file: [u8]) -> List<List<u8>> {
   (if file.starts_with([0xef, 0xbb, 0xbf]) { file[3..] } else { file }).line_list()

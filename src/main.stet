@@ -127,6 +127,12 @@ fn read_input(role: Role, path: Path) -> List<u8> {
   file
 }
 
+fn read_previous(path: Path) -> List<u8> {
+  file = read(:previous, path)
+  input.check_last_line(file) catch e { fail Failure.refused(:previous, e, none) }
+  file
+}
+
 fn run(options: Options) fails Failure {
   // A refusal is passed on with its own file and line, and none is lost or made up.
   claim every scheme.parse(_) failed refusal {
@@ -187,7 +193,7 @@ fn run(options: Options) fails Failure {
   var output = syntax.write(compiled, store).into_bytes()
   proof syntax.text_keeps_promises(output, compiled, store, published, roster, allowed)
   if options.diff is some(file) {
-    output = changes.describe(read(:previous, file.path()), output, store, scanner)
+    output = changes.describe(read_previous(file.path()), output, store, scanner)
   }
 
   // The policy is made without looking at a password, but one may have been used as a name too.

@@ -26,7 +26,7 @@ fn with_example(scene: fn()) {
 
 fn append(path: Str, line: Str) {
   before = read_file(path) else panic("the file exists")
-  write_file(path, "{before}{line}")
+  write_file(path, "{before}{line}\n")
 }
 
 fn failed(exit_code: Int, message: Str) -> CommandResult {
@@ -97,7 +97,7 @@ test "a class's wrong word is counted with `all except`, and shown up to 40 byte
     ("{tags},0:00", "{bad_tag} (word 3)"),
   )
   with_example(() => {
-    append("classes.txt", "class basic {words}\n")
+    append("classes.txt", "class basic {words}")
     expect run_command(with_classes) == failed(1, "line 4 of the classes file: {message}")
   })
 }
@@ -109,7 +109,7 @@ test "a wrong word of printable ASCII is never escaped, and no other is shown" w
       byte = u8(code)
       if byte.is_space() { continue }
       word = concat([mark, [byte], "\":", [byte]])
-      write_file("customers.txt", concat(["customer acme ", word]))
+      write_file("customers.txt", concat(["customer acme ", word, "\n"]))
       problem = if word[0] == '@' { unknown_class } else { bad_tag }
       is_shown = 33 <= code <= 126 and (mark == "@" or not byte.is_letter())
       shown = if is_shown { ": {word.utf8_lossy()}" } else { "" }
@@ -142,7 +142,7 @@ test "a wrong word that contains a password isn't shown, in any file" with scena
     ),
   )
   with_example(() => {
-    append("peers.txt", "password {tag_like_password}\n")
+    append("peers.txt", "password {tag_like_password}")
     append(path, line)
     expect run_command(with_classes) == failed(1, message)
   })
@@ -157,7 +157,7 @@ test "a pasted password isn't shown, though the peers file doesn't give it exact
   )
   with_example(() => {
     write_file("peers.txt", peers_file)
-    append(path, "{line}\n")
+    append(path, line)
     expect run_command(inputs) == failed(1, "line {place}: {bad_tag} (word {number})")
   })
 }
@@ -180,10 +180,10 @@ test "a wrong word that's no known password is shown just if it's shaped like a 
   word = pieces.map(piece => piece.text).join("")
   is_shown = first is :at or (pieces.has(:colon) and not pieces.any(piece => piece.is_letter))
   (path, line, number) = [
-    ("scheme.txt", "{word} discard\n", 1),
-    ("classes.txt", "class a {word}\n", 3),
-    ("classes.txt", "class a all except {word}\n", 5),
-    ("customers.txt", "customer a 64500:2 {word}\n", 4),
+    ("scheme.txt", "{word} discard", 1),
+    ("classes.txt", "class a {word}", 3),
+    ("classes.txt", "class a all except {word}", 5),
+    ("customers.txt", "customer a 64500:2 {word}", 4),
   ][file]
   with_example(() => {
     append(path, line)
@@ -217,7 +217,7 @@ test "a wrong word is hidden just when showing it would give a password away" wi
   clash = each(Clash.all)
   with_example(() => {
     append("peers.txt", "password {clash.password}")
-    write_file("customers.txt", "customer acme {clash.words}")
+    write_file("customers.txt", "customer acme {clash.words}\n")
     ran = run_command(inputs)
     expect ran.exit_code == 1 and ran.stderr.ends_with(" {clash.ending}\n")
   })
@@ -228,18 +228,19 @@ test "the scheme's wrong word is searched for passwords, though the peers are wr
   peers_file = each(
     example_peers.replace("europe", "mars").replace(example_password, tag_like_password),
     "peer\npassword\npassword other\n\tpassword\t {tag_like_password} \r\n",
-    "\u{feff}password {tag_like_password}",
+    "\u{feff}password {tag_like_password}\n",
   )
   (word, ending) = each((tag_like_password, "(word 1)"), ("64500:70000", "(word 1: 64500:70000)"))
   with_example(() => {
     write_file("peers.txt", peers_file)
-    append("scheme.txt", "{word} prepend 3\n")
+    append("scheme.txt", "{word} prepend 3")
     expect run_command(inputs) == failed(1, "line 8 of the scheme: {bad_tag} {ending}")
   })
 }
 
 test "classes that nobody is in leave no trace" with scenarios {
-  contents = each("", example_classes, "class acme all\r\n", "class {example_password} all")
+  contents =
+    each("", "\u{feff}", example_classes, "class acme all\r\n", "class {example_password} all\n")
   with_example(() => {
     write_file("classes.txt", contents)
     expect run_command(with_classes) == CommandResult { stdout: example_policy }
@@ -254,6 +255,7 @@ test "a class gets one block, and one rule in a stanza for each of its tags" wit
         customer globex @standard
         customer acme 64500:666 @standard 64500:2
         customer initech 64500:2
+
         """,
     )
     expect run_command(with_classes).stdout == """
@@ -297,13 +299,14 @@ test "a class gets one block, and one rule in a stanza for each of its tags" wit
 
 test "classes may be empty, overlap, or have a customer's name" with scenarios {
   with_example(() => {
-    write_file("peers.txt", example_peers.split_text("\n\n")[0])
+    write_file("peers.txt", example_peers.split_text("\n\n")[0] + "\n")
     write_file(
       "classes.txt",
       """
         class safe all except 64500:666 64500:110
         class acme 064500:02 64500:666
         class Trial
+
         """,
     )
     write_file(
@@ -312,6 +315,7 @@ test "classes may be empty, overlap, or have a customer's name" with scenarios {
         customer acme 64500:110 64500:2
         customer globex @safe @acme @safe
         customer 9net 64500:2 @Trial
+
         """,
     )
     expect run_command(with_classes).stdout == """
@@ -389,7 +393,7 @@ test "a lone CR in the classes file is refused" with scenarios {
 test "more than 16 prepends are refused, though no customer has the tag" with scenarios {
   count = each("17", "64500", "9".repeat(24))
   with_example(() => {
-    append("scheme.txt", "64500:17 prepend {count} region asia\n")
+    append("scheme.txt", "64500:17 prepend {count} region asia")
     expect run_command(inputs)
       == failed(1, "line 8 of the scheme: the number of times to prepend must be from 1 to 16")
   })
@@ -449,6 +453,22 @@ test "any file that's cut in mid-line is refused, with the number of that line" 
         expect ran == failed(1, "line {kept.count("\n") + 1} of {title}: {cut_short}")
       }
     }
+  })
+}
+
+test "a missing line ending is found after that file's lone CR, and before other mistakes"
+    with scenarios {
+  with_example(() => {
+    write_file("policy.conf", "peer ams-1")
+    append("scheme.txt", "64500:65536 discard")
+    expect run_command("{inputs} --diff policy.conf")
+      == failed(1, "line 8 of the scheme: {bad_tag} (word 1: 64500:65536)")
+
+    write_file("customers.txt", "# new\rcustomer a\ncustomer b")
+    expect run_command(inputs) == failed(1, "line 1 of the customers file: {lone_return}")
+
+    write_file("peers.txt", "\u{feff}peer")
+    expect run_command(inputs) == failed(1, "line 1 of the peers file: {cut_short}")
   })
 }
 
@@ -767,7 +787,7 @@ test "the diff shows an old AS number and prefix limit, and a removed customer" 
   peer = example_peers.split_text("\n\n")[1]
   with_example(() => {
     write_file("peers.txt", peer.replace("64511", "64512").replace("5000", "8000"))
-    write_file("customers.txt", example_customers.lines()[0])
+    write_file("customers.txt", example_customers.lines()[0] + "\n")
     expect diff_against(example_policy.split_text("\n\n")[1]).stdout == """
       --- previous
       +++ new
@@ -820,7 +840,7 @@ test "the diff doesn't put one peer's lost rule under another's name" with scena
   sin = "peer sin\naddress ::2\nas 64511\nregion asia\n"
   with_example(() => {
     for name in ["a", "b", "c", "d", "e", "f", "g"] {
-      append("customers.txt", "customer {name} 64500:666 64500:2\n")
+      append("customers.txt", "customer {name} 64500:666 64500:2")
     }
 
     write_file("peers.txt", sin + ams)
@@ -887,11 +907,11 @@ test "the diff shows a new member as one line, under its class" with scenarios {
   with_example(() => {
     write_file("customers.txt", "customer acme @full\n")
     for name in ["globex", "hooli", "initech", "stark"] {
-      append("customers.txt", "customer {name} @standard\n")
+      append("customers.txt", "customer {name} @standard")
     }
 
     write_file("policy.conf", run_command(with_classes).stdout)
-    append("customers.txt", "customer umbrella @standard\n")
+    append("customers.txt", "customer umbrella @standard")
     expect run_command("{with_classes} --diff policy.conf").stdout == """
       --- previous
       +++ new
@@ -911,7 +931,7 @@ test "the diff shows a new member as one line, under its class" with scenarios {
 test "the diff shows an old class, though there's no --classes" with scenarios {
   block = "class legacy \{\n  member globex\n  member {example_password}\n  member old pass!\n}\n\n"
   with_example(() => {
-    write_file("peers.txt", example_peers.split_text("\n\n")[0])
+    write_file("peers.txt", example_peers.split_text("\n\n")[0] + "\n")
     write_file("customers.txt", "customer acme 64500:2\n")
     stanza = run_command(inputs).stdout
       .replace("    from", "    from @legacy tag 64500:666 discard\n    from")
@@ -971,7 +991,7 @@ test "a retired password is withheld wherever else it's typed in the previous ou
           line.split(' ').map(old_word => if old_word == word { typed } else { old_word }).join(" ")
         })
 
-        ran = diff_against(previous.join("\n"))
+        ran = diff_against(previous.join("\n") + "\n")
         expect ran.exit_code == 0 and ran.stdout != ""
         expect ran.stdout.contains(secret) == (is_name or is_number)
       }
@@ -1121,7 +1141,7 @@ fn Network.write_inputs(self) {
   }
 
   for customer in reverse 0..4 {
-    customers_file.add("\ncustomer c{customer}")
+    customers_file.add("customer c{customer}")
     for (member, class) in @memberships {
       if member == customer { customers_file.add(" @c{class}") }
     }
@@ -1129,6 +1149,8 @@ fn Network.write_inputs(self) {
     for (holder, tag) in @grants {
       if holder == customer and @is_granted(holder, tag) { customers_file.add(" 1:{tag}") }
     }
+
+    customers_file.add("\n")
   }
 
   write_file("scheme.txt", scheme_file)
@@ -1264,10 +1286,11 @@ test "joining a class that has a member adds one line, and changes nothing else"
   name = ["0", "c1a", "c2.", "z"][position]
   with_example(() => {
     Network { ..network, memberships: network.memberships + [(member, class)] }.write_inputs()
-    if was_listed { append("customers.txt", "\ncustomer {name}") }
+    others = read_file("customers.txt") else panic("it was just written")
+    if was_listed { append("customers.txt", "customer {name}") }
     before = run_command(with_classes).stdout
 
-    append("customers.txt", if was_listed { " @c{class}" } else { "\ncustomer {name} @c{class}" })
+    write_file("customers.txt", "{others}customer {name} @c{class}\n")
     after = run_command(with_classes).stdout
     expect after != before and after.replace_first("  member {name}\n", "") == before
   })
@@ -1339,18 +1362,24 @@ test "a password typed among the classes or their members is never repeated" wit
   })
 }
 
-// Changes one byte of a file, or cuts the file off there.
-fn damaged(contents: Str, position: u16, new_byte: u8?) -> List<u8> {
-  var bytes = copy contents.bytes
-  index = Int(position) % bytes.size
-  if new_byte is some(byte) { bytes[index] = byte } else { bytes.truncate(index) }
-  bytes
+// A cut that's followed by a line ending gets past the check of line endings.
+type Damage = new_byte(u8) | cut | cut_and_ended
+
+fn damaged(contents: Str, position: u16, damage: Damage) -> List<u8> {
+  index = Int(position) % contents.size
+  rest = match damage {
+    :new_byte(byte) => concat([[byte], contents.bytes[index + 1..]])
+    :cut => []
+    :cut_and_ended => ['\n']
+  }
+
+  contents.bytes[..index] + rest
 }
 
 test "a damaged file is compiled or refused, and shows no password" (
   file: Small,
   position: u16,
-  new_byte: u8?,
+  damage: Damage,
 ) with scenarios {
   (path, contents) = [
     ("scheme.txt", example_scheme),
@@ -1360,7 +1389,7 @@ test "a damaged file is compiled or refused, and shows no password" (
   ][file]
   with_example(() => {
     write_file("policy.conf", "")
-    write_file(path, damaged(contents, position, new_byte))
+    write_file(path, damaged(contents, position, damage))
     ran = run_command("{inputs} --diff policy.conf")
     expect (ran.exit_code == 0 and ran.stderr == "") or (ran.exit_code == 1 and ran.stdout == "")
     expect not ran.stdout.contains(example_password) and not ran.stderr.contains(example_password)
@@ -1370,7 +1399,7 @@ test "a damaged file is compiled or refused, and shows no password" (
 test "a damaged class or membership is compiled or refused" (
   is_class: Bool,
   position: u16,
-  new_byte: u8?,
+  damage: Damage,
 ) with scenarios {
   (path, contents) = if is_class {
     ("classes.txt", example_classes)
@@ -1380,7 +1409,7 @@ test "a damaged class or membership is compiled or refused" (
 
   with_example(() => {
     write_file("customers.txt", members_of_classes)
-    write_file(path, damaged(contents, position, new_byte))
+    write_file(path, damaged(contents, position, damage))
     ran = run_command(with_classes)
     expect (ran.exit_code == 0 and ran.stderr == "") or (ran.exit_code == 1 and ran.stdout == "")
   })
