@@ -710,6 +710,17 @@ test "--out can't overwrite the classes file" with scenarios {
   })
 }
 
+const secrets = "ams-1 {example_password}\n"
+
+test "--out can't overwrite the store" with scenarios {
+  with_example(() => {
+    write_file("secrets.txt", secrets)
+    expect run_command("{inputs} --store secrets.txt --out ./secrets.txt")
+      == failed(2, "--out would overwrite the store")
+    expect read_file("secrets.txt") == secrets
+  })
+}
+
 test "a policy that can't be saved exits with 3" with scenarios {
   with_example(() => {
     expect run_command("{inputs} --out missing/policy.conf")
