@@ -81,7 +81,7 @@ spec fn are_the_classes(
 spec fn keeps_passwords(place: Str) -> Bool {
   any cli.read<Options>(_, _, _, _, _) returned options {
     if options.store is some(named) {
-      place == named
+      place == named.text()
     } else {
       place == options.peers.text() and (is_on_disk(options.peers) or no_password_was_read())
     }
@@ -127,7 +127,16 @@ spec fn is_safe_destination(path: Path) -> Bool {
       and io.is_same_file(path, options.peers.path()) returned false
       and io.is_same_file(path, options.customers.path()) returned false
       and if options.classes is some(file) { io.is_same_file(path, file.path()) returned false }
+      and if options.store is some(place) { spares_store(path, path_of(place)) }
   }
+}
+
+// The system has said that the store is another file, or is no file, or it couldn't look it up.
+spec fn spares_store(out: Path, store: Path) -> Bool {
+  io.is_same_file(out, store) returned false
+    or io.stat(store) failed _
+    or io.stat(store) returned none
+    or any io.stat(path) returned some(stat) { path == store and stat.kind is not :file }
 }
 
 // The message is about an unknown option, or puts the failure of the run or of a write in fixed

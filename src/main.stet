@@ -65,7 +65,8 @@ claim before changes.describe(_, _, _, scanner) {
   any peers.parse(_, _) returned roster { looks_for_all_passwords(scanner, roster) }
 }
 
-// A save goes to the file that --out names, and only once that's known not to be an input.
+// A save goes to the file that --out names, and only once that's known not to be an input or
+// the store.
 claim before io.save(path, _, _) { is_safe_destination(path) }
 
 // An error is made of fixed words, and at most the refused line's number and its wrong word.
@@ -94,7 +95,7 @@ data Options {
   diff: cli.File?,      // print only what has changed since this previous output
 } where out is none or diff is none, "--out and --diff can't be used together"
 
-type Place = Text where not it.is_empty(), "can't be empty"
+type Place = cli.Setting where not it.text().is_empty(), "can't be empty"
 
 Options is cli.Cli { store as "--store PLACE" }
 
@@ -187,7 +188,7 @@ fn run(options: Options) fails Failure {
     fail Failure.no_store
   }
 
-  store = syntax.Store(options.store else options.peers.text())
+  store = syntax.Store(options.store?.text() else options.peers.text())
   scanner = Scanner(roster.passwords())
   compiled = policy.compile(published, roster, allowed)
   var output = syntax.write(compiled, store).into_bytes()
@@ -247,6 +248,8 @@ fn deliver(output: [u8], options: Options) {
 
   io.save(out.path(), output)
 }
+
+fn path_of(place: Place) -> Path { "{place.setting()}" }
 
 fn print_help(request: cli.Error) -> u8 {
   io.write_stdout(help_text(request)) catch e { return report(:unwritten(e.reason)) }
