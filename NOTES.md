@@ -10,7 +10,8 @@ None.
 3. A tag only acts for a customer who is allowed it, and towards the peers that the scheme names.
 4. A tag is two numbers from 0 to 65535 joined by a colon. Anything else is refused with its line.
 5. Each peer gets exactly one stanza.
-6. A run that fails leaves no partial policy in the output file, and no run overwrites an input.
+6. A run that fails leaves no partial policy in the output file, and no run overwrites an input or
+   the store.
 7. If the program wrote the previous output with the same store, and it contains no current
    password, the diff withholds nothing, and applying it gives exactly the new policy.
 8. Classes change only how the policy is written. At every peer, every route gets just the action
@@ -63,6 +64,8 @@ None.
   classes has that tag.
 - A reference has the peers file's path as it was typed, or else `--store`, and then the peer's
   name. Anything but letters, digits and `-._~/:@` in that place is percent-encoded, byte by byte.
+- `--out` is compared with the store last, after the inputs, and only if it's a regular file. The
+  store is never read, and an address such as `file:secrets.txt` is just taken as a path.
 - Peers with passwords need `--store` if their path isn't a regular file, or is typed as /dev/stdin,
   or begins with /dev/fd/ or /proc/.
 - A password that's percent-encoded, once or several times, still counts as appearing, even with

@@ -20,6 +20,10 @@ Without `--store`, a reference names the peers file. So `--store` is needed if p
 come from a pipe or from standard input. A link to a regular file is taken to last, even one that
 goes through /dev/stdin, so give `--store` with such a link yourself.
 
+`--out` is refused as a wrong option if it's the same file as an input, or as `--store` taken as a
+path, however either is spelled or linked. A store that names no file or can't be looked up, such as
+`vault:bgp`, doesn't stop a save.
+
 It exits with 0 on success, 1 if an input is refused, 2 for a wrong option or a file that can't be
 read, and 3 if the output can't be written. A refusal gives the file and the line's number. If
 a tag is malformed or isn't in the scheme, or a class isn't defined, it ends with the first such
@@ -158,7 +162,8 @@ The proofs are about runs that don't panic, and take Stet's libraries as correct
   file. That a reference begins with `--store` or that file's name is only tested.
 - A run that succeeds has printed or saved its output once, and one that can't print exits with 3.
   That goes for `--help` too, which reads no file.
-- A save goes to `--out`, and only after the system has said that it isn't one of the inputs.
+- A save goes to `--out`, and only after the system has said that it isn't one of the inputs. The
+  same goes for the store, unless that can't be looked up, or `--out` isn't an existing regular file.
 - Just the lines that "The output" lists are withheld from the previous output, and the others are
   kept whole. The diff is made only by comparing what's left with the policy. That its hunks are
   under the right peers' and classes' names is only tested.

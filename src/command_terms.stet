@@ -131,12 +131,13 @@ spec fn is_safe_destination(path: Path) -> Bool {
   }
 }
 
-// The system has said that the store is another file, or is no file, or it couldn't look it up.
+// The system has said that the store is another file, or couldn't look it up, or has said that
+// there's no file to replace.
 spec fn spares_store(out: Path, store: Path) -> Bool {
   io.is_same_file(out, store) returned false
     or io.stat(store) failed _
-    or io.stat(store) returned none
-    or any io.stat(path) returned some(stat) { path == store and stat.kind is not :file }
+    or io.stat(out) returned none
+    or any io.stat(path) returned some(stat) { path == out and stat.kind is not :file }
 }
 
 // The message is about an unknown option, or puts the failure of the run or of a write in fixed
@@ -192,6 +193,7 @@ spec fn is_path_for(role: Role, options: Options, path: Path) -> Bool {
     :classes => options.classes is some(file) and path == file.path()
     :customers => path == options.customers.path()
     :previous => options.diff is some(file) and path == file.path()
+    :store => false
   }
 }
 
@@ -226,6 +228,7 @@ spec fn was_given(role: Role, refusal: Refusal) -> Bool {
     :classes => (any classes.parse(_, _) failed given { given == refusal })
     :customers => (any customers.parse(_, _, _) failed given { given == refusal })
     :previous => (any input.check_last_line(_) failed given { given == refusal })
+    :store => false
   }
 }
 

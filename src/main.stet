@@ -106,6 +106,7 @@ table Role  | title: LogLine {
   classes   | "the classes file"
   customers | "the customers file"
   previous  | "the previous output"
+  store     | "the store"
 }
 
 // The only text that a case holds is a wrong word, which `refuse` has searched for passwords.
@@ -246,7 +247,21 @@ fn deliver(output: [u8], options: Options) {
     fail Failure.would_overwrite(:classes)
   }
 
+  if options.store is some(place) and is_store(out.path(), path_of(place)) {
+    fail Failure.would_overwrite(:store)
+  }
+
   io.save(out.path(), output)
+}
+
+fn is_store(out: Path, store: Path) -> Bool {
+  // A save can only replace a regular file.
+  found = io.stat(out) else return false
+  if found.kind is not :file { return false }
+
+  // A store needn't be anything that this machine can look up.
+  _ = io.stat(store) catch _ { return false }
+  io.is_same_file(out, store)
 }
 
 fn path_of(place: Place) -> Path { "{place.setting()}" }

@@ -60,8 +60,10 @@ expect 0 ''
 # Other errors come first.
 save store peers.txt peers.txt
 expect 2 'communities: --out would overwrite the peers file'
-save store folder folder
-expect 3 "communities: can't write the output: it's a folder"
+for place in folder folder/link; do
+  save store "$place" folder
+  expect 3 "communities: can't write the output: it's a folder"
+done
 save store '' store.txt
 expect 2 "communities: --store: can't be empty (see --help)"
 save customers /dev/null store.txt
