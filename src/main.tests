@@ -1051,6 +1051,15 @@ test "a password in the diff's own marks stops the run" with scenarios {
   })
 }
 
+const no_previous = "the previous output is empty"
+
+test "an empty previous output is refused, since it would hide a removed peer" with scenarios {
+  with_example(() => {
+    write_file("peers.txt", example_peers.cut_text("peer sin-1").0)
+    expect diff_against("") == failed(1, no_previous)
+  })
+}
+
 test "--diff needs a previous output, and can't go with --out" with scenarios {
   with_example(() => {
     expect run_command("{inputs} --diff policy.conf")
