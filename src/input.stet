@@ -131,8 +131,14 @@ fn without_mark(file: [u8]) -> [u8] { file.strip_prefix(byte_order_mark) else fi
 
 fn all_lines(file: [u8]) -> List<[u8]> { without_mark(file).lines() }
 
-spec fn line_texts(file: [u8]) -> List<List<u8>> {
-  (if file.starts_with([0xef, 0xbb, 0xbf]) { file[3..] } else { file }).line_list()
+spec fn text_of(file: [u8]) -> [u8] {
+  if file.starts_with([0xef, 0xbb, 0xbf]) { file[3..] } else { file }
+}
+
+spec fn line_texts(file: [u8]) -> List<List<u8>> { text_of(file).line_list() }
+
+pub spec fn has_a_word(file: [u8]) -> Bool {
+  any byte in text_of(file) { not byte.is_space() }
 }
 
 spec fn is_statement(text: [u8]) -> Bool { text.size > 0 and text[0] != '#' }

@@ -53,6 +53,9 @@ claim before policy.compile(_, roster, customers) {
   roster.peers.size > 0 and customers.allowed.size > 0
 }
 
+// Nor is a diff, which would then show no removal.
+claim before changes.describe(previous, _, _, _) { input.has_a_word(previous) }
+
 // References name a place where the passwords can be looked up.
 claim before syntax.Store.new(place) { keeps_passwords(place) }
 

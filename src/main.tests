@@ -1060,6 +1060,18 @@ test "an empty previous output is refused, since it would hide a removed peer" w
   })
 }
 
+test "a previous output of white space is empty, whether or not its last line ends" (
+  has_mark: Bool,
+  spaces: List<Small>,
+) with scenarios {
+  mark = if has_mark { "\u{feff}" } else { "" }
+  previous = mark + spaces.map(space => [" ", "\t", "\r", "\n"][space]).join("")
+  with_example(() => {
+    expect diff_against(previous) == failed(1, no_previous)
+    expect diff_against("{previous}#\n").exit_code == 0
+  })
+}
+
 test "--diff needs a previous output, and can't go with --out" with scenarios {
   with_example(() => {
     expect run_command("{inputs} --diff policy.conf")
