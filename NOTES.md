@@ -74,6 +74,8 @@ None.
 - Changing a password doesn't change the output, so a diff doesn't show it.
 - A diff takes CR LF for LF, exits with 0 even if there are changes, and withholds a reference to
   another store. It needs the previous output to exist, and can't be combined with `--out`.
+- A previous output counts as empty if it has only ASCII white space, after any byte-order mark.
+  That's checked before its last line's ending.
 - A diff shows each old line whole or withholds it whole. An old `prepend 64500` is shown. A `peer`
   line says whose reference may follow even if it's withheld for a password, but not if it lacks a
   valid name or its brace. A `class` line has no bearing on that.

@@ -108,6 +108,9 @@ matches a route from any member of that class.
       }
     }
 
+A previous output that's empty or only white space is refused, since that's what a failed fetch
+looks like, and a diff from it would show no removal.
+
 A diff shows each line of the previous output whole, or else as `(line N withheld)`. It withholds a
 line just when:
 - it contains a current password,
@@ -164,6 +167,7 @@ The proofs are about runs that don't panic, and take Stet's libraries as correct
   That goes for `--help` too, which reads no file.
 - A save goes to `--out`, and only after the system has said that it isn't one of the inputs. The
   same goes for the store, unless that can't be looked up, or `--out` isn't an existing regular file.
+- No diff is made from a previous output that's empty or only white space.
 - Just the lines that "The output" lists are withheld from the previous output, and the others are
   kept whole. The diff is made only by comparing what's left with the policy. That its hunks are
   under the right peers' and classes' names is only tested.

@@ -156,6 +156,7 @@ spec fn wording_of(failure: Failure) -> List<u8> {
         + ending_of(refusal.word, word)
     :no_peers => "the peers file lists no peers"
     :no_customers => "the customers file lists no customers"
+    :no_previous => "the previous output is empty"
     :no_store => "--store is needed, since the peers don't come from a named file"
     :unreadable(role, reason) => "can't read {role.title}: {reason}"
     :would_overwrite(role) => "--out would overwrite {role.title}"

@@ -127,6 +127,8 @@ pub spec fn is_whole(file: [u8]) -> Bool {
   file.size == 0 or file == [0xef, 0xbb, 0xbf] or file[file.size - 1] == '\n'
 }
 
+pub fn is_blank(file: [u8]) -> Bool { without_mark(file).trim().is_empty() }
+
 fn without_mark(file: [u8]) -> [u8] { file.strip_prefix(byte_order_mark) else file }
 
 fn all_lines(file: [u8]) -> List<[u8]> { without_mark(file).lines() }

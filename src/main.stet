@@ -117,6 +117,7 @@ type Failure =
   | refused(Role, Refusal, quote.Word?)
   | no_peers
   | no_customers
+  | no_previous
   | no_store
   | unreadable(Role, system.FsError)
   | would_overwrite(Role)
@@ -134,6 +135,7 @@ fn read_input(role: Role, path: Path) -> List<u8> {
 
 fn read_previous(path: Path) -> List<u8> {
   file = read(:previous, path)
+  if input.is_blank(file) { fail Failure.no_previous }
   input.check_last_line(file) catch e { fail Failure.refused(:previous, e, none) }
   file
 }
@@ -286,6 +288,7 @@ fn report(failure: Failure) -> u8 {
     :refused(role, refusal, word) => stop(1, describe(role, refusal, word))
     :no_peers => stop(1, "the peers file lists no peers")
     :no_customers => stop(1, "the customers file lists no customers")
+    :no_previous => stop(1, "the previous output is empty")
     :no_store => stop(2, "--store is needed, since the peers don't come from a named file")
     :unreadable(role, reason) => stop(2, "can't read {role.title}: {reason}")
     :would_overwrite(role) => stop(2, "--out would overwrite {role.title}")
@@ -320,7 +323,7 @@ fn main() -> u8 {
 
   // Every failure is reported, and a refusal exits with 1.
   claim after run(_) failed failure {
-    (result == 1) == (failure is :refused(_, _, _) | :no_peers | :no_customers)
+    (result == 1) == (failure is :refused(_, _, _) | :no_peers | :no_customers | :no_previous)
   }
 
   claim after run(_) failed failure {

@@ -1047,7 +1047,7 @@ test "the diff against the peers file shows no password" with scenarios {
 test "a password in the diff's own marks stops the run" with scenarios {
   with_example(() => {
     append("peers.txt", "password +peer")
-    expect diff_against("") == failed(1, "line 13 of the peers file: {exposed}")
+    expect diff_against("}\n") == failed(1, "line 13 of the peers file: {exposed}")
   })
 }
 
@@ -1420,7 +1420,7 @@ test "a damaged file is compiled or refused, and shows no password" (
     ("policy.conf", example_policy),
   ][file]
   with_example(() => {
-    write_file("policy.conf", "")
+    write_file("policy.conf", "}\n")
     write_file(path, damaged(contents, position, damage))
     ran = run_command("{inputs} --diff policy.conf")
     expect (ran.exit_code == 0 and ran.stderr == "") or (ran.exit_code == 1 and ran.stdout == "")
