@@ -863,6 +863,49 @@ test "the diff doesn't put one peer's lost rule under another's name" with scena
   })
 }
 
+fn headers_against(previous: Str) -> Text {
+  diff_against(previous).stdout.lines().filter(line => line.starts_with("@@ ")).join("\n")
+}
+
+test "a last peer that's removed or added is under its own name" with scenarios {
+  with_example(() => {
+    expect headers_against(example_policy.split_text("\n\n")[0] + "\n")
+      == "@@ -12,3 +12,17 @@ peer sin-1 \{"
+
+    write_file("peers.txt", example_peers.cut_text("peer sin-1").0)
+    expect headers_against(example_policy) == "@@ -12,17 +12,3 @@ peer sin-1 \{"
+  })
+}
+
+test "an old heading that's withheld or indented still heads its stanza" with scenarios {
+  (typed, header) = each(
+    ("peer sin-1 \{ # Singapore", "(line 16 withheld) -> peer sin-1 \{"),
+    ("peer {example_password} \{", "(line 16 withheld) -> peer sin-1 \{"),
+    ("class", "(line 16 withheld) -> peer sin-1 \{"),
+    ("\tpeer  sin-1 \{ ", "peer  sin-1 \{ -> peer sin-1 \{"),
+    ("  peer sin-1 \{ ", "peer sin-1 \{"),
+  )
+  last_rules = "prepend 3\n    from acme tag 64500:2 prepend 2\n"
+  previous = example_policy
+    .replace("peer sin-1 \{", typed)
+    .replace(last_rules, "{last_rules}    from initech tag 64500:13 prepend 3\n")
+  with_example(() => {
+    expect headers_against(previous) == "@@ -13,7 +13,7 @@ {header}\n@@ -22,7 +22,6 @@ {header}"
+  })
+}
+
+test "a renamed peer or class is under both its names" with scenarios {
+  with_example(() => {
+    expect headers_against(example_policy.replace("ams-1", "ams-0"))
+      == "@@ -1,9 +1,9 @@ peer ams-0 \{ -> peer ams-1 \{"
+
+    write_file("customers.txt", "customer acme @full\n")
+    write_file("policy.conf", run_command(with_classes).stdout.replace("full", "gold"))
+    expect run_command("{with_classes} --diff policy.conf").stdout.lines()[2]
+      == "@@ -1,4 +1,4 @@ class gold \{ -> class full \{"
+  })
+}
+
 test "the diff withholds a current or retired password in the previous output" with scenarios {
   edited = each(
     "password retired-secret",
