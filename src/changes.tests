@@ -127,3 +127,76 @@ test "a changed entry's peer or class is named in its hunk, by the header or by 
     if line[0] is ' ' | '+' { new_index += 1 }
   }
 }
+
+// How someone may have left a heading in the previous output.
+type Style = plain | indented | commented | bare
+
+// `owner` is the heading of the line's stanza or block, as a header gives it.
+data OwnedLine { text: Text, owner: Text, is_heading: Bool }
+
+// Each outline follows a blank line, apart from the first.
+fn owned_lines(outlines: [(Outline, Style)]) -> List<OwnedLine> {
+  var lines = List<OwnedLine>()
+  for (outline, style) in outlines {
+    if lines.last()?.owner is some(above) {
+      lines.push(OwnedLine { text: "", owner: above, is_heading: false })
+    }
+
+    written = policy_of([outline])
+    heading = written.lines()[0]
+    notice = "(line {lines.size + 1} withheld)"
+    (text, shown) = match style {
+      :plain => ("{heading}", "{heading}")
+      :indented => ("\t{heading} ", "{heading}")
+      :commented => ("{heading} # note", notice)
+      :bare => ("{heading.cut(' ').0}", notice)
+    }
+
+    lines.push(OwnedLine { text, owner: shown, is_heading: true })
+    for line in written.lines()[1..] {
+      lines.push(OwnedLine { text: line, owner: shown, is_heading: false })
+    }
+  }
+
+  lines
+}
+
+// Goes by the first removed line and the first added line of the hunk's first change. If it has
+// only one of those, and that's no heading, the other text's owner is that of the line above.
+fn right_header(hunk: Str, old_lines: [OwnedLine], new_lines: [OwnedLine]) -> Text {
+  ranges = hunk.words().list()
+  var old_index = first_index(ranges[0]), new_index = first_index(ranges[1])
+  var removed: OwnedLine? = none, added: OwnedLine? = none
+  for line in hunk.lines()[1..] {
+    if line[0] == ' ' and (removed else added) is not none { break }
+    if line[0] == '-' and line != "-" and removed is none { removed = old_lines[old_index] }
+    if line[0] == '+' and line != "+" and added is none { added = new_lines[new_index] }
+    if line[0] is ' ' | '-' { old_index += 1 }
+    if line[0] is ' ' | '+' { new_index += 1 }
+  }
+
+  if added is none and removed is some(line) and line.is_heading { return line.owner }
+  if removed is none and added is some(line) and line.is_heading { return line.owner }
+
+  old_owner = removed?.owner else old_lines[old_index - 1].owner
+  new_owner = added?.owner else new_lines[new_index - 1].owner
+  if old_owner == new_owner { old_owner } else { "{old_owner} -> {new_owner}" }
+}
+
+test "a header names just the owners of its hunk's first change" (
+  before: List<(Outline, Style)>,
+  after: List<Outline>,
+  has_mark: Bool,
+) {
+  old_lines = owned_lines(before)
+  new_lines = owned_lines(after.map(outline => (outline, Style.plain)))
+  previous = old_lines.map(line => "{line.text}\n").join("")
+  current = new_lines.map(line => "{line.text}\n").join("")
+
+  // A first line that has a byte-order mark is withheld, like one that has a comment.
+  mark = if has_mark and before.first() is some((_, :commented)) { "\u{feff}" } else { "" }
+  described = describe("{mark}{previous}", current, syntax.Store("vault"), Scanner([])).utf8_lossy()
+  for hunk in described.split_text("\n@@ ").list()[1..] {
+    expect hunk.lines()[0].cut_text(" @@ ").1 == right_header(hunk, old_lines, new_lines)
+  }
+}
