@@ -82,4 +82,8 @@ None.
 - `class NAME {`, `member NAME` and rules `from @NAME` are forms that a diff shows, with or without
   `--classes`.
 - A hunk's header names the peer or class of its first change. If the removed lines there are one's
-  and the added lines another's, as after a rename or a reordering, it says `OLD -> NEW`.
+  and the added lines another's, as after a rename or a reordering, it says `OLD -> NEW`. Blank
+  lines are passed over, unless the hunk changes nothing else.
+- Any old line whose first word is `peer` or `class` is a heading, even if it's withheld, indented
+  or after the file's byte-order mark. A header gives it as the diff shows it, without white space
+  at either end, as in `(line 16 withheld) -> peer sin-1 {`.

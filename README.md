@@ -169,8 +169,9 @@ The proofs are about runs that don't panic, and take Stet's libraries as correct
   same goes for the store, unless that can't be looked up, or `--out` isn't an existing regular file.
 - No diff is made from a previous output that's empty or only white space.
 - Just the lines that "The output" lists are withheld from the previous output, and the others are
-  kept whole. The diff is made only by comparing what's left with the policy. That its hunks are
-  under the right peers' and classes' names is only tested.
+  kept whole. The diff is made only by comparing what's left with the policy, and from a yes or no
+  for each old line, which says whether it's a heading. That its hunks are under the right peers'
+  and classes' names is only tested.
 - If this program wrote the previous output with the same store, a line is only withheld if it
   contains a current password.
 

@@ -14,29 +14,41 @@ pub fn describe(previous: [u8], current: [u8], store: syntax.Store, scanner: Sca
     compared == redacted(previous.line_list(), store, scanner) and wanted == current
   }
 
-  // The diff is made from that comparison alone, so nothing else of the previous output is in it.
+  // The diff is made from that comparison, and from which old lines are headings. So no other text
+  // of the previous output is in it.
   claim any diff.lines(_, _, _, _) returned rows {
-    any hunks_of(given) returned hunks { given == rows and result == hunks }
+    any hunks_of(given, _) returned hunks { given == rows and result == hunks }
   }
 
   shown = without_secrets(previous, store, scanner)
-  hunks_of(diff.lines(shown, current, context_lines))
+  is_old_heading = input.all_lines(previous).map(line => is_heading(line))
+  hunks_of(diff.lines(shown, current, context_lines), is_old_heading)
 }
 
-fn hunks_of(rows: [Row]) -> List<u8> {
+// `is_old_heading` has an entry for each old line, since a withheld one doesn't show what it is.
+fn hunks_of(rows: [Row], is_old_heading: [Bool]) -> List<u8> {
   var output = List<u8>()
 
   // A long stanza's or block's first line is seldom in the context, so each hunk's header has it.
   var old_heading: [u8] = [], new_heading: [u8] = [], hunk_heading: List<u8>? = none, hunk_start = 0
+  var is_settled = false
   for index, row in rows {
-    for line in row.text.lines() {
-      if not is_heading(line) { continue }
-      if row.kind is not :added { old_heading = line }
-      if row.kind is not :removed { new_heading = line }
+    for offset, line in row.text.lines() {
+      if row.kind is not :added and is_old_heading[row.old_line - 1 + offset] {
+        old_heading = line.trim()
+      }
+
+      if row.kind is not :removed and is_heading(line) { new_heading = line }
     }
 
-    if row.kind is :added | :removed and hunk_heading is none {
-      hunk_heading = heading_for(row, old_heading, new_heading)
+    // A blank line lies between two stanzas, so it only decides a header if nothing else does.
+    if row.kind is :added | :removed and not is_settled {
+      if not is_blank(row) {
+        hunk_heading = heading_for(rows[index..], is_old_heading, old_heading, new_heading)
+        is_settled = true
+      } else if hunk_heading is none {
+        hunk_heading = both_headings(old_heading, new_heading)
+      }
     }
 
     if row.kind is :collapsed or index == rows.size - 1 {
@@ -45,17 +57,46 @@ fn hunks_of(rows: [Row]) -> List<u8> {
       }
 
       hunk_start = index + 1
+      is_settled = false
     }
   }
 
   output
 }
 
-fn is_heading(line: [u8]) -> Bool { line.starts_with("peer ") or line.starts_with("class ") }
+fn is_heading(line: [u8]) -> Bool { line.words().first() is some("peer" | "class") }
+
+fn is_blank(row: Row) -> Bool { row.text.trim().is_empty() }
+
+// The rows begin with a hunk's first change, and the headings are those in force at that row.
+fn heading_for(
+  rows: [Row],
+  is_old_heading: [Bool],
+  old_heading: [u8],
+  new_heading: [u8],
+) -> List<u8> {
+  first = rows[0]
+  added = first_added(rows)
+  if added is some(line) and is_heading(line) {
+    return if first.kind is :removed { both_headings(old_heading, line) } else { line }
+  }
+
+  if added is none and is_old_heading[first.old_line - 1] { return old_heading }
+  both_headings(old_heading, new_heading)
+}
+
+// The first line that isn't blank among those added by the change that the rows begin with.
+fn first_added(rows: [Row]) -> [u8]? {
+  for row in rows {
+    if row.kind is :same | :collapsed { break }
+    if row.kind is :added and not is_blank(row) { return row.text.trim() }
+  }
+
+  none
+}
 
 // A diff may line up an old stanza or block with another's new one, and then both are named.
-fn heading_for(first_change: Row, old_heading: [u8], new_heading: [u8]) -> List<u8> {
-  if is_heading(first_change.text) { return first_change.text.trim() }
+fn both_headings(old_heading: [u8], new_heading: [u8]) -> List<u8> {
   if old_heading.is_empty() or old_heading == new_heading { return new_heading }
   if new_heading.is_empty() { return old_heading }
   concat([old_heading, " -> ", new_heading])

@@ -131,7 +131,7 @@ pub fn is_blank(file: [u8]) -> Bool { without_mark(file).trim().is_empty() }
 
 fn without_mark(file: [u8]) -> [u8] { file.strip_prefix(byte_order_mark) else file }
 
-fn all_lines(file: [u8]) -> List<[u8]> { without_mark(file).lines() }
+pub fn all_lines(file: [u8]) -> List<[u8]> { without_mark(file).lines() }
 
 spec fn text_of(file: [u8]) -> [u8] {
   if file.starts_with([0xef, 0xbb, 0xbf]) { file[3..] } else { file }

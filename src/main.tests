@@ -877,6 +877,15 @@ test "a last peer that's removed or added is under its own name" with scenarios 
   })
 }
 
+test "a blank line only decides a header if its hunk changes nothing else" with scenarios {
+  previous = example_policy.replace("\n\n", "\n")
+  with_example(() => {
+    expect headers_against(previous) == "@@ -12,6 +12,7 @@ peer ams-1 \{"
+    expect headers_against(previous.replace("as 64511", "as 1"))
+      == "@@ -12,9 +12,10 @@ peer sin-1 \{"
+  })
+}
+
 test "an old heading that's withheld or indented still heads its stanza" with scenarios {
   (typed, header) = each(
     ("peer sin-1 \{ # Singapore", "(line 16 withheld) -> peer sin-1 \{"),
