@@ -118,9 +118,10 @@ line just when:
 - it's an `auth-ref` line, and its value isn't exactly this run's reference for the name in the
   nearest `peer NAME {` line above it, or there's no such line.
 
-So old names and numbers are shown, and `patch` can apply a diff that withholds nothing. **A retired
-password that someone typed over a name or a number, and that passes for one, is shown too,** since
-it can't be told from one. The same goes for an address or a tag.
+So old names and numbers are shown, and `patch` can apply a diff that withholds nothing, if the
+previous output's lines end with LF alone. **A retired password that someone typed over a name or a
+number, and that passes for one, is shown too,** since it can't be told from one. The same goes for
+an address or a tag.
 
 ## How sure it is
 
@@ -176,10 +177,11 @@ The proofs are about runs that don't panic, and take Stet's libraries as correct
   contains a current password.
 
 **Proved: errors.** Each is fixed words, with at most the number of a line, the number of a word and
-that word, and nothing else is written to standard error. The exception is a mistake in the options,
-which the cli library words before any file has been read. A word that's shown is the one with that
-number, on that line of that file, and it begins with `@` or has a colon and no letters. The fixed
-words and the numbers aren't searched for passwords.
+that word, and the program's own code writes nothing else to standard error. The exception is a
+mistake in the options, which the cli library words before any file has been read. A word that's
+shown is the one with that number, on that line of that file, and it begins with `@` or has a colon
+and no letters. The fixed words and the numbers aren't searched for passwords. The proof doesn't
+cover the line that Stet's runtime adds when it won't follow a link, which may have a path in it.
 
 **Checked on every run.** The policy or the diff is searched for passwords, and the run is refused
 if one is there. It's proved that the search covers every `password` line of the peers file, that it
@@ -208,6 +210,7 @@ that it has. So a part of that value, or a mistyped copy, can get past them.
 - That a regular file needs `--store` too if it's given as /dev/stdin or /dev/fd/N, and doesn't if
   it's given by a link.
 - The order in which the files are read and checked.
+- That `--out` is refused as the store only when it's that very file.
 - The order of a class's members and of equally strict rules, and that none is written twice.
 - That a customer with no tags of its own who joins a class that has a member adds just one line.
 - That a diff shows every change, so that applying it gives the new policy.
