@@ -32,9 +32,9 @@ word's number, counting all the line's words from 1, and the word as it was type
     communities: line 42 of the customers file: a tag on this line isn't in the scheme (word 98: 64500:9998)
 
 The word is only shown if it's shaped like a class or a tag: it begins with `@`, or it has a colon
-and no letters. Any other error ends with the number alone, as in `(word 98)`. So does one whose
-word has more than 40 bytes, has anything but printable ASCII, or would give away a password of the
-peers file. **A password of that shape can still be shown if the peers file doesn't give it
+and no letters. Otherwise the error ends with the number alone, as in `(word 98)`. It also does if
+the word has more than 40 bytes, has anything but printable ASCII, or would give away a password of
+the peers file. **A password of that shape can still be shown if the peers file doesn't give it
 exactly,** as when it's retired, is pasted short, or has a comment on its `password` line. Any
 password has that shape if it's typed after an `@`.
 
@@ -167,7 +167,7 @@ The proofs are about runs that don't panic, and take Stet's libraries as correct
 - A run that succeeds has printed or saved its output once, and one that can't print exits with 3.
   That goes for `--help` too, which reads no file.
 - A save goes to `--out`, and only after the system has said that it isn't one of the inputs. The
-  same goes for the store, unless that can't be looked up, or `--out` isn't an existing regular file.
+  same goes for the store, unless that can't be looked up, or there's no regular file at `--out`.
 - No diff is made from a previous output that's empty or only white space.
 - Just the lines that "The output" lists are withheld from the previous output, and the others are
   kept whole. The diff is made only by comparing what's left with the policy, and from a yes or no

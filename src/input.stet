@@ -87,7 +87,7 @@ pub fn lines(file: [u8]) -> List<Line> {
 }
 
 // Editors disagree about whether a CR alone ends a line, so what follows one could be lost in a
-// comment or a password.
+// comment or a password. The last line's ending is checked after that.
 pub fn check_line_endings(file: [u8]) {
   spec texts = line_texts(file)
   spec has_lone_return = any text in texts { text.trim().has('\r') }

@@ -33,7 +33,8 @@ for title in scheme 'peers file' 'classes file' 'customers file' store; do
   ln -f "$file" hard
   ln -sf "../$file" folder/link
   ln -sf folder/link chain
-  set -- "$file" "./$file" "$PWD/$file" "folder/../$file" hard folder/./link linked_folder/link chain
+  set -- "$file" "./$file" "$PWD/$file" "folder/../$file" \
+    hard folder/./link linked_folder/link chain
   for given in "$@"; do
     for out in "$@"; do
       save "$option" "$given" "$out"
