@@ -1,8 +1,5 @@
 # Notes
 
-## Open questions about the spec
-None.
-
 ## Rules that must always hold
 1. No password of the peers file appears in the output, in a diff or in an error. The output says
    where it's stored. No diff shows a password that was typed in place of a reference.
@@ -18,72 +15,71 @@ None.
    that it would get if each customer's allowed tags were all on its own line.
 9. When a customer with no tags of its own joins a class that already has a member, the policy
    gains one `member` line and nothing else changes.
-10. The word's number in an error is that of the first wrong word on the line that it names, and a
-    word that's shown is that very word.
-11. Pointing to a word changes neither which inputs are refused, nor the line, nor the exit code.
-12. An error shows a wrong word only if it's shaped like a tag or a class.
-13. No policy or diff comes from a file that stops in mid-line.
+10. The word's number in an error is that of the first wrong word on the line that it names. A word
+    that's shown is that very word, and is shaped like a tag or a class.
+11. No policy or diff comes from a file that stops in mid-line.
 
 ## Other rules that a user would notice
-- The team's syntax, for the inputs and the output, is the one that README.md defines.
-- Of two prepends the longer one wins, and they aren't added up.
-- A run stops at its first refusal. Errors name a file by its role, and never by its path. They give
-  a line's number, and none of its text but a wrong tag or class, since any line may hold a
-  misplaced password.
-- A wrong tag or class isn't shown if it contains a password, if showing it would spell one that the
-  error otherwise lacks, such as `99)`, or if it contains one word of a password that's on its line.
-  A password elsewhere on the line doesn't hide it.
-- For that, the passwords are the values of all the peers file's `password` lines, even if that file
-  has mistakes. A retired password, or one in a comment or after a misspelled `password`, isn't
-  known, so only its shape can hide it.
-- The inputs go in this order: scheme, peers, classes, customers. All of them are read, and their
-  line endings checked, before any other mistake is looked for. In each file, a CR inside a line
-  comes before a last line with no ending. The previous output is read last, and may have such a CR.
-- A password that's one of an error's fixed words, such as `password`, or one of its numbers,
-  doesn't count as appearing in that error.
-- A password that's also ordinary text of the output, such as a peer's name or AS number, stops the
-  run until one of them is changed. A very short password can be refused by chance. So can one that
-  a diff's own marks would spell, such as `+peer`, since rule 1 outranks rule 7.
+
+### Reading the inputs
+- A run stops at its first refusal. The inputs go in this order: scheme, peers, classes, customers.
+  All of them are read, and their line endings checked, before any other mistake is looked for. In
+  each file, a CR inside a line comes before a last line with no ending. Then come the checks for no
+  peers, for no customers and for a missing `--store`. The previous output is read last.
 - These are refused: a tag that's defined twice, a peer, class or customer that's listed twice, two
-  peers with one address, a setting that's given twice, a region that the scheme doesn't list, a
-  customer's tag that isn't in the scheme, and a peers file with no peers.
-- A class's tag that isn't in the scheme is refused, even after `except` or if nobody is a member.
+  peers with one address, a setting that's given twice, and a region or a tag that the scheme
+  doesn't list.
+- A line is checked even if it has no effect, like a tag that no customer has, a class that has no
+  member, or a tag after `except`.
 - Any `@` word among a customer's tags that names no class is refused as a class that isn't defined,
   even a bare `@`, and even without `--classes`.
 - A class may share a customer's name, which doesn't make that customer a member.
-- A customers file with no customers is refused straight after the check for no peers.
-- A count of prepends that isn't from 1 to 16 is refused, even if no customer has that tag.
 - A scope may name an AS that no peer has. The scheme may have no tags.
-- Leading zeros are dropped, so 064500:02 is 64500:2. Names are case-sensitive.
-- Addresses are written in their standard form, and ::ffff:192.0.2.1 is 192.0.2.1.
 - A hold time is 0, or from 3 to 65535. An AS number or a prefix limit is from 1 to 4294967295.
-- White space at either end of a password isn't part of it.
+- Leading zeros are dropped, so 064500:02 is 64500:2. Names are case-sensitive. Addresses are
+  written in their standard form, and ::ffff:192.0.2.1 is 192.0.2.1.
+- ASCII white space at either end of a password isn't part of it.
+
+### Errors
+- Errors name a file by its role, and never by its path. They give none of a line's text but a wrong
+  tag or class, since any line may hold a misplaced password.
+- A wrong word gives a password away if it contains one, if showing it would spell one that the
+  error otherwise lacks, such as `99)`, or if it contains one word of a password that's on its line.
+  A password doesn't count if it's only elsewhere on the line, or is one of the error's fixed words
+  or numbers. The passwords are the values of all the peers file's `password` lines, even if that
+  file has mistakes, and not those in a comment or after a misspelled `password`.
+
+### The policy
+- Of two prepends the longer one wins, and they aren't added up.
 - Stanzas are in the order of the peers file. Among equally strict rules, classes come before
   customers, and then they go by name and by tag. Blocks and members go by name, in byte order.
 - Two classes with the same tag each get their rule. A customer's own tag gets none if one of its
   classes has that tag.
 - A reference has the peers file's path as it was typed, or else `--store`, and then the peer's
   name. Anything but letters, digits and `-._~/:@` in that place is percent-encoded, byte by byte.
-- `--out` is compared with the store last, after the inputs, and only if it's a regular file. The
-  store is never read, and an address such as `file:secrets.txt` is just taken as a path.
 - Peers with passwords need `--store` if their path isn't a regular file, or is typed as /dev/stdin,
   or begins with /dev/fd/ or /proc/.
-- A password that's percent-encoded, once or several times, still counts as appearing, even with
-  `+` for a space. So a `--store` or a peers file's path that has one in it stops the run. No other
-  encoding counts.
+- A password that's also ordinary text of the output, such as a peer's name or AS number, stops the
+  run until one of them is changed. So does one that a diff's own marks would spell, such as
+  `+peer`, since rule 1 outranks rule 7. A percent-encoded password counts, even with `+` for a
+  space, so one in `--store` or in the peers file's path stops the run too.
+- `--out` is compared with the store last, after the inputs, and only if it's a regular file. The
+  store is never read, and an address such as `file:secrets.txt` is just taken as a path.
+
+### Diffs
 - Changing a password doesn't change the output, so a diff doesn't show it.
-- A diff takes CR LF for LF, exits with 0 even if there are changes, and withholds a reference to
-  another store. It needs the previous output to exist, and can't be combined with `--out`.
-- A previous output counts as empty if it has only ASCII white space, after any byte-order mark.
-  That's checked before its last line's ending.
-- A diff shows each old line whole or withholds it whole. An old `prepend 64500` is shown. A `peer`
-  line says whose reference may follow even if it's withheld for a password, but not if it lacks a
-  valid name or its brace. A `class` line has no bearing on that.
-- `class NAME {`, `member NAME` and rules `from @NAME` are forms that a diff shows, with or without
-  `--classes`.
-- A hunk's header names the peer or class of its first change. If the removed lines there are one's
-  and the added lines another's, as after a rename or a reordering, it says `OLD -> NEW`. Blank
-  lines are passed over, unless the hunk changes nothing else.
+- A diff exits with 0 even if there are changes. It needs the previous output to exist, and can't be
+  combined with `--out`.
+- In the previous output, CR LF is taken for LF, and a CR inside a line isn't refused. It counts as
+  empty if it has only ASCII white space, after any byte-order mark, and that's checked before its
+  last line's ending.
+- The forms that a diff shows include `class NAME {`, `member NAME` and rules `from @NAME`, with or
+  without `--classes`, and numbers that an input couldn't have, as in `prepend 64500`.
+- A `peer` line says whose reference may follow even if it's withheld for a password, but not if it
+  lacks a valid name or its brace. A `class` line has no bearing on that.
+- A hunk's header gives the heading of the peer or class that has its first change. If the removed
+  lines there are one's and the added lines another's, as after a rename or a reordering, it says
+  `OLD -> NEW`. Blank lines are passed over, unless the hunk changes nothing else.
 - Any old line whose first word is `peer` or `class` is a heading, even if it's withheld, indented
   or after the file's byte-order mark. A header gives it as the diff shows it, without white space
   at either end, as in `(line 16 withheld) -> peer sin-1 {`.
