@@ -48,6 +48,56 @@ test "--store says where the passwords are, and can't add syntax" with scenarios
   })
 }
 
+test "numbers, addresses and references are written in one form, however they're typed"
+    with scenarios {
+  with_example(() => {
+    write_file(
+      "scheme.txt",
+      "\u{feff}064500:01 prepend 01\r\n64500:10 prepend 10 region europe\r\n"
+        + "64500:0 no-announce as 65000\r\nregions europe asia\r\n",
+    )
+    write_file(
+      "peers.txt",
+      "peer fra-1\r\n\tregion europe\r\n\tpassword two words # and more\r\n\thold-time 0\r\n"
+        + "\tas 064512\r\n\taddress ::ffff:192.0.2.7\r\n"
+        + "peer hkg-1\r\n\taddress 2001:DB8:0:0:0:0:0:7\r\n\tas 4294967295\r\n\tregion asia\r\n",
+    )
+    write_file(
+      "customers.txt",
+      "customer acme 64500:1 64500:010 64500:0 64500:1\r\ncustomer Zeta 64500:1\r\n",
+    )
+    expect run_command("{inputs} --store 'vault:bgp/edge keys'") == CommandResult {
+      stdout: """
+        peer fra-1 \{
+          address 192.0.2.7
+          as 64512
+          region europe
+          hold-time 0
+          auth-ref vault:bgp/edge%20keys#fra-1
+          export first-match \{
+            from acme tag 64500:10 prepend 10
+            from Zeta tag 64500:1 prepend 1
+            from acme tag 64500:1 prepend 1
+            otherwise announce
+          }
+        }
+
+        peer hkg-1 \{
+          address 2001:db8::7
+          as 4294967295
+          region asia
+          export first-match \{
+            from Zeta tag 64500:1 prepend 1
+            from acme tag 64500:1 prepend 1
+            otherwise announce
+          }
+        }
+
+        """,
+    }
+  })
+}
+
 const bad_tag = "a tag must be two numbers from 0 to 65535, joined by a colon"
 const unknown_tag = "a tag on this line isn't in the scheme"
 const unknown_class = "a class on this line isn't defined"
@@ -135,6 +185,11 @@ test "a wrong word that contains a password isn't shown, in any file" with scena
     ("scheme.txt", "{word} discard", "line 8 of the scheme: {bad_tag} (word 1)"),
     ("classes.txt", "class a all except {word}", "line 4 of the classes file: {bad_tag} (word 5)"),
     ("customers.txt", "customer a {word}", "line 3 of the customers file: {bad_tag} (word 3)"),
+    (
+      "customers.txt",
+      "customer a 64500:2 {word}",
+      "line 3 of the customers file: {bad_tag} (word 4)",
+    ),
     (
       "customers.txt",
       "customer a @{word}",
@@ -467,6 +522,9 @@ test "a missing line ending is found after that file's lone CR, and before other
     write_file("customers.txt", "# new\rcustomer a\ncustomer b")
     expect run_command(inputs) == failed(1, "line 1 of the customers file: {lone_return}")
 
+    write_file("customers.txt", "customer acme 64500:2\n# new\rcustomer globex\ncustomer initech")
+    expect run_command(inputs) == failed(1, "line 2 of the customers file: {lone_return}")
+
     write_file("peers.txt", "\u{feff}peer")
     expect run_command(inputs) == failed(1, "line 1 of the peers file: {cut_short}")
   })
@@ -585,6 +643,7 @@ test "a password in --store stops the run, though a reference would encode it" w
   (secret, place) = each(
     ("tu!ip$Example", "https://u:tu!ip$Example@vault/x"),
     ("tu!ip$Example", "https://u:[REDACTED]@vault/x"),
+    (example_password, "https://noc:[REDACTED]@vault.example/bgp"),
     ("two words", "https://vault/x?key=two+words"),
     ("two+2 words", "https://vault/x?key=two%2B2+words"),
     ("tülip", "vault:t%c3%bclip"),
@@ -718,6 +777,13 @@ test "--out can't overwrite the store" with scenarios {
     expect run_command("{inputs} --store secrets.txt --out ./secrets.txt")
       == failed(2, "--out would overwrite the store")
     expect read_file("secrets.txt") == secrets
+  })
+}
+
+test "an --out that's both an input and the store is refused as the input" with scenarios {
+  with_example(() => {
+    expect run_command("{inputs} --store customers.txt --out ./customers.txt")
+      == failed(2, "--out would overwrite the customers file")
   })
 }
 
@@ -883,6 +949,53 @@ test "a blank line only decides a header if its hunk changes nothing else" with 
     expect headers_against(previous) == "@@ -12,6 +12,7 @@ peer ams-1 \{"
     expect headers_against(previous.replace("as 64511", "as 1"))
       == "@@ -12,9 +12,10 @@ peer sin-1 \{"
+  })
+}
+
+test "a blank line that's missing from a previous output with CR LF is the only change"
+    with scenarios {
+  with_example(() => {
+    previous = example_policy.replace("\n\n", "\n").replace("\n", "\r\n")
+    expect diff_against(previous) == CommandResult {
+      stdout: """
+        --- previous
+        +++ new
+        @@ -12,6 +12,7 @@ peer ams-1 \{
+             otherwise announce
+           }
+         }
+        +
+         peer sin-1 \{
+           address 2001:db8::1
+           as 64511
+
+        """,
+    }
+  })
+}
+
+test "a heading after a byte-order mark is withheld with its reference, but heads its stanza"
+    with scenarios {
+  with_example(() => {
+    expect diff_against("\u{feff}{example_policy}") == CommandResult {
+      stdout: """
+        --- previous
+        +++ new
+        @@ -1,9 +1,9 @@ (line 1 withheld) -> peer ams-1 \{
+        -(line 1 withheld)
+        +peer ams-1 \{
+           address 192.0.2.1
+           as 64510
+           region europe
+           hold-time 90
+        -(line 6 withheld)
+        +  auth-ref peers.txt#ams-1
+           export first-match \{
+             from acme tag 64500:666 discard
+             from acme tag 64500:110 no-announce
+
+        """,
+    }
   })
 }
 

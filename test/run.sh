@@ -31,17 +31,18 @@ diff policy.conf out
 
 # A pipe or a descriptor is no place to look a password up later, so those need --store.
 others='--scheme scheme.txt --customers customers.txt'
+needs_store="communities: --store is needed, since the peers don't come from a named file"
 for descriptor in /dev/stdin /dev/fd/0; do
   cat peers.txt | expect_exit 2 "$PROGRAM" $others --peers $descriptor
-  expect_text err '--store is needed'
+  expect_text err "$needs_store"
   expect_exit 2 "$PROGRAM" $others --peers $descriptor < peers.txt
-  expect_text err '--store is needed'
+  expect_text err "$needs_store"
 done
 
 mkfifo pipe
 timeout 60 sh -c 'cat peers.txt > pipe' &
 expect_exit 2 "$PROGRAM" $others --peers pipe
-expect_text err '--store is needed'
+expect_text err "$needs_store"
 wait
 
 # An export that failed leaves an empty pipe, which is refused before --store is asked for.
