@@ -20,75 +20,86 @@ pub fn describe(previous: [u8], current: [u8], store: syntax.Store, scanner: Sca
     any hunks_of(given, _) returned hunks { given == rows and result == hunks }
   }
 
+  // These two treat a byte-order mark differently, but number the lines alike. `shown` leaves it on
+  // the first line, which is then withheld, since this program writes none. `all_lines` drops it,
+  // so that the line can still be a heading.
   shown = without_secrets(previous, store, scanner)
   is_old_heading = input.all_lines(previous).map(line => is_heading(line))
   hunks_of(diff.lines(shown, current, context_lines), is_old_heading)
 }
 
+// A heading is the first line of a stanza or a block, however someone may have edited it.
+fn is_heading(line: [u8]) -> Bool { line.words().first() is some("peer" | "class") }
+
 // `is_old_heading` has an entry for each old line, since a withheld one doesn't show what it is.
 fn hunks_of(rows: [Row], is_old_heading: [Bool]) -> List<u8> {
-  var output = List<u8>()
+  var output = List<u8>(), above = Headings {}
 
-  // A long stanza's or block's first line is seldom in the context, so each hunk's header has it.
-  var old_heading: [u8] = [], new_heading: [u8] = [], hunk_heading: List<u8>? = none, hunk_start = 0
-  var is_settled = false
-  for index, row in rows {
-    for offset, line in row.text.lines() {
-      if row.kind is not :added and is_old_heading[row.old_line - 1 + offset] {
-        old_heading = line.trim()
-      }
-
-      if row.kind is not :removed and is_heading(line) { new_heading = line }
+  // Hunks take turns with the collapsed rows that part them, which have no change.
+  for run in rows.chunks_by(row => row.kind is :collapsed) {
+    if find_first_change(run) is some(index) {
+      headings = above.after(run[..index + 1], is_old_heading)
+      write_hunk(edit output, run, header_for(run[index..], headings, is_old_heading))
     }
 
-    // A blank line lies between two stanzas, so it only decides a header if nothing else does.
-    if row.kind is :added | :removed and not is_settled {
-      if not is_blank(row) {
-        hunk_heading = heading_for(rows[index..], is_old_heading, old_heading, new_heading)
-        is_settled = true
-      } else if hunk_heading is none {
-        hunk_heading = both_headings(old_heading, new_heading)
-      }
-    }
-
-    if row.kind is :collapsed or index == rows.size - 1 {
-      if hunk_heading.take() is some(heading) {
-        write_hunk(edit output, rows[hunk_start..index + 1], heading)
-      }
-
-      hunk_start = index + 1
-      is_settled = false
-    }
+    above = above.after(run, is_old_heading)
   }
 
   output
 }
 
-fn is_heading(line: [u8]) -> Bool { line.words().first() is some("peer" | "class") }
+// The latest heading of each text at some point in the diff. It's empty until that text has one.
+type Headings { previous: [u8] = [], current: [u8] = [] }
+
+fn Headings.after(self, rows: [Row], is_old_heading: [Bool]) -> Headings {
+  var previous = @previous, current = @current
+  for row in rows {
+    for offset, line in row.text.lines() {
+      if row.kind is not :added and is_old_heading[row.old_line - 1 + offset] {
+        previous = line.trim()
+      }
+
+      if row.kind is not :removed and is_heading(line) { current = line }
+    }
+  }
+
+  Headings { previous, current }
+}
+
+// A blank line lies between two stanzas, so it only counts if the hunk changes nothing else.
+fn find_first_change(rows: [Row]) -> Int? {
+  rows.find_where(row => is_change(row) and not is_blank(row))
+    else rows.find_where(row => is_change(row))
+}
+
+fn is_change(row: Row) -> Bool { row.kind is :added | :removed }
 
 fn is_blank(row: Row) -> Bool { row.text.trim().is_empty() }
 
-// The rows begin with a hunk's first change, and the headings are those in force at that row.
-fn heading_for(
-  rows: [Row],
-  is_old_heading: [Bool],
-  old_heading: [u8],
-  new_heading: [u8],
-) -> List<u8> {
+// A long stanza's or block's heading is seldom in the context, so each hunk's header has it. The
+// rows begin with the hunk's first change, and the headings are those at that row.
+fn header_for(rows: [Row], headings: Headings, is_old_heading: [Bool]) -> List<u8> {
   first = rows[0]
+  is_removal = first.kind is :removed
   added = first_added(rows)
+
+  // The change adds a stanza or a block, either in place of some old lines or between two.
   if added is some(line) and is_heading(line) {
-    return if first.kind is :removed { both_headings(old_heading, line) } else { line }
+    return if is_removal { both_headings(headings.previous, line) } else { line }
   }
 
-  if added is none and is_old_heading[first.old_line - 1] { return old_heading }
-  both_headings(old_heading, new_heading)
+  // It removes one, and puts nothing in its place.
+  if added is none and is_removal and is_old_heading[first.old_line - 1] {
+    return headings.previous
+  }
+
+  both_headings(headings.previous, headings.current)
 }
 
 // The first line that isn't blank among those added by the change that the rows begin with.
 fn first_added(rows: [Row]) -> [u8]? {
   for row in rows {
-    if row.kind is :same | :collapsed { break }
+    if not is_change(row) { break }
     if row.kind is :added and not is_blank(row) { return row.text.trim() }
   }
 
@@ -102,9 +113,9 @@ fn both_headings(old_heading: [u8], new_heading: [u8]) -> List<u8> {
   concat([old_heading, " -> ", new_heading])
 }
 
-fn write_hunk(edit output: List<u8>, rows: [Row], heading: [u8]) {
+fn write_hunk(edit output: List<u8>, rows: [Row], header: [u8]) {
   if output.is_empty() { output.extend("--- previous\n+++ new\n") }
-  diff.write_hunk_with_heading(edit output, rows, heading)
+  diff.write_hunk_with_heading(edit output, rows, header)
 }
 
 // Somebody may have edited a password into the previous output, and it may be an old one that the
