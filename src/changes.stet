@@ -127,7 +127,7 @@ fn without_secrets(previous: [u8], store: syntax.Store, scanner: Scanner) -> Lis
   var shown = List<u8>(), peer_name: Name? = none
 
   // Most lines are rules that every stanza repeats, so this saves checking them again. It holds
-  // nothing else, since whether a reference is kept depends on the heading above it.
+  // nothing else, since whether a reference is kept depends on the `peer` line above it.
   var harmless_rules = Set<List<u8>>()
   for index, line in previous.lines() {
     invariant shown == redacted(lines[..index], store, scanner)
@@ -140,7 +140,7 @@ fn without_secrets(previous: [u8], store: syntax.Store, scanner: Scanner) -> Lis
       shown.extend(line)
     } else {
       words = line.words().list()
-      if syntax.heading_name(words) is some(name) { peer_name = name }
+      if syntax.peer_opened_by(words) is some(name) { peer_name = name }
       if syntax.is_output_line(words, store, peer_name) and scanner.find(line) is none {
         if words is ["from", ..] { harmless_rules.add(line) }
         shown.extend(line)

@@ -32,11 +32,11 @@ pub type Roster {
   }
   claim every peer in @peers { @names.has(peer.name) and @addresses.has(peer.address) }
 
-fn Roster.add(edit self, take peer: Peer, heading: Line) {
+fn Roster.add(edit self, take peer: Peer, peer_line: Line) {
   claim if succeeds { identical(@peers, old @peers + [old peer]) }
 
-  if @names.has(peer.name) { fail heading.refusal(:repeated_peer) }
-  if @addresses.has(peer.address) { fail heading.refusal(:repeated_address) }
+  if @names.has(peer.name) { fail peer_line.refusal(:repeated_peer) }
+  if @addresses.has(peer.address) { fail peer_line.refusal(:repeated_address) }
   @names.add(peer.name)
   @addresses.add(peer.address)
   @peers.push(peer)
@@ -76,14 +76,14 @@ pub fn parse(file: [u8], regions: Set<Text>) -> Roster {
   while start < lines.size {
     invariant start <= lines.size and is_read_from(roster.peers, lines[..start])
 
-    heading = lines[start]
+    peer_line = lines[start]
     rest = lines[start + 1..]
     settings = rest[..rest.find_where(line => line.words()[0] == "peer") else rest.size]
     prove every i in 0..settings.size { settings[i].number == lines[start + 1 + i].number }
-    peer = parse_peer(heading, settings, regions)
-    proof one_more_peer(roster.peers, lines[..start], peer, heading, settings)
-    prove identical(lines[..start + 1 + settings.size], lines[..start] + [heading] + settings)
-    roster.add(peer, heading)
+    peer = parse_peer(peer_line, settings, regions)
+    proof one_more_peer(roster.peers, lines[..start], peer, peer_line, settings)
+    prove identical(lines[..start + 1 + settings.size], lines[..start] + [peer_line] + settings)
+    roster.add(peer, peer_line)
     start += 1 + settings.size
   }
 
@@ -110,19 +110,22 @@ pub fn passwords_in(file: [u8]) -> List<Password> {
   passwords
 }
 
-fn parse_peer(heading: Line, settings: [Line], regions: Set<Text>) -> Peer {
-  claim if succeeds { heading.keyword() == "peer" and describes(heading, result) }
+fn parse_peer(peer_line: Line, settings: [Line], regions: Set<Text>) -> Peer {
+  claim if succeeds {
+    peer_line.keyword() == "peer" and describes(peer_line, result)
+  }
+
   claim if succeeds { regions.has(result.region) }
   claim if succeeds {
     every line in settings { line.keyword() != "peer" and describes(line, result) }
   }
 
   claim if fails refusal {
-    refusal.line == heading.number or any line in settings { refusal.line == line.number }
+    refusal.line == peer_line.number or any line in settings { refusal.line == line.number }
   }
 
-  ["peer", word] = heading.words() else fail heading.refusal(:expected_peer)
-  name = input.parse_name(word) else fail heading.refusal(:bad_name)
+  ["peer", word] = peer_line.words() else fail peer_line.refusal(:expected_peer)
+  name = input.parse_name(word) else fail peer_line.refusal(:bad_name)
 
   var draft = Draft {}, seen = Set<List<u8>>()
   for at, line in settings {
@@ -136,9 +139,9 @@ fn parse_peer(heading: Line, settings: [Line], regions: Set<Text>) -> Peer {
 
   Peer {
     name,
-    address: draft.address else fail heading.refusal(:no_address),
-    as_number: draft.as_number else fail heading.refusal(:no_as_number),
-    region: draft.region else fail heading.refusal(:no_region),
+    address: draft.address else fail peer_line.refusal(:no_address),
+    as_number: draft.as_number else fail peer_line.refusal(:no_as_number),
+    region: draft.region else fail peer_line.refusal(:no_region),
     hold_time: draft.hold_time,
     max_prefixes: draft.max_prefixes,
     password: draft.password.take(),
@@ -195,12 +198,12 @@ fn parse_prefix_limit(word: [u8]) -> PrefixLimit? { PrefixLimit.of(try word.pars
 // under.
 pub spec fn is_read_from(peers: [Peer], lines: [Line]) -> Bool {
   opaque
-  peers.size == count_headings(lines) and every i in 0..lines.size {
-    peers.get(count_headings(lines[..i + 1]) - 1) is some(peer) and describes(lines[i], peer)
+  peers.size == count_peer_lines(lines) and every i in 0..lines.size {
+    peers.get(count_peer_lines(lines[..i + 1]) - 1) is some(peer) and describes(lines[i], peer)
   }
 }
 
-spec fn count_headings(lines: [Line]) -> Int { lines.count(line => line.keyword() == "peer") }
+spec fn count_peer_lines(lines: [Line]) -> Int { lines.count(line => line.keyword() == "peer") }
 
 pub spec fn gives_password(line: Line) -> Bool {
   line.keyword() == "password" and value_of(line).size > 0

@@ -26,21 +26,21 @@ test "each peer has its own settings, given in any order" {
 }
 
 // Each of these follows the first peer, and is refused at its first line.
-table Mistake       | lines: Str                                   | problem: Problem {
-  same_name         | "peer ams\naddress 192.0.2.2\nas 1\nregion europe" | :repeated_peer
-  same_address      | "peer fra\naddress 192.0.2.1\nas 1\nregion europe" | :repeated_address
-  mapped_address    | "peer fra\naddress ::ffff:192.0.2.1\nas 1\nregion europe" | :repeated_address
-  no_address        | "peer fra\nas 1\nregion europe"              | :no_address
-  no_as_number      | "peer fra\naddress 192.0.2.2\nregion europe" | :no_as_number
-  no_region         | "peer fra\naddress 192.0.2.2\nas 1"          | :no_region
-  no_name           | "peer"                                       | :expected_peer
-  odd_name          | "peer fra;"                                  | :bad_name
-  forgotten_heading | "address 192.0.2.2"                          | :repeated_setting
-  misspelled        | "pasword hunter2"                            | :unknown_setting
-  empty_password    | "password  "                                 | :empty_password
-  short_hold_time   | "hold-time 2"                                | :bad_hold_time
-  long_hold_time    | "hold-time 65536"                            | :bad_hold_time
-  no_prefixes       | "max-prefixes 0"                             | :bad_prefix_limit
+table Mistake     | lines: Str                                   | problem: Problem {
+  same_name       | "peer ams\naddress 192.0.2.2\nas 1\nregion europe" | :repeated_peer
+  same_address    | "peer fra\naddress 192.0.2.1\nas 1\nregion europe" | :repeated_address
+  mapped_address  | "peer fra\naddress ::ffff:192.0.2.1\nas 1\nregion europe" | :repeated_address
+  no_address      | "peer fra\nas 1\nregion europe"              | :no_address
+  no_as_number    | "peer fra\naddress 192.0.2.2\nregion europe" | :no_as_number
+  no_region       | "peer fra\naddress 192.0.2.2\nas 1"          | :no_region
+  no_name         | "peer"                                       | :expected_peer
+  odd_name        | "peer fra;"                                  | :bad_name
+  no_peer_line    | "address 192.0.2.2"                          | :repeated_setting
+  misspelled      | "pasword hunter2"                            | :unknown_setting
+  empty_password  | "password  "                                 | :empty_password
+  short_hold_time | "hold-time 2"                                | :bad_hold_time
+  long_hold_time  | "hold-time 65536"                            | :bad_hold_time
+  no_prefixes     | "max-prefixes 0"                             | :bad_prefix_limit
 }
 
 test "a mistake is refused with its line" {

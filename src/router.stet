@@ -9,7 +9,7 @@ spec fn rows_of(text: [u8]) -> List<Row> { text.parts('\n').map(line => line.wor
 // The text opens one stanza for each peer, in order, and no other.
 pub spec fn has_stanza_for_each(text: [u8], roster: Roster) -> Bool {
   opaque
-  rows_of(text).filter(row => is_heading(row)) == roster.peers.map(peer => heading_row(peer.name))
+  rows_of(text).filter(row => is_peer_row(row)) == roster.peers.map(peer => peer_row(peer.name))
 }
 
 // A router that has loaded the text gives every route the strictest action that its tags ask for.
@@ -67,7 +67,7 @@ spec fn is_strictest(
 // A router finds the peer's stanza, and reads down to the first line that decides about the route.
 spec fn routed(text: [u8], peer_name: [u8], customer: [u8], route: [Tag]) -> Row? {
   rows = rows_of(text)
-  start = try rows.find_where(row => row == heading_row(peer_name))
+  start = try rows.find_where(row => row == peer_row(peer_name))
   decision(rows[start..], rows, customer, route)
 }
 
@@ -108,7 +108,7 @@ spec fn open_class(rows: [Row]) -> List<u8>? {
   }
 }
 
-spec fn is_heading(row: Row) -> Bool { row is ["peer", ..] }
+spec fn is_peer_row(row: Row) -> Bool { row is ["peer", ..] }
 
 // The text has these blocks and stanzas, word for word and line for line, and nothing else.
 pub spec fn spells(text: [u8], compiled: Policy, store: Store) -> Bool {
@@ -146,14 +146,14 @@ spec fn gap(index: Int) -> List<Row> {
 
 spec fn stanza_rows(stanza: Stanza, store: Store) -> List<Row> {
   opaque
-  [heading_row(stanza.peer.name)]
+  [peer_row(stanza.peer.name)]
     + setting_rows(stanza.peer, store)
     + [["export", "first-match", "\{"]]
     + stanza.rules.map(rule => rule_row(rule))
     + [["otherwise", "announce"], ["}"], ["}"]]
 }
 
-spec fn heading_row(name: [u8]) -> Row { ["peer", name, "\{"] }
+spec fn peer_row(name: [u8]) -> Row { ["peer", name, "\{"] }
 
 spec fn setting_rows(peer: Peer, store: Store) -> List<Row> {
   opaque

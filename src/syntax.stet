@@ -105,7 +105,7 @@ fn action_words(action: Action) -> Text {
 }
 
 // Returns the name in a `peer NAME {` line, or none for any other line.
-pub fn heading_name(words: [[u8]]) -> Name? {
+pub fn peer_opened_by(words: [[u8]]) -> Name? {
   claim (result is not none) == opens_stanza(words)
   claim if result is some(name) { name == words[1] }
 

@@ -42,10 +42,10 @@ proof fn stanza_passes(above: [Row], stanza: Stanza, store: Store) {
   claim all_pass(above + stanza_rows(stanza, store), store)
 
   rows = stanza_rows(stanza, store)
-  one_heading(stanza, store)
+  one_peer_row(stanza, store)
   rows_have_forms(stanza, store)
 
-  // A stanza has no other heading, so its own is the nearest one to each of its lines.
+  // A stanza has no other `peer` row, so its own is the nearest one to each of its lines.
   prove every i in 1..rows.size { nearest_peer(above + rows[..i]) == stanza.peer.name.bytes }
 }
 

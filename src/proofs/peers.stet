@@ -17,11 +17,17 @@ spec fn Draft.has(self, line: Line) -> Bool {
 }
 
 // Reading one more block of lines adds one peer, and leaves the earlier lines with their peers.
-proof fn one_more_peer(peers: [Peer], lines: [Line], peer: Peer, heading: Line, settings: [Line]) {
+proof fn one_more_peer(
+  peers: [Peer],
+  lines: [Line],
+  peer: Peer,
+  peer_line: Line,
+  settings: [Line],
+) {
   require is_read_from(peers, lines)
-  require heading.keyword() == "peer" and describes(heading, peer)
+  require peer_line.keyword() == "peer" and describes(peer_line, peer)
   require every line in settings { line.keyword() != "peer" and describes(line, peer) }
-  claim is_read_from(peers + [peer], lines + [heading] + settings)
+  claim is_read_from(peers + [peer], lines + [peer_line] + settings)
 
-  prove count_headings(settings) == 0
+  prove count_peer_lines(settings) == 0
 }

@@ -22,7 +22,7 @@ pub proof fn text_keeps_promises(
   claim has_stanza_for_each(text, roster)
   claim routes_strictly(text, published, roster, customers)
 
-  headings_are_peers(blocks, stanzas, store)
+  one_row_for_each_peer(blocks, stanzas, store)
   prove every i in 0..stanzas.size {
     every customer: Text {
       every route: List<Tag> {
@@ -71,32 +71,32 @@ proof fn verdict_is_strictest(
   policy.strictest_wins(stanza, published, customers, customer, route)
 }
 
-proof fn headings_are_peers(blocks: [Block], stanzas: [Stanza], store: Store) {
-  claim policy_rows(blocks, stanzas, store).filter(row => is_heading(row))
-    == stanzas.map(stanza => heading_row(stanza.peer.name))
+proof fn one_row_for_each_peer(blocks: [Block], stanzas: [Stanza], store: Store) {
+  claim policy_rows(blocks, stanzas, store).filter(row => is_peer_row(row))
+    == stanzas.map(stanza => peer_row(stanza.peer.name))
 
   if stanzas.last() is some(last) {
-    headings_are_peers(blocks, stanzas[..stanzas.size - 1], store)
-    one_heading(last, store)
+    one_row_for_each_peer(blocks, stanzas[..stanzas.size - 1], store)
+    one_peer_row(last, store)
   } else {
-    blocks_have_no_heading(blocks)
+    blocks_have_no_peer_row(blocks)
   }
 }
 
-proof fn blocks_have_no_heading(blocks: [Block]) {
-  claim every row in class_rows(blocks) { not is_heading(row) }
-  claim class_rows(blocks).filter(row => is_heading(row)).size == 0
+proof fn blocks_have_no_peer_row(blocks: [Block]) {
+  claim every row in class_rows(blocks) { not is_peer_row(row) }
+  claim class_rows(blocks).filter(row => is_peer_row(row)).size == 0
 
-  if blocks.size > 0 { blocks_have_no_heading(blocks[..blocks.size - 1]) }
+  if blocks.size > 0 { blocks_have_no_peer_row(blocks[..blocks.size - 1]) }
 }
 
-proof fn one_heading(stanza: Stanza, store: Store) {
+proof fn one_peer_row(stanza: Stanza, store: Store) {
   spec rows = stanza_rows(stanza, store)
-  claim rows.size > 0 and rows[0] == heading_row(stanza.peer.name)
-  claim every row in rows[1..] { not is_heading(row) }
-  claim rows.filter(row => is_heading(row)) == [heading_row(stanza.peer.name)]
+  claim rows.size > 0 and rows[0] == peer_row(stanza.peer.name)
+  claim every row in rows[1..] { not is_peer_row(row) }
+  claim rows.filter(row => is_peer_row(row)) == [peer_row(stanza.peer.name)]
 
-  prove rows[1..].filter(row => is_heading(row)).size == 0
+  prove rows[1..].filter(row => is_peer_row(row)).size == 0
 }
 
 proof fn router_follows_rules(
@@ -125,7 +125,7 @@ proof fn router_follows_rules(
   earlier_rows_come_first(blocks, stanzas, store, index + 1)
   below = rows[through.size..]
   prove rows == above + stanza_rows(stanza, store) + below
-  no_other_heading(blocks, stanzas[..index], store, stanza.peer.name)
+  no_other_peer_row(blocks, stanzas[..index], store, stanza.peer.name)
   prove every rule in stanza.rules { is_understood(rule, rows, customers, customer) } by {
     members_are_read(blocks, stanzas, store, rule.name, customer)
   }
@@ -207,12 +207,12 @@ proof fn earlier_rows_come_first(blocks: [Block], stanzas: [Stanza], store: Stor
   }
 }
 
-proof fn no_other_heading(blocks: [Block], stanzas: [Stanza], store: Store, name: [u8]) {
+proof fn no_other_peer_row(blocks: [Block], stanzas: [Stanza], store: Store, name: [u8]) {
   require every stanza in stanzas { stanza.peer.name != name }
-  claim every row in policy_rows(blocks, stanzas, store) { row != heading_row(name) }
+  claim every row in policy_rows(blocks, stanzas, store) { row != peer_row(name) }
 
   if stanzas.last() is some(last) {
-    no_other_heading(blocks, stanzas[..stanzas.size - 1], store, name)
+    no_other_peer_row(blocks, stanzas[..stanzas.size - 1], store, name)
   }
 }
 
@@ -229,7 +229,7 @@ proof fn stanza_decides(
   claim decision(stanza_rows(stanza, store) + below, loaded, customer, route)
     == verdict(stanza.rules, customers, customer, route)
 
-  opening = [heading_row(stanza.peer.name)]
+  opening = [peer_row(stanza.peer.name)]
     + setting_rows(stanza.peer, store)
     + [["export", "first-match", "\{"]]
   closing: List<Row> = [["otherwise", "announce"], ["}"], ["}"]]

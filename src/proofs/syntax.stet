@@ -51,22 +51,22 @@ proof fn one_more_block(text: [u8], rows: [Row], block: Block) {
   require has_rows(text, rows)
   claim has_rows(text + block_text(block), rows + block_rows(block))
 
-  heading = class_row(block.class)
+  first_row = class_row(block.class)
   members = member_rows(block.members)
 
-  // The heading comes first, and then the members.
-  one_more_line(text, rows, "", heading)
-  opened = text + line_of("", heading)
-  more_lines(opened, rows + [heading], "  ", members)
+  // The `class` row comes first, and then the members.
+  one_more_line(text, rows, "", first_row)
+  opened = text + line_of("", first_row)
+  more_lines(opened, rows + [first_row], "  ", members)
   filled = opened + indented("  ", members)
 
   // These close the block, and add the blank line after it.
-  one_more_line(filled, rows + [heading] + members, "", ["}"])
-  one_more_line(filled + line_of("", ["}"]), rows + [heading] + members + [["}"]], "", [])
+  one_more_line(filled, rows + [first_row] + members, "", ["}"])
+  one_more_line(filled + line_of("", ["}"]), rows + [first_row] + members + [["}"]], "", [])
 }
 
 spec fn stanza_text(stanza: Stanza, store: Store) -> List<u8> {
-  line_of("", heading_row(stanza.peer.name))
+  line_of("", peer_row(stanza.peer.name))
     + settings_text(stanza.peer, store)
     + line_of("  ", ["export", "first-match", "\{"])
     + indented("    ", stanza.rules.map(rule => rule_row(rule)))
@@ -99,7 +99,7 @@ proof fn one_more_stanza(text: [u8], blocks: [Block], stanzas: [Stanza], store: 
 proof fn stanza_has_rows(stanza: Stanza, store: Store) {
   claim has_rows(stanza_text(stanza, store), stanza_rows(stanza, store))
 
-  heading = heading_row(stanza.peer.name)
+  first_row = peer_row(stanza.peer.name)
   settings = setting_rows(stanza.peer, store)
   export: Row = ["export", "first-match", "\{"]
   rules = stanza.rules.map(rule => rule_row(rule))
@@ -107,17 +107,17 @@ proof fn stanza_has_rows(stanza: Stanza, store: Store) {
   settings_are_lines(stanza.peer, store)
   prove every rule in stanza.rules { is_row(rule_row(rule)) } by { rule_is_words(rule) }
 
-  one_line("", heading)
-  text1 = line_of("", heading)
-  more_lines(text1, [heading], "  ", settings)
+  one_line("", first_row)
+  text1 = line_of("", first_row)
+  more_lines(text1, [first_row], "  ", settings)
   text2 = text1 + indented("  ", settings)
 
   // Each line is added in turn, so the steps follow the stanza from the top.
-  one_more_line(text2, [heading] + settings, "  ", export)
+  one_more_line(text2, [first_row] + settings, "  ", export)
   text3 = text2 + line_of("  ", export)
-  more_lines(text3, [heading] + settings + [export], "    ", rules)
+  more_lines(text3, [first_row] + settings + [export], "    ", rules)
   text4 = text3 + indented("    ", rules)
-  rows4 = [heading] + settings + [export] + rules
+  rows4 = [first_row] + settings + [export] + rules
   one_more_line(text4, rows4, "    ", ["otherwise", "announce"])
   text5 = text4 + line_of("    ", ["otherwise", "announce"])
   rows5 = rows4 + [["otherwise", "announce"]]
