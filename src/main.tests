@@ -11,16 +11,34 @@ const example_customers: Str = embed "../example/customers.txt"
 const example_policy: Str = embed "../example/policy.conf"
 const example_password = "tulip-Example-41"
 
+// The example's two peers, each as the peers file and the policy have it.
+const ams_peer = paragraph(example_peers, 0)
+const sin_peer = paragraph(example_peers, 1)
+const ams_stanza = paragraph(example_policy, 0)
+const sin_stanza = paragraph(example_policy, 1)
+
+fn paragraph(text: Str, index: Int) -> Text { "{text.split_text("\n\n")[index].trim_end()}\n" }
+
+table ExampleFile | path: Str       | title: Str            | contents: Str {
+  scheme          | "scheme.txt"    | "the scheme"          | example_scheme
+  peers           | "peers.txt"     | "the peers file"      | example_peers
+  classes         | "classes.txt"   | "the classes file"    | example_classes
+  customers       | "customers.txt" | "the customers file"  | example_customers
+  previous        | "policy.conf"   | "the previous output" | example_policy
+}
+
+const input_files = ExampleFile.all.filter(file => file is not :previous)
+
 const inputs = "--scheme scheme.txt --peers peers.txt --customers customers.txt"
 const with_classes = "{inputs} --classes classes.txt"
 
+// The shortest command line that reads this input.
+fn reading(file: ExampleFile) -> Str {
+  if file is :classes { with_classes } else { inputs }
+}
+
 fn with_example(scene: fn()) {
-  files: List<(Str, [u8])> = [
-    ("scheme.txt", example_scheme),
-    ("peers.txt", example_peers),
-    ("classes.txt", example_classes),
-    ("customers.txt", example_customers),
-  ]
+  files = input_files.map(file => (file.path, file.contents.bytes))
   scenarios.run(main, autostart: false, files: files, scene)
 }
 
@@ -229,17 +247,16 @@ table Piece | text: Str | is_letter: Bool {
 test "a wrong word that's no known password is shown just if it's shaped like a tag or a class" (
   first: Piece,
   rest: [Piece?; 4],
-  file: Small,
 ) with scenarios {
   pieces = [first] + rest.filter_map(piece => piece)
   word = pieces.map(piece => piece.text).join("")
   is_shown = first is :at or (pieces.has(:colon) and not pieces.any(piece => piece.is_letter))
-  (path, line, number) = [
+  (path, line, number) = each(
     ("scheme.txt", "{word} discard", 1),
     ("classes.txt", "class a {word}", 3),
     ("classes.txt", "class a all except {word}", 5),
     ("customers.txt", "customer a 64500:2 {word}", 4),
-  ][file]
+  )
   with_example(() => {
     append(path, line)
     ran = run_command(with_classes)
@@ -354,7 +371,7 @@ test "a class gets one block, and one rule in a stanza for each of its tags" wit
 
 test "classes may be empty, overlap, or have a customer's name" with scenarios {
   with_example(() => {
-    write_file("peers.txt", example_peers.split_text("\n\n")[0] + "\n")
+    write_file("peers.txt", ams_peer)
     write_file(
       "classes.txt",
       """
@@ -487,25 +504,19 @@ test "a class that breaks off before its `except` gives nobody `discard`" with s
 }
 
 test "any file that's cut in mid-line is refused, with the number of that line" with scenarios {
-  (path, title, contents) = each(
-    ("scheme.txt", "the scheme", example_scheme),
-    ("peers.txt", "the peers file", example_peers),
-    ("classes.txt", "the classes file", example_classes),
-    ("customers.txt", "the customers file", example_customers),
-    ("policy.conf", "the previous output", example_policy),
-  )
+  file = each(ExampleFile.all)
   ending = each("\n", "\r\n")
-  whole = "{contents}  # a comment\n  \n".replace("\n", ending)
+  whole = "{file.contents}  # a comment\n  \n".replace("\n", ending)
   with_example(() => {
     write_file("policy.conf", example_policy)
     for size in 1..=whole.size {
       kept = whole[..size]
-      write_file(path, kept)
+      write_file(file.path, kept)
       ran = run_command("{with_classes} --diff policy.conf")
       if kept.ends_with("\n") {
         expect not ran.stderr.contains(cut_short)
       } else {
-        expect ran == failed(1, "line {kept.count("\n") + 1} of {title}: {cut_short}")
+        expect ran == failed(1, "line {kept.count("\n") + 1} of {file.title}: {cut_short}")
       }
     }
   })
@@ -538,23 +549,18 @@ table Ending | text: Str {
 
 // Puts a comment above each line, and gives those two lines any of the endings.
 test "line endings never change the policy, though a lone CR may be refused" (
-  file: Small,
   endings: [(Ending, Ending); 12],
 ) with scenarios {
-  (path, contents) = [
-    ("scheme.txt", example_scheme),
-    ("peers.txt", example_peers),
-    ("customers.txt", example_customers),
-  ][file % 3]
+  file = each(input_files)
   var typed = ""
-  for index, line in contents.lines() {
+  for index, line in file.contents.lines() {
     (after_comment, after_line) = endings[index]
     typed.add("# a comment{after_comment.text}{line}{after_line.text}")
   }
 
   with_example(() => {
-    write_file(path, typed)
-    ran = run_command(inputs)
+    write_file(file.path, typed)
+    ran = run_command(reading(file))
     has_lone_return = typed.replace("\r\n", "\n").has('\r')
     expect ran == CommandResult { stdout: example_policy }
       or (has_lone_return and ran.exit_code == 1 and ran.stdout == "")
@@ -849,10 +855,9 @@ test "the diff shows each change under its peer" with scenarios {
 }
 
 test "the diff shows all of a removed peer" with scenarios {
-  stanza = example_policy.cut_text("peer sin-1").0
-  removed = stanza.lines().map(line => "-{line}\n").join("")
+  removed = "{ams_stanza}\n".lines().map(line => "-{line}\n").join("")
   with_example(() => {
-    write_file("peers.txt", example_peers.split_text("\n\n")[1])
+    write_file("peers.txt", sin_peer)
     expect diff_against(example_policy) == CommandResult {
       stdout: "--- previous\n+++ new\n@@ -1,18 +1,3 @@ peer ams-1 \{\n{removed}"
         + " peer sin-1 \{\n   address 2001:db8::1\n   as 64511\n",
@@ -861,11 +866,10 @@ test "the diff shows all of a removed peer" with scenarios {
 }
 
 test "the diff shows an old AS number and prefix limit, and a removed customer" with scenarios {
-  peer = example_peers.split_text("\n\n")[1]
   with_example(() => {
-    write_file("peers.txt", peer.replace("64511", "64512").replace("5000", "8000"))
+    write_file("peers.txt", sin_peer.replace("64511", "64512").replace("5000", "8000"))
     write_file("customers.txt", example_customers.lines()[0] + "\n")
-    expect diff_against(example_policy.split_text("\n\n")[1]).stdout == """
+    expect diff_against(sin_stanza).stdout == """
       --- previous
       +++ new
       @@ -1,13 +1,11 @@ peer sin-1 \{
@@ -890,10 +894,10 @@ test "the diff shows an old AS number and prefix limit, and a removed customer" 
 }
 
 test "the diff shows an old count of prepends that's now refused" with scenarios {
-  previous = example_policy.split_text("\n\n")[1].replace("prepend 3", "prepend 64500")
+  previous = sin_stanza.replace("prepend 3", "prepend 64500")
   with_example(() => {
     write_file("scheme.txt", example_scheme.replace("prepend 3", "prepend 16"))
-    write_file("peers.txt", example_peers.split_text("\n\n")[1])
+    write_file("peers.txt", sin_peer)
     expect diff_against(previous).stdout == """
       --- previous
       +++ new
@@ -935,10 +939,9 @@ fn headers_against(previous: Str) -> Text {
 
 test "a last peer that's removed or added is under its own name" with scenarios {
   with_example(() => {
-    expect headers_against(example_policy.split_text("\n\n")[0] + "\n")
-      == "@@ -12,3 +12,17 @@ peer sin-1 \{"
+    expect headers_against(ams_stanza) == "@@ -12,3 +12,17 @@ peer sin-1 \{"
 
-    write_file("peers.txt", example_peers.cut_text("peer sin-1").0)
+    write_file("peers.txt", ams_peer)
     expect headers_against(example_policy) == "@@ -12,17 +12,3 @@ peer sin-1 \{"
   })
 }
@@ -1107,7 +1110,7 @@ test "the diff shows a new member as one line, under its class" with scenarios {
 test "the diff shows an old class, though there's no --classes" with scenarios {
   block = "class legacy \{\n  member globex\n  member {example_password}\n  member old pass!\n}\n\n"
   with_example(() => {
-    write_file("peers.txt", example_peers.split_text("\n\n")[0] + "\n")
+    write_file("peers.txt", ams_peer)
     write_file("customers.txt", "customer acme 64500:2\n")
     stanza = run_command(inputs).stdout
       .replace("    from", "    from @legacy tag 64500:666 discard\n    from")
@@ -1177,7 +1180,7 @@ test "a retired password is withheld wherever else it's typed in the previous ou
 
 test "the diff shows a removed peer's address, and an old hold time" with scenarios {
   with_example(() => {
-    write_file("peers.txt", example_peers.cut_text("peer sin-1").0.replace("90", "180"))
+    write_file("peers.txt", ams_peer.replace("90", "180"))
     shown = diff_against(example_policy).stdout
     expect shown.contains("\n-  hold-time 90\n+  hold-time 180\n")
     expect shown.contains("""
@@ -1220,17 +1223,24 @@ const no_previous = "the previous output is empty"
 
 test "an empty previous output is refused, since it would hide a removed peer" with scenarios {
   with_example(() => {
-    write_file("peers.txt", example_peers.cut_text("peer sin-1").0)
+    write_file("peers.txt", ams_peer)
     expect diff_against("") == failed(1, no_previous)
   })
 }
 
+table Space | text: Str {
+  space     | " "
+  tab       | "\t"
+  cr        | "\r"
+  lf        | "\n"
+}
+
 test "a previous output of white space is empty, whether or not its last line ends" (
   has_mark: Bool,
-  spaces: List<Small>,
+  spaces: List<Space>,
 ) with scenarios {
   mark = if has_mark { "\u{feff}" } else { "" }
-  previous = mark + spaces.map(space => [" ", "\t", "\r", "\n"][space]).join("")
+  previous = mark + spaces.map(space => space.text).join("")
   with_example(() => {
     expect diff_against(previous) == failed(1, no_previous)
     expect diff_against("{previous}#\n").exit_code == 0
