@@ -37,6 +37,14 @@ fn reading(file: ExampleFile) -> Str {
   if file is :classes { with_classes } else { inputs }
 }
 
+const members_of_classes = "customer acme 64500:666 @standard\ncustomer globex @full @standard\n"
+
+// The example's own customers are in no class, so some tests also try a file whose customers are.
+table Setup | customers: Str     | arguments: Str {
+  plain     | example_customers  | inputs
+  members   | members_of_classes | with_classes
+}
+
 fn with_example(scene: fn()) {
   files = input_files.map(file => (file.path, file.contents.bytes))
   scenarios.run(main, autostart: false, files: files, scene)
@@ -49,6 +57,10 @@ fn append(path: Str, line: Str) {
 
 fn failed(exit_code: Int, message: Str) -> CommandResult {
   CommandResult { exit_code, stderr: "communities: {message}\n" }
+}
+
+fn shows_password(ran: CommandResult) -> Bool {
+  ran.stdout.contains(example_password) or ran.stderr.contains(example_password)
 }
 
 test "the example compiles to its policy" with scenarios {
@@ -455,13 +467,6 @@ test "the classes are read after the peers and before the customers" with scenar
   })
 }
 
-test "a lone CR in the classes file is refused" with scenarios {
-  with_example(() => {
-    append("classes.txt", "# new\rclass trial")
-    expect run_command(with_classes) == failed(1, "line 4 of the classes file: {lone_return}")
-  })
-}
-
 test "more than 16 prepends are refused, though no customer has the tag" with scenarios {
   count = each("17", "64500", "9".repeat(24))
   with_example(() => {
@@ -474,18 +479,16 @@ test "more than 16 prepends are refused, though no customer has the tag" with sc
 const lone_return = "a line must end with LF or CR LF, and not with CR alone"
 
 test "what follows a lone CR isn't lost in a comment or a password" with scenarios {
-  (path, lines, place) = each(
-    ("scheme.txt", "# new\r64500:65536 discard", "line 8 of the scheme"),
-    ("customers.txt", "# new\rcustomer initech 64500:666", "line 3 of the customers file"),
-    (
-      "peers.txt",
-      "password x9\rpeer fra\raddress ::2\ras 1\rregion asia",
-      "line 13 of the peers file",
-    ),
+  (file, lines) = each(
+    (ExampleFile.scheme, "# new\r64500:65536 discard"),
+    (ExampleFile.peers, "password x9\rpeer fra\raddress ::2\ras 1\rregion asia"),
+    (ExampleFile.classes, "# new\rclass trial"),
+    (ExampleFile.customers, "# new\rcustomer initech 64500:666"),
   )
+  number = file.contents.lines().size + 1
   with_example(() => {
-    append(path, lines)
-    expect run_command(inputs) == failed(1, "{place}: {lone_return}")
+    append(file.path, lines)
+    expect run_command(reading(file)) == failed(1, "line {number} of {file.title}: {lone_return}")
   })
 }
 
@@ -699,22 +702,19 @@ test "a password is the whole rest of its line" with scenarios {
   })
 }
 
-// Types the password over one word of one input, or after it.
+// Types the password over one word of one input, either alone or after an `@`, or after that word.
 test "a password in the wrong place is never repeated" with scenarios {
-  (path, contents) = each(
-    ("scheme.txt", example_scheme),
-    ("peers.txt", example_peers),
-    ("customers.txt", example_customers),
-  )
-  keeps_word = each(false, true)
+  (file, setup) = (each(input_files), each(Setup.all))
   with_example(() => {
+    write_file("customers.txt", setup.customers)
+    contents = read_file(file.path) else panic("the file exists")
     for word in Set.of(contents.words().list()) {
       if word == "password" or word == example_password { continue }
-      typed = if keeps_word { "{word} {example_password}" } else { example_password }
-      write_file(path, contents.replace_first(word, typed))
-      ran = run_command(inputs)
-      expect ran.exit_code <= 1
-      expect not ran.stdout.contains(example_password) and not ran.stderr.contains(example_password)
+      for typed in [copy example_password, "@{example_password}", "{word} {example_password}"] {
+        write_file(file.path, contents.replace_first(word, typed))
+        ran = run_command(setup.arguments)
+        expect ran.exit_code <= 1 and not shows_password(ran)
+      }
     }
   })
 }
@@ -758,20 +758,11 @@ test "--out saves the policy, and a refused run leaves it alone" with scenarios 
 }
 
 test "--out can't overwrite an input" with scenarios {
-  (path, title) =
-    each(("scheme.txt", "scheme"), ("peers.txt", "peers file"), ("customers.txt", "customers file"))
+  file = each(input_files)
   with_example(() => {
-    before = read_file(path)
-    expect run_command("{inputs} --out ./{path}") == failed(2, "--out would overwrite the {title}")
-    expect read_file(path) == before
-  })
-}
-
-test "--out can't overwrite the classes file" with scenarios {
-  with_example(() => {
-    expect run_command("{with_classes} --out ./classes.txt")
-      == failed(2, "--out would overwrite the classes file")
-    expect read_file("classes.txt") == example_classes
+    expect run_command("{reading(file)} --out ./{file.path}")
+      == failed(2, "--out would overwrite {file.title}")
+    expect read_file(file.path) == file.contents
   })
 }
 
@@ -1550,25 +1541,6 @@ test "the diff between any two networks withholds nothing, and leads to the new 
   })
 }
 
-const members_of_classes = "customer acme 64500:666 @standard\ncustomer globex @full @standard\n"
-
-// Types the password over one word, or after it, or after its `@`.
-test "a password typed among the classes or their members is never repeated" with scenarios {
-  (path, contents) = each(("classes.txt", example_classes), ("customers.txt", members_of_classes))
-  with_example(() => {
-    write_file("customers.txt", members_of_classes)
-    for word in Set.of(contents.words().list()) {
-      for typed in [copy example_password, "{word} {example_password}", "@{example_password}"] {
-        write_file(path, contents.replace_first(word, typed))
-        ran = run_command(with_classes)
-        expect ran.exit_code <= 1
-        expect not ran.stdout.contains(example_password)
-          and not ran.stderr.contains(example_password)
-      }
-    }
-  })
-}
-
 // A cut that's followed by a line ending gets past the check of line endings.
 type Damage = new_byte(u8) | cut | cut_and_ended
 
@@ -1583,41 +1555,18 @@ fn damaged(contents: Str, position: u16, damage: Damage) -> List<u8> {
   contents.bytes[..index] + rest
 }
 
-test "a damaged file is compiled or refused, and shows no password" (
-  file: Small,
-  position: u16,
-  damage: Damage,
-) with scenarios {
-  (path, contents) = [
-    ("scheme.txt", example_scheme),
-    ("peers.txt", example_peers),
-    ("customers.txt", example_customers),
-    ("policy.conf", example_policy),
-  ][file]
+test "a damaged file is compiled or refused, and shows no password" (position: u16, damage: Damage)
+    with scenarios {
+  (file, setup) = (each(ExampleFile.all), each(Setup.all))
   with_example(() => {
-    write_file("policy.conf", "}\n")
-    write_file(path, damaged(contents, position, damage))
-    ran = run_command("{inputs} --diff policy.conf")
-    expect (ran.exit_code == 0 and ran.stderr == "") or (ran.exit_code == 1 and ran.stdout == "")
-    expect not ran.stdout.contains(example_password) and not ran.stderr.contains(example_password)
-  })
-}
-
-test "a damaged class or membership is compiled or refused" (
-  is_class: Bool,
-  position: u16,
-  damage: Damage,
-) with scenarios {
-  (path, contents) = if is_class {
-    ("classes.txt", example_classes)
-  } else {
-    ("customers.txt", members_of_classes)
-  }
-
-  with_example(() => {
-    write_file("customers.txt", members_of_classes)
-    write_file(path, damaged(contents, position, damage))
-    ran = run_command(with_classes)
-    expect (ran.exit_code == 0 and ran.stderr == "") or (ran.exit_code == 1 and ran.stdout == "")
+    write_file("customers.txt", setup.customers)
+    write_file("policy.conf", if file is :previous { example_policy } else { "}\n" })
+    contents = read_file(file.path) else panic("the file exists")
+    write_file(file.path, damaged(contents, position, damage))
+    for mode in ["", "--diff policy.conf"] {
+      ran = run_command("{setup.arguments} {mode}")
+      expect (ran.exit_code == 0 and ran.stderr == "") or (ran.exit_code == 1 and ran.stdout == "")
+      expect not shows_password(ran)
+    }
   })
 }
