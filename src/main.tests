@@ -1,66 +1,13 @@
-// These tests run the real main on a simulated machine, which starts with the example's inputs.
+// The whole command on the example, and its options. end_to_end/ has the other subjects.
 import server/scenarios {
   CommandResult, check_all_or_nothing, check_concurrent, read_file, run_command, start_command,
   write_file,
 }
-
-const example_scheme: Str = embed "../example/scheme.txt"
-const example_peers: Str = embed "../example/peers.txt"
-const example_classes: Str = embed "../example/classes.txt"
-const example_customers: Str = embed "../example/customers.txt"
-const example_policy: Str = embed "../example/policy.conf"
-const example_password = "tulip-Example-41"
-
-// The example's two peers, each as the peers file and the policy have it.
-const ams_peer = paragraph(example_peers, 0)
-const sin_peer = paragraph(example_peers, 1)
-const ams_stanza = paragraph(example_policy, 0)
-const sin_stanza = paragraph(example_policy, 1)
-
-fn paragraph(text: Str, index: Int) -> Text { "{text.split_text("\n\n")[index].trim_end()}\n" }
-
-table ExampleFile | path: Str       | title: Str            | contents: Str {
-  scheme          | "scheme.txt"    | "the scheme"          | example_scheme
-  peers           | "peers.txt"     | "the peers file"      | example_peers
-  classes         | "classes.txt"   | "the classes file"    | example_classes
-  customers       | "customers.txt" | "the customers file"  | example_customers
-  previous        | "policy.conf"   | "the previous output" | example_policy
-}
-
-const input_files = ExampleFile.all.filter(file => file is not :previous)
-
-const inputs = "--scheme scheme.txt --peers peers.txt --customers customers.txt"
-const with_classes = "{inputs} --classes classes.txt"
-
-// The shortest command line that reads this input.
-fn reading(file: ExampleFile) -> Str {
-  if file is :classes { with_classes } else { inputs }
-}
-
-const members_of_classes = "customer acme 64500:666 @standard\ncustomer globex @full @standard\n"
-
-// The example's own customers are in no class, so some tests also try a file whose customers are.
-table Setup | customers: Str     | arguments: Str {
-  plain     | example_customers  | inputs
-  members   | members_of_classes | with_classes
-}
-
-fn with_example(scene: fn()) {
-  files = input_files.map(file => (file.path, file.contents.bytes))
-  scenarios.run(main, autostart: false, files: files, scene)
-}
-
-fn append(path: Str, line: Str) {
-  before = read_file(path) else panic("the file exists")
-  write_file(path, "{before}{line}\n")
-}
-
-fn failed(exit_code: Int, message: Str) -> CommandResult {
-  CommandResult { exit_code, stderr: "communities: {message}\n" }
-}
-
-fn shows_password(ran: CommandResult) -> Bool {
-  ran.stdout.contains(example_password) or ran.stderr.contains(example_password)
+import ./end_to_end/example {
+  ExampleFile, Setup, ams_peer, ams_stanza, append, bad_tag, diff_against, example_classes,
+  example_customers, example_password, example_peers, example_policy, example_scheme, exposed,
+  failed, input_files, inputs, reading, shows_password, sin_peer, sin_stanza, unknown_class,
+  unknown_tag, with_classes, with_example,
 }
 
 test "the example compiles to its policy" with scenarios {
@@ -127,10 +74,6 @@ test "numbers, addresses and references are written in one form, however they're
     }
   })
 }
-
-const bad_tag = "a tag must be two numbers from 0 to 65535, joined by a colon"
-const unknown_tag = "a tag on this line isn't in the scheme"
-const unknown_class = "a class on this line isn't defined"
 
 test "a refusal names the file and the line, and nothing is printed" with scenarios {
   (path, line, message) = each(
@@ -629,8 +572,6 @@ test "output that nobody reads exits with 3" with scenarios {
   })
 }
 
-const exposed = "this password is also part of a name, a number or a word of the output"
-
 test "a password that would show as other text stops the run" with scenarios {
   secret = each("ams-1", "64510", "globex", "peers.txt", "2001:db8", "from acme")
   with_example(() => {
@@ -802,11 +743,6 @@ test "two runs at once act as if one ran after the other" with scenarios {
   with_example(
     () => check_concurrent("{inputs} --out policy.conf", "{inputs} --out policy.conf --store vault")
   )
-}
-
-fn diff_against(previous: Str) -> CommandResult {
-  write_file("policy.conf", previous)
-  run_command("{inputs} --diff policy.conf")
 }
 
 test "the diff is empty if only a password or the line endings have changed" with scenarios {
