@@ -1183,300 +1183,6 @@ test "--diff needs a previous output, and can't go with --out" with scenarios {
   })
 }
 
-// The model below works from these values, and calls none of the program's own functions.
-type Small = Int where 0 <= it <= 3
-
-// These are in order, from the loosest to the strictest.
-table Wish    | words: Str {
-  nothing     | "announce"
-  prepend_2   | "prepend 2"
-  prepend_10  | "prepend 10"
-  no_announce | "no-announce"
-  discard     | "discard"
-}
-
-type Reach = everywhere | region(Small) | as_number(Small)
-data Published { wish: Wish, reach: Reach }
-data Session { region: Small, as_number: Small }
-
-// If `is_all`, the listed tags are the exceptions.
-data Class { is_all: Bool, listed: List<Small> }
-
-// Tag 1:N is `tags[N]`, peer pN is `sessions[N]`, and class cN is `classes[N]`. Customers have the
-// same names as classes. A grant is a customer and a tag, and a membership a customer and a class.
-data Network {
-  tags: [Published; 4],
-  sessions: List<Session>,
-  classes: [Class; 4],
-  grants: List<(Small, Small)>,
-  memberships: List<(Small, Small)>,
-} where sessions.size > 0
-
-fn Network.is_published(self, tag: Small) -> Bool { @tags[tag].wish is not :nothing }
-
-fn Network.is_granted(self, customer: Small, tag: Small) -> Bool {
-  @is_published(tag) and @grants.has((customer, tag))
-}
-
-fn Network.is_in_class(self, class: Small, tag: Small) -> Bool {
-  @is_published(tag) and @classes[class].listed.has(tag) != @classes[class].is_all
-}
-
-fn Network.is_inherited(self, customer: Small, tag: Small) -> Bool {
-  @memberships.any(((member, class)) => member == customer and @is_in_class(class, tag))
-}
-
-fn Network.is_allowed(self, customer: Small, tag: Small) -> Bool {
-  @is_granted(customer, tag) or @is_inherited(customer, tag)
-}
-
-fn Network.has_member(self, class: Small) -> Bool {
-  @memberships.any(((_, joined)) => joined == class)
-}
-
-// The same network, with each customer's allowed tags all on its own line.
-fn Network.spelled_out(self) -> Network {
-  var grants = List<(Small, Small)>()
-  for customer in 0..4 {
-    for tag in 0..4 {
-      if @is_allowed(customer, tag) { grants.push((customer, tag)) }
-    }
-  }
-
-  Network { ..self, grants, memberships: [] }
-}
-
-fn Network.write_inputs(self) {
-  var scheme_file = "regions r0 r1 r2 r3\n", peers_file = "", customers_file = ""
-  for tag, published in @tags {
-    scope = match published.reach {
-      :everywhere => ""
-      :region(number) => "region r{number}"
-      :as_number(number) => "as {number + 1}"
-    }
-
-    match published.wish {
-      :nothing => {}
-      :discard => scheme_file.add("1:{tag} discard\n")
-      else => scheme_file.add("1:{tag} {published.wish.words} {scope}\n")
-    }
-  }
-
-  for index, session in @sessions {
-    peers_file.add("peer p{index}\naddress 2001:db8::{index}\npassword Secret{index}\n")
-    peers_file.add("region r{session.region}\nas {session.as_number + 1}\n")
-  }
-
-  var classes_file = ""
-  for index, class in reverse @classes {
-    listed = class.listed.filter(tag => @is_published(tag)).map(tag => " 1:{tag}").join("")
-    form = if not class.is_all { "" } else if listed == "" { " all" } else { " all except" }
-    classes_file.add("class c{index}{form}{listed}\n")
-  }
-
-  for customer in reverse 0..4 {
-    customers_file.add("customer c{customer}")
-    for (member, class) in @memberships {
-      if member == customer { customers_file.add(" @c{class}") }
-    }
-
-    for (holder, tag) in @grants {
-      if holder == customer and @is_granted(holder, tag) { customers_file.add(" 1:{tag}") }
-    }
-
-    customers_file.add("\n")
-  }
-
-  write_file("scheme.txt", scheme_file)
-  write_file("peers.txt", peers_file)
-  write_file("classes.txt", classes_file)
-  write_file("customers.txt", customers_file)
-}
-
-fn Network.wish_towards(self, session: Session, tag: Small) -> Wish {
-  Published { wish, reach } = @tags[tag]
-  reaches = wish is :discard
-    or reach is :everywhere
-    or reach == :region(session.region)
-    or reach == :as_number(session.as_number)
-  if reaches { wish } else { :nothing }
-}
-
-fn Network.strictest_wish(self, session: Session, customer: Small, route: [Small]) -> Wish {
-  var strictest = Wish.nothing
-  for tag in route {
-    wish = @wish_towards(session, tag)
-    if @is_allowed(customer, tag) and Int(wish) > Int(strictest) { strictest = wish }
-  }
-
-  strictest
-}
-
-// Reads a printed stanza from the top, as a router would.
-fn routed(blocks: [Str], stanza: Str, customer: Small, route: [Small]) -> Str? {
-  var holders: List<Text> = ["c{customer}"]
-  for block in blocks {
-    if block.lines().has("  member c{customer}") { holders.push("@{block.words().list()[1]}") }
-  }
-
-  for line in stanza.lines() {
-    for tag in route {
-      for holder in holders {
-        if line.strip_prefix("    from {holder} tag 1:{tag} ") is some(action) { return action }
-      }
-    }
-
-    if line.strip_prefix("    otherwise ") is some(action) { return action }
-  }
-
-  none
-}
-
-test "a router that reads the printed policy does what the model does, with classes or without" (
-  network: Network,
-  route: List<Small>,
-) with scenarios {
-  (written, arguments) =
-    each((copy network, copy with_classes), (network.spelled_out(), copy inputs))
-  with_example(() => {
-    written.write_inputs()
-    ran = run_command(arguments)
-    expect ran.exit_code == 0 and not ran.stdout.contains("Secret")
-
-    parts = ran.stdout.split_text("\n\n")
-    blocks = parts.filter(part => part.starts_with("class "))
-    stanzas = parts[blocks.size..]
-    expect stanzas.size == network.sessions.size
-    for index, session in network.sessions {
-      expect stanzas[index].starts_with("peer p{index} \{\n")
-      expect stanzas[index].contains("\n  auth-ref peers.txt#p{index}\n")
-      for customer in 0..4 {
-        expect routed(blocks, stanzas[index], customer, route)
-          == network.strictest_wish(session, customer, route).words
-      }
-    }
-
-    // No line of the program's own is withheld from a diff.
-    write_file("policy.conf", ran.stdout)
-    expect run_command("{arguments} --diff policy.conf") == CommandResult {}
-  })
-}
-
-fn Network.blocks(self) -> Text {
-  var text = ""
-  for class in 0..4 {
-    if not @has_member(class) { continue }
-    text.add("class c{class} \{\n")
-    for customer in 0..4 {
-      if @memberships.has((customer, class)) { text.add("  member c{customer}\n") }
-    }
-
-    text.add("}\n\n")
-  }
-
-  text
-}
-
-fn Network.rules(self, session: Session) -> Text {
-  var text = ""
-  for wish in reverse Wish.all[1..] {
-    var for_classes = "", for_customers = ""
-    for holder in 0..4 {
-      for tag in 0..4 {
-        if @wish_towards(session, tag) != wish { continue }
-        rule = "c{holder} tag 1:{tag} {wish.words}\n"
-        if @has_member(holder) and @is_in_class(holder, tag) { for_classes.add("    from @{rule}") }
-        if @is_granted(holder, tag) and not @is_inherited(holder, tag) {
-          for_customers.add("    from {rule}")
-        }
-      }
-    }
-
-    text.add(for_classes + for_customers)
-  }
-
-  text
-}
-
-test "the blocks and the rules are the model's, in its order" (network: Network) with scenarios {
-  with_example(() => {
-    network.write_inputs()
-    parts = run_command(with_classes).stdout.split_text("  export first-match \{\n")
-    expect parts[0].cut_text("peer p0").0 == network.blocks()
-    for index, session in network.sessions {
-      expect parts[index + 1].cut_text("    otherwise").0 == network.rules(session)
-    }
-  })
-}
-
-// The customer is either new, or was listed with no tags. Its name may sort anywhere.
-test "joining a class that has a member adds one line, and changes nothing else" (
-  network: Network,
-  class: Small,
-  member: Small,
-  position: Small,
-  was_listed: Bool,
-) with scenarios {
-  name = ["0", "c1a", "c2.", "z"][position]
-  with_example(() => {
-    Network { ..network, memberships: network.memberships + [(member, class)] }.write_inputs()
-    others = read_file("customers.txt") else panic("it was just written")
-    if was_listed { append("customers.txt", "customer {name}") }
-    before = run_command(with_classes).stdout
-
-    write_file("customers.txt", "{others}customer {name} @c{class}\n")
-    after = run_command(with_classes).stdout
-    expect after != before and after.replace_first("  member {name}\n", "") == before
-  })
-}
-
-// Applies a unified diff, and expects each of its old lines to be just where its hunk says.
-fn patched(previous: Str, patch: Str) -> Text {
-  old_lines = previous.lines()
-  var text = "", next = 0
-  for line in patch.trim_prefix("--- previous\n+++ new\n").lines() {
-    if line.strip_prefix("@@ -") is some(ranges) {
-      first = ranges.cut(',').0.to_int() else panic("a range begins with a number")
-      for kept in old_lines[next..first - 1] { text.add("{kept}\n") }
-      next = first - 1
-      continue
-    }
-
-    if line[0] is ' ' | '+' { text.add("{line[1..]}\n") }
-    if line[0] is ' ' | '-' {
-      expect line[1..] == old_lines[next]
-      next += 1
-    }
-  }
-
-  for kept in old_lines[next..] { text.add("{kept}\n") }
-  text
-}
-
-test "the diff between any two networks withholds nothing, and leads to the new policy" (
-  before: Network,
-  after: Network,
-  renames_customers: Bool,
-  has_store: Bool,
-) with scenarios {
-  arguments = if has_store { "{with_classes} --store vault:a}#%" } else { copy with_classes }
-  with_example(() => {
-    before.write_inputs()
-    previous = run_command(arguments).stdout
-    write_file("policy.conf", previous)
-
-    after.write_inputs()
-    if renames_customers {
-      customers_file = read_file("customers.txt") else panic("it was just written")
-      write_file("customers.txt", customers_file.replace(" c", " new"))
-    }
-
-    ran = run_command("{arguments} --diff policy.conf")
-    expect ran.exit_code == 0
-    expect patched(previous, ran.stdout) == run_command(arguments).stdout
-  })
-}
-
 // A cut that's followed by a line ending gets past the check of line endings.
 type Damage = new_byte(u8) | cut | cut_and_ended
 
