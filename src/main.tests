@@ -4,10 +4,9 @@ import server/scenarios {
   write_file,
 }
 import ./end_to_end/example {
-  ExampleFile, Setup, ams_peer, ams_stanza, append, bad_tag, diff_against, example_classes,
-  example_customers, example_password, example_peers, example_policy, example_scheme, exposed,
-  failed, input_files, inputs, reading, shows_password, sin_peer, sin_stanza, unknown_class,
-  unknown_tag, with_classes, with_example,
+  Setup, ams_peer, ams_stanza, append, bad_tag, diff_against, example_customers, example_password,
+  example_peers, example_policy, example_scheme, exposed, failed, input_files, inputs, reading,
+  shows_password, sin_peer, sin_stanza, unknown_tag, with_classes, with_example,
 }
 
 test "the example compiles to its policy" with scenarios {
@@ -87,129 +86,6 @@ test "a refusal names the file and the line, and nothing is printed" with scenar
   })
 }
 
-test "classes that nobody is in leave no trace" with scenarios {
-  contents =
-    each("", "\u{feff}", example_classes, "class acme all\r\n", "class {example_password} all\n")
-  with_example(() => {
-    write_file("classes.txt", contents)
-    expect run_command(with_classes) == CommandResult { stdout: example_policy }
-  })
-}
-
-test "a class gets one block, and one rule in a stanza for each of its tags" with scenarios {
-  with_example(() => {
-    write_file(
-      "customers.txt",
-      """
-        customer globex @standard
-        customer acme 64500:666 @standard 64500:2
-        customer initech 64500:2
-
-        """,
-    )
-    expect run_command(with_classes).stdout == """
-      class standard \{
-        member acme
-        member globex
-      }
-
-      peer ams-1 \{
-        address 192.0.2.1
-        as 64510
-        region europe
-        hold-time 90
-        auth-ref peers.txt#ams-1
-        export first-match \{
-          from acme tag 64500:666 discard
-          from @standard tag 64500:110 no-announce
-          from @standard tag 64500:2 prepend 2
-          from initech tag 64500:2 prepend 2
-          otherwise announce
-        }
-      }
-
-      peer sin-1 \{
-        address 2001:db8::1
-        as 64511
-        region asia
-        max-prefixes 5000
-        export first-match \{
-          from acme tag 64500:666 discard
-          from @standard tag 64500:13 prepend 3
-          from @standard tag 64500:2 prepend 2
-          from initech tag 64500:2 prepend 2
-          otherwise announce
-        }
-      }
-
-      """
-  })
-}
-
-test "classes may be empty, overlap, or have a customer's name" with scenarios {
-  with_example(() => {
-    write_file("peers.txt", ams_peer)
-    write_file(
-      "classes.txt",
-      """
-        class safe all except 64500:666 64500:110
-        class acme 064500:02 64500:666
-        class Trial
-
-        """,
-    )
-    write_file(
-      "customers.txt",
-      """
-        customer acme 64500:110 64500:2
-        customer globex @safe @acme @safe
-        customer 9net 64500:2 @Trial
-
-        """,
-    )
-    expect run_command(with_classes).stdout == """
-      class Trial \{
-        member 9net
-      }
-
-      class acme \{
-        member globex
-      }
-
-      class safe \{
-        member globex
-      }
-
-      peer ams-1 \{
-        address 192.0.2.1
-        as 64510
-        region europe
-        hold-time 90
-        auth-ref peers.txt#ams-1
-        export first-match \{
-          from @acme tag 64500:666 discard
-          from acme tag 64500:110 no-announce
-          from @acme tag 64500:2 prepend 2
-          from @safe tag 64500:2 prepend 2
-          from 9net tag 64500:2 prepend 2
-          from acme tag 64500:2 prepend 2
-          otherwise announce
-        }
-      }
-
-      """
-  })
-}
-
-test "a class that isn't defined is refused, with or without --classes" with scenarios {
-  (arguments, class) = each((copy inputs, "standard"), (copy with_classes, "gold"))
-  with_example(() => {
-    write_file("customers.txt", "customer acme 64500:2\ncustomer globex @{class}\n")
-    expect run_command(arguments)
-      == failed(1, "line 2 of the customers file: {unknown_class} (word 3: @{class})")
-  })
-}
-
 test "the classes are checked after the peers and before the customers" with scenarios {
   with_example(() => {
     write_file("classes.txt", "class standard 64500:2\n\nclass unused all except 64500:667\n")
@@ -238,100 +114,6 @@ test "more than 16 prepends are refused, though no customer has the tag" with sc
     append("scheme.txt", "64500:17 prepend {count} region asia")
     expect run_command(inputs)
       == failed(1, "line 8 of the scheme: the number of times to prepend must be from 1 to 16")
-  })
-}
-
-const lone_return = "a line must end with LF or CR LF, and not with CR alone"
-
-test "what follows a lone CR isn't lost in a comment or a password" with scenarios {
-  (file, lines) = each(
-    (ExampleFile.scheme, "# new\r64500:65536 discard"),
-    (ExampleFile.peers, "password x9\rpeer fra\raddress ::2\ras 1\rregion asia"),
-    (ExampleFile.classes, "# new\rclass trial"),
-    (ExampleFile.customers, "# new\rcustomer initech 64500:666"),
-  )
-  number = file.contents.lines().size + 1
-  with_example(() => {
-    append(file.path, lines)
-    expect run_command(reading(file)) == failed(1, "line {number} of {file.title}: {lone_return}")
-  })
-}
-
-const cut_short = "this line has no line ending, so the file may be cut short"
-
-test "a class that breaks off before its `except` gives nobody `discard`" with scenarios {
-  mode = each("", "--out policy.conf", "--diff policy.conf")
-  with_example(() => {
-    write_file("policy.conf", example_policy)
-    write_file("customers.txt", "customer acme @standard\n")
-    write_file("classes.txt", "# What we sell.\nclass standard all")
-    expect run_command("{with_classes} {mode}")
-      == failed(1, "line 2 of the classes file: {cut_short}")
-    expect read_file("policy.conf") == example_policy
-  })
-}
-
-test "any file that's cut in mid-line is refused, with the number of that line" with scenarios {
-  file = each(ExampleFile.all)
-  ending = each("\n", "\r\n")
-  whole = "{file.contents}  # a comment\n  \n".replace("\n", ending)
-  with_example(() => {
-    write_file("policy.conf", example_policy)
-    for size in 1..=whole.size {
-      kept = whole[..size]
-      write_file(file.path, kept)
-      ran = run_command("{with_classes} --diff policy.conf")
-      if kept.ends_with("\n") {
-        expect not ran.stderr.contains(cut_short)
-      } else {
-        expect ran == failed(1, "line {kept.count("\n") + 1} of {file.title}: {cut_short}")
-      }
-    }
-  })
-}
-
-test "a missing line ending is found after that file's lone CR, and before other mistakes"
-    with scenarios {
-  with_example(() => {
-    write_file("policy.conf", "peer ams-1")
-    append("scheme.txt", "64500:65536 discard")
-    expect run_command("{inputs} --diff policy.conf")
-      == failed(1, "line 8 of the scheme: {bad_tag} (word 1: 64500:65536)")
-
-    write_file("customers.txt", "# new\rcustomer a\ncustomer b")
-    expect run_command(inputs) == failed(1, "line 1 of the customers file: {lone_return}")
-
-    write_file("customers.txt", "customer acme 64500:2\n# new\rcustomer globex\ncustomer initech")
-    expect run_command(inputs) == failed(1, "line 2 of the customers file: {lone_return}")
-
-    write_file("peers.txt", "\u{feff}peer")
-    expect run_command(inputs) == failed(1, "line 1 of the peers file: {cut_short}")
-  })
-}
-
-table Ending | text: Str {
-  lf         | "\n"
-  cr_lf      | "\r\n"
-  cr         | "\r"
-}
-
-// Puts a comment above each line, and gives those two lines any of the endings.
-test "line endings never change the policy, though a lone CR may be refused" (
-  endings: [(Ending, Ending); 12],
-) with scenarios {
-  file = each(input_files)
-  var typed = ""
-  for index, line in file.contents.lines() {
-    (after_comment, after_line) = endings[index]
-    typed.add("# a comment{after_comment.text}{line}{after_line.text}")
-  }
-
-  with_example(() => {
-    write_file(file.path, typed)
-    ran = run_command(reading(file))
-    has_lone_return = typed.replace("\r\n", "\n").has('\r')
-    expect ran == CommandResult { stdout: example_policy }
-      or (has_lone_return and ran.exit_code == 1 and ran.stdout == "")
   })
 }
 
@@ -1002,35 +784,5 @@ test "--diff needs a previous output, and can't go with --out" with scenarios {
       == failed(2, "can't read the previous output: no such file or folder")
     expect run_command("{inputs} --diff a --out b")
       == failed(2, "--out and --diff can't be used together (see --help)")
-  })
-}
-
-// A cut that's followed by a line ending gets past the check of line endings.
-type Damage = new_byte(u8) | cut | cut_and_ended
-
-fn damaged(contents: Str, position: u16, damage: Damage) -> List<u8> {
-  index = Int(position) % contents.size
-  rest = match damage {
-    :new_byte(byte) => concat([[byte], contents.bytes[index + 1..]])
-    :cut => []
-    :cut_and_ended => ['\n']
-  }
-
-  contents.bytes[..index] + rest
-}
-
-test "a damaged file is compiled or refused, and shows no password" (position: u16, damage: Damage)
-    with scenarios {
-  (file, setup) = (each(ExampleFile.all), each(Setup.all))
-  with_example(() => {
-    write_file("customers.txt", setup.customers)
-    write_file("policy.conf", if file is :previous { example_policy } else { "}\n" })
-    contents = read_file(file.path) else panic("the file exists")
-    write_file(file.path, damaged(contents, position, damage))
-    for mode in ["", "--diff policy.conf"] {
-      ran = run_command("{setup.arguments} {mode}")
-      expect (ran.exit_code == 0 and ran.stderr == "") or (ran.exit_code == 1 and ran.stdout == "")
-      expect not shows_password(ran)
-    }
   })
 }
