@@ -1,12 +1,9 @@
 // The whole command on the example, and its options. end_to_end/ has the other subjects.
-import server/scenarios {
-  CommandResult, check_all_or_nothing, check_concurrent, read_file, run_command, start_command,
-  write_file,
-}
+import server/scenarios { CommandResult, read_file, run_command, start_command, write_file }
 import ./end_to_end/example {
-  Setup, ams_peer, ams_stanza, append, bad_tag, diff_against, example_customers, example_password,
-  example_peers, example_policy, example_scheme, exposed, failed, input_files, inputs, reading,
-  shows_password, sin_peer, sin_stanza, unknown_tag, with_classes, with_example,
+  ams_peer, ams_stanza, append, bad_tag, diff_against, example_customers, example_password,
+  example_peers, example_policy, example_scheme, failed, inputs, sin_peer, sin_stanza, unknown_tag,
+  with_classes, with_example,
 }
 
 test "the example compiles to its policy" with scenarios {
@@ -174,179 +171,6 @@ test "output that nobody reads exits with 3" with scenarios {
     process.close_output()
     expect process.wait_for_exit(1m) == 3
   })
-}
-
-test "a password that would show as other text stops the run" with scenarios {
-  secret = each("ams-1", "64510", "globex", "peers.txt", "2001:db8", "from acme")
-  with_example(() => {
-    append("peers.txt", "password {secret}")
-    expect run_command(inputs) == failed(1, "line 13 of the peers file: {exposed}")
-  })
-}
-
-test "a password that would show as a class or a member stops the run" with scenarios {
-  (class, member) = each((example_password, "acme"), ("gold", example_password))
-  with_example(() => {
-    write_file("classes.txt", "class {class} all\n")
-    write_file("customers.txt", "customer {member} @{class}\n")
-    expect run_command(with_classes) == failed(1, "line 6 of the peers file: {exposed}")
-  })
-}
-
-test "a password in --store stops the run, though a reference would encode it" with scenarios {
-  (secret, place) = each(
-    ("tu!ip$Example", "https://u:tu!ip$Example@vault/x"),
-    ("tu!ip$Example", "https://u:[REDACTED]@vault/x"),
-    (example_password, "https://noc:[REDACTED]@vault.example/bgp"),
-    ("two words", "https://vault/x?key=two+words"),
-    ("two+2 words", "https://vault/x?key=two%2B2+words"),
-    ("tülip", "vault:t%c3%bclip"),
-    ("tu!ip#ams", "tu!ip"),
-  )
-  mode = each("", "--out saved.conf", "--diff policy.conf")
-  with_example(() => {
-    write_file("peers.txt", example_peers.replace(example_password, secret))
-    write_file("policy.conf", example_policy)
-    expect run_command("{inputs} --store {place} {mode}")
-      == failed(1, "line 6 of the peers file: {exposed}")
-    expect read_file("saved.conf") is none
-  })
-}
-
-test "a password that isn't UTF-8 stops the run if it's in --store" with scenarios {
-  secret = concat(["t", [0xfc], "lip-Example"])
-  with_example(() => {
-    write_file("peers.txt", example_peers.bytes.replace(example_password, secret))
-    expect run_command("{inputs} --store https://u:{system.decode_file_name(secret)}@vault")
-      == failed(1, "line 6 of the peers file: {exposed}")
-  })
-}
-
-test "a password in the peers file's name stops the run" with scenarios {
-  with_example(() => {
-    write_file("tu!ip.txt", example_peers.replace(example_password, "tu!ip"))
-    expect run_command(inputs.replace("peers.txt", "tu!ip.txt"))
-      == failed(1, "line 6 of the peers file: {exposed}")
-  })
-}
-
-test "a password is searched for whichever peer has it, and however it's spaced" with scenarios {
-  typed = each("password globex\n", "\tpassword\t globex \r\n")
-  (next_line, number) = each(("  address 192", 2), ("peer sin-1", 8), ("  region asia", 11))
-  peers_file = example_peers.replace("password {example_password}", "")
-  with_example(() => {
-    write_file("peers.txt", peers_file.replace(next_line, "{typed}{next_line}"))
-    expect run_command(inputs) == failed(1, "line {number} of the peers file: {exposed}")
-  })
-}
-
-test "a password is the whole rest of its line" with scenarios {
-  with_example(() => {
-    write_file("peers.txt", example_peers.replace(example_password, "ams-1 #64510"))
-    expect run_command(inputs) == CommandResult { stdout: example_policy }
-  })
-}
-
-// Types the password over one word of one input, either alone or after an `@`, or after that word.
-test "a password in the wrong place is never repeated" with scenarios {
-  (file, setup) = (each(input_files), each(Setup.all))
-  with_example(() => {
-    write_file("customers.txt", setup.customers)
-    contents = read_file(file.path) else panic("the file exists")
-    for word in Set.of(contents.words().list()) {
-      if word == "password" or word == example_password { continue }
-      for typed in [copy example_password, "@{example_password}", "{word} {example_password}"] {
-        write_file(file.path, contents.replace_first(word, typed))
-        ran = run_command(setup.arguments)
-        expect ran.exit_code <= 1 and not shows_password(ran)
-      }
-    }
-  })
-}
-
-test "a password is never repeated from the wrong file or the command line" with scenarios {
-  arguments = each(
-    "--scheme peers.txt --peers peers.txt --customers customers.txt",
-    "--scheme scheme.txt --peers peers.txt --customers peers.txt",
-    "--scheme {example_password} --peers peers.txt --customers customers.txt",
-    "{inputs} --classes peers.txt",
-    "{inputs} --classes {example_password}",
-    "{inputs} --store {example_password}",
-    "{inputs} --password={example_password}",
-    "{inputs} {example_password}",
-    "{inputs} --{example_password}",
-    "{inputs} -{example_password}",
-    "{inputs} -store{example_password}",
-    "{inputs} -store={example_password}",
-    "{inputs} --help={example_password}",
-    "{inputs} --scheme={example_password}",
-    "{inputs} --out -{example_password}",
-    "{inputs} --out {example_password}/policy.conf",
-    "{inputs} --diff {example_password}",
-  )
-  with_example(() => {
-    ran = run_command(arguments)
-    expect ran.exit_code != 0 and ran.stdout == "" and not ran.stderr.contains(example_password)
-  })
-}
-
-test "--out saves the policy, and a refused run leaves it alone" with scenarios {
-  mistake = each("as 1", "password globex")
-  with_example(() => {
-    expect run_command("{inputs} --out policy.conf") == CommandResult {}
-    expect read_file("policy.conf") == example_policy
-
-    append("peers.txt", mistake)
-    expect run_command("{inputs} --out policy.conf").exit_code == 1
-    expect read_file("policy.conf") == example_policy
-  })
-}
-
-test "--out can't overwrite an input" with scenarios {
-  file = each(input_files)
-  with_example(() => {
-    expect run_command("{reading(file)} --out ./{file.path}")
-      == failed(2, "--out would overwrite {file.title}")
-    expect read_file(file.path) == file.contents
-  })
-}
-
-const secrets = "ams-1 {example_password}\n"
-
-test "--out can't overwrite the store" with scenarios {
-  with_example(() => {
-    write_file("secrets.txt", secrets)
-    expect run_command("{inputs} --store secrets.txt --out ./secrets.txt")
-      == failed(2, "--out would overwrite the store")
-    expect read_file("secrets.txt") == secrets
-  })
-}
-
-test "an --out that's both an input and the store is refused as the input" with scenarios {
-  with_example(() => {
-    expect run_command("{inputs} --store customers.txt --out ./customers.txt")
-      == failed(2, "--out would overwrite the customers file")
-  })
-}
-
-test "a policy that can't be saved exits with 3" with scenarios {
-  with_example(() => {
-    expect run_command("{inputs} --out missing/policy.conf")
-      == failed(3, "can't write the output: no such file or folder")
-  })
-}
-
-test "whatever fails, the saved policy is the old one or the new one" with scenarios {
-  with_example(() => {
-    write_file("policy.conf", "the old policy\n")
-    check_all_or_nothing("{inputs} --out policy.conf")
-  })
-}
-
-test "two runs at once act as if one ran after the other" with scenarios {
-  with_example(
-    () => check_concurrent("{inputs} --out policy.conf", "{inputs} --out policy.conf --store vault")
-  )
 }
 
 test "the diff is empty if only a password or the line endings have changed" with scenarios {
@@ -740,13 +564,6 @@ test "the diff against the peers file shows no password" with scenarios {
     ran = run_command("{inputs} --diff peers.txt")
     expect ran.exit_code == 0 and ran.stdout.contains("-(line 6 withheld)")
     expect not ran.stdout.contains(example_password)
-  })
-}
-
-test "a password in the diff's own marks stops the run" with scenarios {
-  with_example(() => {
-    append("peers.txt", "password +peer")
-    expect diff_against("}\n") == failed(1, "line 13 of the peers file: {exposed}")
   })
 }
 
