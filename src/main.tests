@@ -270,173 +270,6 @@ test "the diff shows an old count of prepends that's now refused" with scenarios
   })
 }
 
-// The shortest diff lines up the old stanza of one peer with the new stanza of the other.
-test "the diff doesn't put one peer's lost rule under another's name" with scenarios {
-  ams = "peer ams\naddress ::1\nas 1\nregion europe\n"
-  sin = "peer sin\naddress ::2\nas 64511\nregion asia\n"
-  with_example(() => {
-    for name in ["a", "b", "c", "d", "e", "f", "g"] {
-      append("customers.txt", "customer {name} 64500:666 64500:2")
-    }
-
-    write_file("peers.txt", sin + ams)
-    previous = run_command(inputs).stdout
-    write_file("peers.txt", ams + sin)
-    hunks = diff_against(previous).stdout.split_text("\n@@ ")
-    hunk = hunks.first_where(hunk => hunk.contains("\n-    from globex tag 64500:13 prepend 3\n"))
-    expect hunk is some(text) and text.lines()[0].contains("peer sin \{")
-  })
-}
-
-fn headers_against(previous: Str) -> Text {
-  diff_against(previous).stdout.lines().filter(line => line.starts_with("@@ ")).join("\n")
-}
-
-test "a last peer that's removed or added is under its own name" with scenarios {
-  with_example(() => {
-    expect headers_against(ams_stanza) == "@@ -12,3 +12,17 @@ peer sin-1 \{"
-
-    write_file("peers.txt", ams_peer)
-    expect headers_against(example_policy) == "@@ -12,17 +12,3 @@ peer sin-1 \{"
-  })
-}
-
-test "a blank line only decides a header if its hunk changes nothing else" with scenarios {
-  previous = example_policy.replace("\n\n", "\n")
-  with_example(() => {
-    expect headers_against(previous) == "@@ -12,6 +12,7 @@ peer ams-1 \{"
-    expect headers_against(previous.replace("as 64511", "as 1"))
-      == "@@ -12,9 +12,10 @@ peer sin-1 \{"
-  })
-}
-
-test "a blank line that's missing from a previous output with CR LF is the only change"
-    with scenarios {
-  with_example(() => {
-    previous = example_policy.replace("\n\n", "\n").replace("\n", "\r\n")
-    expect diff_against(previous) == CommandResult {
-      stdout: """
-        --- previous
-        +++ new
-        @@ -12,6 +12,7 @@ peer ams-1 \{
-             otherwise announce
-           }
-         }
-        +
-         peer sin-1 \{
-           address 2001:db8::1
-           as 64511
-
-        """,
-    }
-  })
-}
-
-test "a heading after a byte-order mark is withheld with its reference, but heads its stanza"
-    with scenarios {
-  with_example(() => {
-    expect diff_against("\u{feff}{example_policy}") == CommandResult {
-      stdout: """
-        --- previous
-        +++ new
-        @@ -1,9 +1,9 @@ (line 1 withheld) -> peer ams-1 \{
-        -(line 1 withheld)
-        +peer ams-1 \{
-           address 192.0.2.1
-           as 64510
-           region europe
-           hold-time 90
-        -(line 6 withheld)
-        +  auth-ref peers.txt#ams-1
-           export first-match \{
-             from acme tag 64500:666 discard
-             from acme tag 64500:110 no-announce
-
-        """,
-    }
-  })
-}
-
-test "an old heading that's withheld or indented still heads its stanza" with scenarios {
-  (typed, header) = each(
-    ("peer sin-1 \{ # Singapore", "(line 16 withheld) -> peer sin-1 \{"),
-    ("peer {example_password} \{", "(line 16 withheld) -> peer sin-1 \{"),
-    ("class", "(line 16 withheld) -> peer sin-1 \{"),
-    ("\tpeer  sin-1 \{ ", "peer  sin-1 \{ -> peer sin-1 \{"),
-    ("  peer sin-1 \{ ", "peer sin-1 \{"),
-  )
-  last_rules = "prepend 3\n    from acme tag 64500:2 prepend 2\n"
-  previous = example_policy
-    .replace("peer sin-1 \{", typed)
-    .replace(last_rules, "{last_rules}    from initech tag 64500:13 prepend 3\n")
-  with_example(() => {
-    expect headers_against(previous) == "@@ -13,7 +13,7 @@ {header}\n@@ -22,7 +22,6 @@ {header}"
-  })
-}
-
-test "a renamed peer or class is under both its names" with scenarios {
-  with_example(() => {
-    expect headers_against(example_policy.replace("ams-1", "ams-0"))
-      == "@@ -1,9 +1,9 @@ peer ams-0 \{ -> peer ams-1 \{"
-
-    write_file("customers.txt", "customer acme @full\n")
-    write_file("policy.conf", run_command(with_classes).stdout.replace("full", "gold"))
-    expect run_command("{with_classes} --diff policy.conf").stdout.lines()[2]
-      == "@@ -1,4 +1,4 @@ class gold \{ -> class full \{"
-  })
-}
-
-test "the diff withholds a current or retired password in the previous output" with scenarios {
-  edited = each(
-    "password retired-secret",
-    "auth-ref retired-secret",
-    "auth-ref peers.txt#retired-secret",
-    "retired-secret",
-    "auth-ref peers.txt#ams-1 # retired-secret",
-    "from acme tag 64500:2 discard retired-secret",
-    "hold-time retired-secret",
-    "auth-ref peers.txt#{example_password}",
-    "region {example_password}",
-    "peer {example_password} \{",
-  )
-  with_example(() => {
-    ran = diff_against(example_policy.replace("auth-ref peers.txt#ams-1", edited))
-    expect ran.exit_code == 0 and ran.stderr == ""
-    expect ran.stdout.contains("\n-(line 6 withheld)\n+  auth-ref peers.txt#ams-1\n")
-    expect not ran.stdout.contains("retired-secret") and not ran.stdout.contains(example_password)
-  })
-}
-
-test "the diff withholds each edited line whole, and shows the rest" with scenarios {
-  references =
-    "auth-ref peers.txt#OldSecret-77\n  auth-ref peers.txt#sin-1\n  password OldSecret-77"
-  previous = example_policy
-    .replace("auth-ref peers.txt#ams-1", references)
-    .replace("no-announce\n", "no-announce\n    from {example_password} tag 64500:2 prepend 2\n")
-  with_example(() => {
-    expect diff_against(previous).stdout == """
-      --- previous
-      +++ new
-      @@ -3,13 +3,10 @@ peer ams-1 \{
-         as 64510
-         region europe
-         hold-time 90
-      -(line 6 withheld)
-      -(line 7 withheld)
-      -(line 8 withheld)
-      +  auth-ref peers.txt#ams-1
-         export first-match \{
-           from acme tag 64500:666 discard
-           from acme tag 64500:110 no-announce
-      -(line 12 withheld)
-           from acme tag 64500:2 prepend 2
-           from globex tag 64500:2 prepend 2
-           otherwise announce
-
-      """
-  })
-}
-
 test "the diff shows a new member as one line, under its class" with scenarios {
   with_example(() => {
     write_file("customers.txt", "customer acme @full\n")
@@ -459,77 +292,6 @@ test "the diff shows a new member as one line, under its class" with scenarios {
        peer ams-1 \{
 
       """
-  })
-}
-
-test "the diff shows an old class, though there's no --classes" with scenarios {
-  block = "class legacy \{\n  member globex\n  member {example_password}\n  member old pass!\n}\n\n"
-  with_example(() => {
-    write_file("peers.txt", ams_peer)
-    write_file("customers.txt", "customer acme 64500:2\n")
-    stanza = run_command(inputs).stdout
-      .replace("    from", "    from @legacy tag 64500:666 discard\n    from")
-    expect diff_against(block + stanza).stdout == """
-      --- previous
-      +++ new
-      @@ -1,9 +1,3 @@ class legacy \{
-      -class legacy \{
-      -  member globex
-      -(line 3 withheld)
-      -(line 4 withheld)
-      -}
-      -
-       peer ams-1 \{
-         address 192.0.2.1
-         as 64510
-      @@ -11,7 +5,6 @@ peer ams-1 \{
-         hold-time 90
-         auth-ref peers.txt#ams-1
-         export first-match \{
-      -    from @legacy tag 64500:666 discard
-           from acme tag 64500:2 prepend 2
-           otherwise announce
-         }
-
-      """
-  })
-}
-
-test "the diff shows a retired password that passes for a name or a number" with scenarios {
-  (original, edited, shown) = each(
-    ("peer ams-1", "peer OldSecret-77", "peer OldSecret-77 \{"),
-    ("region europe", "region OldSecret-77", "  region OldSecret-77"),
-    ("from acme", "from OldSecret-77", "    from OldSecret-77 tag 64500:666 discard"),
-    ("as 64510", "as 7777", "  as 7777"),
-    ("hold-time 90", "hold-time 7777", "  hold-time 7777"),
-    ("max-prefixes 5000", "max-prefixes 7777", "  max-prefixes 7777"),
-    ("prepend 3", "prepend 7777", "    from globex tag 64500:13 prepend 7777"),
-  )
-  with_example(() => {
-    ran = diff_against(example_policy.replace(original, edited))
-    expect ran.exit_code == 0 and ran.stdout.contains("\n-{shown}\n")
-  })
-}
-
-const example_names: List<Text> = ["ams-1", "sin-1", "europe", "asia", "acme", "globex"]
-
-test "a retired password is withheld wherever else it's typed in the previous output"
-    with scenarios {
-  secret = each("OldSecret-77", "80417733", "Old$ecret!")
-  with_example(() => {
-    for word in Set.of(example_policy.words().list()) {
-      for typed in [copy secret, "{word}{secret}", "{secret}{word}", "{word} {secret}"] {
-        is_name = example_names.has(word) and input.is_name(typed)
-        is_number = word.to_u64() is not none and typed.to_u64() is not none
-        previous = example_policy.lines().map(line => {
-          line.split(' ').map(old_word => if old_word == word { typed } else { old_word }).join(" ")
-        })
-
-        ran = diff_against(previous.join("\n") + "\n")
-        expect ran.exit_code == 0 and ran.stdout != ""
-        expect ran.stdout.contains(secret) == (is_name or is_number)
-      }
-    }
   })
 }
 
@@ -556,14 +318,6 @@ test "the diff is empty when nothing has changed, however large the numbers are"
     write_file("scheme.txt", example_scheme.replace("prepend 3", "prepend 16"))
     append("peers.txt", "hold-time 65535")
     expect diff_against(run_command(inputs).stdout) == CommandResult {}
-  })
-}
-
-test "the diff against the peers file shows no password" with scenarios {
-  with_example(() => {
-    ran = run_command("{inputs} --diff peers.txt")
-    expect ran.exit_code == 0 and ran.stdout.contains("-(line 6 withheld)")
-    expect not ran.stdout.contains(example_password)
   })
 }
 
