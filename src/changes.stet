@@ -7,8 +7,13 @@ import ./syntax
 
 const context_lines = 3
 
-// Returns a unified diff, which is empty if nothing has changed.
-pub fn describe(previous: [u8], current: [u8], store: syntax.Store, scanner: Scanner) -> List<u8> {
+// The result is empty if nothing has changed.
+pub fn unified_diff(
+  previous: [u8],
+  current: [u8],
+  store: syntax.Store,
+  scanner: Scanner,
+) -> List<u8> {
   // What's compared with the policy is the previous output, with just the right lines withheld.
   claim before diff.lines(compared, wanted, _, _) {
     compared == redacted(previous.line_list(), store, scanner) and wanted == current

@@ -13,9 +13,9 @@ test "apart from its headers, it's the library's unified diff" (
   after: List<Sample>,
 ) {
   (previous, current) = (file_of(before), file_of(after))
-  described = describe(previous, current, syntax.Store("vault"), Scanner([]))
+  printed = unified_diff(previous, current, syntax.Store("vault"), Scanner([]))
   header = if before == after { "" } else { "--- previous\n+++ new\n" }
-  expect described.replace("@@ peer a \{", "@@")
+  expect printed.replace("@@ peer a \{", "@@")
     == concat([header, diff.unified(previous, current, 3)])
 }
 
@@ -62,9 +62,9 @@ test "a reference is only shown under its own peer, whatever else is above it" (
 
   previous = lines.map(line => "{line.text}\n").join("")
   secret = password.Password(1, "tulip")
-  described = describe(previous, "", syntax.Store("vault"), Scanner([secret])).utf8_lossy()
-  expect described.lines().last_items(lines.size).join("\n") == expected.join("\n")
-  expect not described.contains("tulip")
+  printed = unified_diff(previous, "", syntax.Store("vault"), Scanner([secret])).utf8_lossy()
+  expect printed.lines().last_items(lines.size).join("\n") == expected.join("\n")
+  expect not printed.contains("tulip")
 }
 
 type PeerName = a | b | c
@@ -109,11 +109,11 @@ test "a changed entry's peer or class is named in its hunk, by the header or by 
   after: List<Outline>,
 ) {
   (previous, current) = (policy_of(before), policy_of(after))
-  described = describe(previous, current, syntax.Store("vault"), Scanner([])).utf8_lossy()
+  printed = unified_diff(previous, current, syntax.Store("vault"), Scanner([])).utf8_lossy()
 
   (old_lines, new_lines) = (previous.lines(), current.lines())
   var old_index = 0, new_index = 0, named = ""
-  for line in described.trim_prefix("--- previous\n+++ new\n").lines() {
+  for line in printed.trim_prefix("--- previous\n+++ new\n").lines() {
     if line.words().list() is ["@@", old_range, new_range, ..] {
       old_index = first_index(old_range)
       new_index = first_index(new_range)
@@ -195,8 +195,9 @@ test "a header names just the owners of its hunk's first change" (
 
   // A first line that has a byte-order mark is withheld, like one that has a comment.
   mark = if has_mark and before.first() is some((_, :commented)) { "\u{feff}" } else { "" }
-  described = describe("{mark}{previous}", current, syntax.Store("vault"), Scanner([])).utf8_lossy()
-  for hunk in described.split_text("\n@@ ").list()[1..] {
+  printed =
+    unified_diff("{mark}{previous}", current, syntax.Store("vault"), Scanner([])).utf8_lossy()
+  for hunk in printed.split_text("\n@@ ").list()[1..] {
     expect hunk.lines()[0].cut_text(" @@ ").1 == right_header(hunk, old_lines, new_lines)
   }
 }

@@ -103,7 +103,7 @@ spec fn is_on_disk(file: cli.File) -> Bool {
 spec fn is_what_was_asked_for(output: [u8]) -> Bool {
   any cli.read<Options>(_, _, _, _, _) returned options {
     if options.diff is some(file) {
-      any changes.describe(previous, current, _, _) returned changed {
+      any changes.unified_diff(previous, current, _, _) returned changed {
         output == changed and was_read(file, previous) and is_the_policy(current)
       }
     } else {
@@ -160,6 +160,7 @@ spec fn wording_of(failure: Failure) -> List<u8> {
     :no_store => "--store is needed, since the peers don't come from a named file"
     :unreadable(role, reason) => "can't read {role.title}: {reason}"
     :would_overwrite(role) => "--out would overwrite {role.title}"
+    :would_overwrite_store => "--out would overwrite the store"
     :unwritten(reason) => "can't write the output: {reason}"
   }
 
@@ -194,7 +195,6 @@ spec fn is_path_for(role: Role, options: Options, path: Path) -> Bool {
     :classes => options.classes is some(file) and path == file.path()
     :customers => path == options.customers.path()
     :previous => options.diff is some(file) and path == file.path()
-    :store => false
   }
 }
 
@@ -229,7 +229,6 @@ spec fn was_given(role: Role, refusal: Refusal) -> Bool {
     :classes => (any classes.parse(_, _) failed given { given == refusal })
     :customers => (any customers.parse(_, _, _) failed given { given == refusal })
     :previous => (any input.check_last_line(_) failed given { given == refusal })
-    :store => false
   }
 }
 

@@ -54,17 +54,17 @@ claim before policy.compile(_, roster, customers) {
 }
 
 // Nor is a diff, which would then show no removal.
-claim before changes.describe(previous, _, _, _) { input.has_a_word(previous) }
+claim before changes.unified_diff(previous, _, _, _) { input.has_a_word(previous) }
 
 // References name a place where the passwords can be looked up.
 claim before syntax.Store.new(place) { keeps_passwords(place) }
 
 // A diff judges the previous output by the policy's own store, and by every peer's password.
-claim before changes.describe(_, _, store, _) {
+claim before changes.unified_diff(_, _, store, _) {
   syntax.Store.new.calls.size == 1 and any syntax.Store.new(_) returned made { made == store }
 }
 
-claim before changes.describe(_, _, _, scanner) {
+claim before changes.unified_diff(_, _, _, scanner) {
   any peers.parse(_, _) returned roster { looks_for_all_passwords(scanner, roster) }
 }
 
@@ -98,9 +98,14 @@ data Options {
   diff: cli.File?,      // print only what has changed since this previous output
 } where out is none or diff is none, "--out and --diff can't be used together"
 
+Options is cli.Cli { store as "--store PLACE" }
+
+// A store needn't be a file, so this isn't a cli.File, which refuses some names, such as `-`. But
+// it may be one, which --out mustn't overwrite. So it's a Setting, which unlike a Text can become a
+// whole path.
 type Place = cli.Setting where not it.text().is_empty(), "can't be empty"
 
-Options is cli.Cli { store as "--store PLACE" }
+fn path_of(place: Place) -> Path { "{place.setting()}" }
 
 // Errors call a file by its role, since even its path could contain a password.
 table Role  | title: LogLine {
@@ -109,7 +114,6 @@ table Role  | title: LogLine {
   classes   | "the classes file"
   customers | "the customers file"
   previous  | "the previous output"
-  store     | "the store"
 }
 
 // The only text that a case holds is a wrong word, which `refuse` has searched for passwords.
@@ -121,6 +125,7 @@ type Failure =
   | no_store
   | unreadable(Role, system.FsError)
   | would_overwrite(Role)
+  | would_overwrite_store
   | unwritten(system.FsError)
 
 fn read(role: Role, path: Path) -> List<u8> {
@@ -200,7 +205,7 @@ fn run(options: Options) fails Failure {
   var output = syntax.write(compiled, store).into_bytes()
   proof syntax.text_keeps_promises(output, compiled, store, published, roster, allowed)
   if options.diff is some(file) {
-    output = changes.describe(read_previous(file.path()), output, store, scanner)
+    output = changes.unified_diff(read_previous(file.path()), output, store, scanner)
   }
 
   // The policy is made without looking at a password, but one may have been used as a name too.
@@ -221,8 +226,8 @@ fn refuse(role: Role, refusal: Refusal, file: [u8], peers_file: [u8]) -> Failure
   }
 
   found = quote.find(file, refusal) else return :refused(role, refusal, none)
-  quoting = error_line(describe(role, refusal, found.word))
-  plain = error_line(describe(role, refusal, none))
+  quoting = error_line(refusal_message(role, refusal, found.word))
+  plain = error_line(refusal_message(role, refusal, none))
   is_secret = found.exposes_any(peers.passwords_in(peers_file), quoting, plain)
   :refused(role, refusal, if is_secret { none } else { found.word })
 }
@@ -240,36 +245,39 @@ fn can_be_read_later(peers_file: cli.File) -> Bool {
 
 fn deliver(output: [u8], options: Options) {
   out = options.out else return io.write_stdout(output)
-
-  // The peers file may be the only copy of the passwords.
-  if io.is_same_file(out.path(), options.peers.path()) { fail Failure.would_overwrite(:peers) }
-  if io.is_same_file(out.path(), options.scheme.path()) { fail Failure.would_overwrite(:scheme) }
-  if io.is_same_file(out.path(), options.customers.path()) {
-    fail Failure.would_overwrite(:customers)
-  }
-
-  if options.classes is some(file) and io.is_same_file(out.path(), file.path()) {
-    fail Failure.would_overwrite(:classes)
-  }
-
-  if options.store is some(place) and is_store(out.path(), path_of(place)) {
-    fail Failure.would_overwrite(:store)
-  }
-
+  check_destination(out.path(), options)
   io.save(out.path(), output)
 }
 
+// The peers file or the store may be the only copy of the passwords.
+fn check_destination(out: Path, options: Options) {
+  inputs: List<(Role, cli.File?)> = [
+    (:peers, options.peers),
+    (:scheme, options.scheme),
+    (:customers, options.customers),
+    (:classes, options.classes),
+  ]
+  for (role, named) in inputs {
+    if named is some(file) and io.is_same_file(out, file.path()) {
+      fail Failure.would_overwrite(role)
+    }
+  }
+
+  if options.store is some(place) and is_store(out, path_of(place)) {
+    fail Failure.would_overwrite_store
+  }
+}
+
+// Unlike an input, the store hasn't been read, so it needn't be anything that can be looked up.
 fn is_store(out: Path, store: Path) -> Bool {
-  // A save can only replace a regular file.
+  // A save can only replace a regular file. This has to come first: if --out is a folder that has a
+  // linked store in it, the runtime would deny the store's lookup, and print its path.
   found = io.stat(out) else return false
   if found.kind is not :file { return false }
 
-  // A store needn't be anything that this machine can look up.
   _ = io.stat(store) catch _ { return false }
   io.is_same_file(out, store)
 }
-
-fn path_of(place: Place) -> Path { "{place.setting()}" }
 
 fn print_help(request: cli.Error) -> u8 {
   io.write_stdout(help_text(request)) catch e { return report(:unwritten(e.reason)) }
@@ -285,18 +293,19 @@ fn report(failure: Failure) -> u8 {
   claim any io.report(_, message) returned _ { message == wording_of(failure) }
 
   match failure {
-    :refused(role, refusal, word) => stop(1, describe(role, refusal, word))
+    :refused(role, refusal, word) => stop(1, refusal_message(role, refusal, word))
     :no_peers => stop(1, "the peers file lists no peers")
     :no_customers => stop(1, "the customers file lists no customers")
     :no_previous => stop(1, "the previous output is empty")
     :no_store => stop(2, "--store is needed, since the peers don't come from a named file")
     :unreadable(role, reason) => stop(2, "can't read {role.title}: {reason}")
     :would_overwrite(role) => stop(2, "--out would overwrite {role.title}")
+    :would_overwrite_store => stop(2, "--out would overwrite the store")
     :unwritten(reason) => stop(3, "can't write the output: {reason}")
   }
 }
 
-fn describe(role: Role, refusal: Refusal, word: quote.Word?) -> LogLine {
+fn refusal_message(role: Role, refusal: Refusal, word: quote.Word?) -> LogLine {
   claim "communities: " + result == wording_of(:refused(role, refusal, word))
 
   mistake: LogLine = "line {refusal.line} of {role.title}: {refusal.problem.message}"
