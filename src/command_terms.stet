@@ -44,17 +44,17 @@ spec fn is_the_policy(text: [u8]) -> Bool {
   any cli.read<Options>(_, _, _, _, _) returned options {
     any scheme.parse(scheme_file) returned published {
       any peers.parse(peers_file, _) returned roster {
-        any customers.parse(customers_file, _, defined) returned allowed {
+        any customers.parse(customers_file, _, defined) returned listed {
           was_read(options.scheme, scheme_file)
             and was_read(options.peers, peers_file)
             and are_the_classes(defined, options, published)
             and was_read(options.customers, customers_file)
             and syntax.has_stanza_for_each(text, roster)
-            and syntax.routes_strictly(text, published, roster, allowed)
+            and syntax.routes_strictly(text, published, roster, listed)
             and any policy.compile(given_scheme, given_roster, given_customers) returned compiled {
               identical(given_scheme, published)
                 and identical(given_roster, roster)
-                and identical(given_customers, allowed)
+                and identical(given_customers, listed)
                 and any syntax.Store.new(_) returned store { syntax.spells(text, compiled, store) }
             }
         }
@@ -64,11 +64,7 @@ spec fn is_the_policy(text: [u8]) -> Bool {
 }
 
 // The classes are those of the file that --classes names. Without that option there are none.
-spec fn are_the_classes(
-  defined: classes.Classes,
-  options: Options,
-  published: scheme.Scheme,
-) -> Bool {
+spec fn are_the_classes(defined: classes.Classes, options: Options, published: Scheme) -> Bool {
   any classes.parse(contents, given) returned parsed {
     identical(parsed, defined)
       and identical(given, published)

@@ -7,9 +7,9 @@ import ./tag { Tag }
 // What one customer's line has. `tags` doesn't include those of its classes.
 pub data Allowance { tags: Set<Tag>, classes: Set<Name> }
 
-pub data Customers { allowed: Map<Name, Allowance>, classes: read Classes }
+pub data Customers { allowed: Map<Name, Allowance>, classes: Classes }
 
-pub fn parse(file: [u8], published: Scheme, defined: Classes) -> Customers {
+pub fn parse(file: [u8], published: Scheme, take defined: Classes) -> Customers {
   spec listed = input.lines(file)
 
   // A file is refused exactly when a line has a mistake, and then with the first such line,

@@ -4,13 +4,13 @@ import io
 import system
 import ./changes
 import ./classes
-import ./customers
+import ./customers { Customers }
 import ./input { Refusal }
 import ./password { Scanner }
 import ./peers { Roster }
 import ./policy
 import ./quote
-import ./scheme
+import ./scheme { Scheme }
 import ./syntax
 
 part command_terms
@@ -128,23 +128,6 @@ type Failure =
   | would_overwrite_store
   | unwritten(system.FsError)
 
-fn read(role: Role, path: Path) -> List<u8> {
-  io.read(path) catch e { fail Failure.unreadable(role, e.reason) }
-}
-
-fn read_input(role: Role, path: Path) -> List<u8> {
-  file = read(role, path)
-  input.check_line_endings(file) catch e { fail Failure.refused(role, e, none) }
-  file
-}
-
-fn read_previous(path: Path) -> List<u8> {
-  file = read(:previous, path)
-  if input.is_blank(file) { fail Failure.no_previous }
-  input.check_last_line(file) catch e { fail Failure.refused(:previous, e, none) }
-  file
-}
-
 fn run(options: Options) fails Failure {
   // A refusal is passed on with its own file and line, and none is lost or made up.
   claim every scheme.parse(_) failed refusal {
@@ -173,48 +156,72 @@ fn run(options: Options) fails Failure {
   // The peers file may not give a password exactly, so no other kind of word is shown at all.
   claim if fails :refused(_, _, some(word)) { is_shaped_like_tag_or_class(word) }
 
-  scheme_file = read_input(:scheme, options.scheme.path())
-  peers_file = read_input(:peers, options.peers.path())
-  classes_file = if options.classes is some(file) { read_input(:classes, file.path()) } else { [] }
-  customers_file = read_input(:customers, options.customers.path())
-
-  published = scheme.parse(scheme_file) catch e { fail refuse(:scheme, e, scheme_file, peers_file) }
-  roster = peers.parse(peers_file, published.regions) catch e {
-    fail Failure.refused(:peers, e, none)
-  }
-
-  defined = classes.parse(classes_file, published) catch e {
-    fail refuse(:classes, e, classes_file, peers_file)
-  }
-
-  allowed = customers.parse(customers_file, published, defined) catch e {
-    fail refuse(:customers, e, customers_file, peers_file)
-  }
-
-  // This is what a pipe looks like when the command that decrypts or exports the list has failed.
-  if roster.peers.is_empty() { fail Failure.no_peers }
-  if allowed.allowed.is_empty() { fail Failure.no_customers }
-
-  if options.store is none and roster.has_passwords() and not can_be_read_later(options.peers) {
-    fail Failure.no_store
-  }
-
-  store = syntax.Store(options.store?.text() else options.peers.text())
-  scanner = Scanner(roster.passwords())
-  compiled = policy.compile(published, roster, allowed)
-  var output = syntax.write(compiled, store).into_bytes()
-  proof syntax.text_keeps_promises(output, compiled, store, published, roster, allowed)
+  files = read_files(options)
+  inputs = parse_files(files)
+  store = choose_store(options, inputs.roster)
+  scanner = Scanner(inputs.roster.passwords())
+  var output = policy_text(inputs, store)
   if options.diff is some(file) {
     output = changes.unified_diff(read_previous(file.path()), output, store, scanner)
   }
 
-  // The policy is made without looking at a password, but one may have been used as a name too.
-  if scanner.find(output) is some(line) {
-    fail Failure.refused(:peers, Refusal { line, problem: :exposed_password }, none)
+  check_for_passwords(output, scanner)
+  proof no_password_is_overlooked(output, inputs.roster, input.lines(files.peers))
+  deliver(output, options) catch io.Error(e) { fail Failure.unwritten(e.reason) }
+}
+
+// The text of each input. Without --classes, it's as if that file were empty.
+data Files { scheme: List<u8>, peers: List<u8>, classes: List<u8>, customers: List<u8> }
+
+fn read_files(options: Options) -> Files {
+  Files {
+    scheme: read_input(:scheme, options.scheme.path()),
+    peers: read_input(:peers, options.peers.path()),
+    classes: if options.classes is some(file) { read_input(:classes, file.path()) } else { [] },
+    customers: read_input(:customers, options.customers.path()),
+  }
+}
+
+fn read(role: Role, path: Path) -> List<u8> {
+  io.read(path) catch e { fail Failure.unreadable(role, e.reason) }
+}
+
+fn read_input(role: Role, path: Path) -> List<u8> {
+  file = read(role, path)
+  input.check_line_endings(file) catch e { fail Failure.refused(role, e, none) }
+  file
+}
+
+fn read_previous(path: Path) -> List<u8> {
+  file = read(:previous, path)
+  if input.is_blank(file) { fail Failure.no_previous }
+  input.check_last_line(file) catch e { fail Failure.refused(:previous, e, none) }
+  file
+}
+
+data Inputs { published: Scheme, roster: Roster, customers: Customers }
+
+fn parse_files(files: Files) -> Inputs {
+  published = scheme.parse(files.scheme) catch e {
+    fail refuse(:scheme, e, files.scheme, files.peers)
   }
 
-  proof no_password_is_overlooked(output, roster, input.lines(peers_file))
-  deliver(output, options) catch io.Error(e) { fail Failure.unwritten(e.reason) }
+  roster = peers.parse(files.peers, published.regions) catch e {
+    fail Failure.refused(:peers, e, none)
+  }
+
+  defined = classes.parse(files.classes, published) catch e {
+    fail refuse(:classes, e, files.classes, files.peers)
+  }
+
+  listed = customers.parse(files.customers, published, defined) catch e {
+    fail refuse(:customers, e, files.customers, files.peers)
+  }
+
+  // This is what a pipe looks like when the command that decrypts or exports the list has failed.
+  if roster.peers.is_empty() { fail Failure.no_peers }
+  if listed.allowed.is_empty() { fail Failure.no_customers }
+  Inputs { published, roster, customers: listed }
 }
 
 // Adds the wrong word to a refusal of this file, if it can be shown. The passwords don't come from
@@ -232,6 +239,12 @@ fn refuse(role: Role, refusal: Refusal, file: [u8], peers_file: [u8]) -> Failure
   :refused(role, refusal, if is_secret { none } else { found.word })
 }
 
+fn choose_store(options: Options, roster: Roster) -> syntax.Store {
+  if options.store is some(place) { return syntax.Store(place.text()) }
+  if roster.has_passwords() and not can_be_read_later(options.peers) { fail Failure.no_store }
+  syntax.Store(options.peers.text())
+}
+
 // A pipe is gone after this run, and a name such as /dev/stdin means another file to each process.
 fn can_be_read_later(peers_file: cli.File) -> Bool {
   name = peers_file.text()
@@ -241,6 +254,22 @@ fn can_be_read_later(peers_file: cli.File) -> Bool {
 
   found = io.stat(peers_file.path()) catch e { fail Failure.unreadable(:peers, e.reason) }
   found is some(stat) and stat.kind is :file
+}
+
+fn policy_text(inputs: Inputs, store: syntax.Store) -> List<u8> {
+  compiled = policy.compile(inputs.published, inputs.roster, inputs.customers)
+  text = syntax.write(compiled, store).into_bytes()
+  proof syntax.text_keeps_promises(
+    text, compiled, store, inputs.published, inputs.roster, inputs.customers,
+  )
+  text
+}
+
+// The policy is made without looking at a password, but one may have been used as a name too.
+fn check_for_passwords(output: [u8], scanner: Scanner) {
+  if scanner.find(output) is some(line) {
+    fail Failure.refused(:peers, Refusal { line, problem: :exposed_password }, none)
+  }
 }
 
 fn deliver(output: [u8], options: Options) {
