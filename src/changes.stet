@@ -146,7 +146,7 @@ fn without_secrets(previous: [u8], store: syntax.Store, scanner: Scanner) -> Lis
     } else {
       words = line.words().list()
       if syntax.peer_opened_by(words) is some(name) { peer_name = name }
-      if syntax.is_output_line(words, store, peer_name) and scanner.find(line) is none {
+      if syntax.is_output_line(words, store, peer_name) and scanner.find_in_output(line) is none {
         if words is ["from", ..] { harmless_rules.add(line) }
         shown.extend(line)
       } else {
@@ -171,7 +171,7 @@ spec fn redacted(lines: [List<u8>], store: syntax.Store, scanner: Scanner) -> Li
 }
 
 spec fn is_withheld(line: [u8], above: [List<u8>], store: syntax.Store, scanner: Scanner) -> Bool {
-  (any password in scanner.passwords { password.is_in(line) })
+  (any password in scanner.passwords { password.leaks_in_output(line) })
     or not syntax.passes(line.word_list(), syntax.rows_in(above), store)
 }
 
@@ -188,7 +188,7 @@ pub proof fn own_output_is_shown(
   spec lines = previous.line_list()
   claim every i in 0..lines.size {
     if is_withheld(lines[i], lines[..i], store, scanner) {
-      any password in scanner.passwords { password.is_in(lines[i]) }
+      any password in scanner.passwords { password.leaks_in_output(lines[i]) }
     }
   }
 

@@ -3,7 +3,7 @@ part of main
 
 spec fn is_free_of_passwords(output: [u8], roster: Roster) -> Bool {
   every peer in roster.peers {
-    if peer.password is some(secret) { not secret.is_in(output) }
+    if peer.password is some(secret) { not secret.leaks_in_output(output) }
   }
 }
 
@@ -30,7 +30,7 @@ spec fn was_read(file: cli.File, contents: [u8]) -> Bool {
 spec fn hides_password_lines(output: [u8], lines: [input.Line]) -> Bool {
   opaque
   every line in lines {
-    if line.keyword() == "password" { not password.gives_away(output, peers.value_of(line)) }
+    if line.keyword() == "password" { not password.output_leaks(output, peers.value_of(line)) }
   }
 }
 
@@ -74,7 +74,7 @@ spec fn are_the_classes(defined: classes.Classes, options: Options, published: S
 
 // A password can be looked up at this place later. It's the one that --store names, or else the
 // peers file, which then has to be a file on a disk.
-spec fn keeps_passwords(place: Str) -> Bool {
+spec fn is_lasting_store(place: Str) -> Bool {
   any cli.read<Options>(_, _, _, _, _) returned options {
     if options.store is some(named) {
       place == named.text()
@@ -174,12 +174,17 @@ spec fn is_shaped_like_tag_or_class(word: [u8]) -> Bool {
 }
 
 // The word is safe to quote, going by the files that the options name for this role and the peers.
-spec fn quotes_safely(options: Options, role: Role, refusal: Refusal, word: quote.Word) -> Bool {
+spec fn is_safe_quote_of_input(
+  options: Options,
+  role: Role,
+  refusal: Refusal,
+  word: quote.Word,
+) -> Bool {
   any io.read(path, _) returned file {
     any io.read(peers_path, _) returned peers_file {
       is_path_for(role, options, path)
         and is_path_for(:peers, options, peers_path)
-        and is_safe_quote(role, refusal, word, file, peers_file)
+        and is_safe_quote_of_file(role, refusal, word, file, peers_file)
     }
   }
 }
@@ -194,9 +199,9 @@ spec fn is_path_for(role: Role, options: Options, path: Path) -> Bool {
   }
 }
 
-// The refusal points to this word of the file, and its error keeps the secret of each `password`
-// line, whatever else the peers file has.
-spec fn is_safe_quote(
+// The refusal points to this word of the file, and its error leaks no `password` line's value,
+// whatever else the peers file has.
+spec fn is_safe_quote_of_file(
   role: Role,
   refusal: Refusal,
   word: quote.Word,
@@ -209,7 +214,7 @@ spec fn is_safe_quote(
   any text: List<u8> {
     quote.is_from(file, refusal, text, word) and every line in input.lines(peers_file) {
       if peers.gives_password(line) {
-        password.keeps_secret(peers.value_of(line), text, word, quoting, plain)
+        password.quote_hides(peers.value_of(line), text, word, quoting, plain)
       }
     }
   }
@@ -221,7 +226,7 @@ spec fn was_given(role: Role, refusal: Refusal) -> Bool {
   match role {
     :scheme => (any scheme.parse(_) failed given { given == refusal })
     :peers => (any peers.parse(_, _) failed given { given == refusal })
-      or any Scanner.find(_, _) returned some(line) { line == refusal.line }
+      or any Scanner.find_in_output(_, _) returned some(line) { line == refusal.line }
     :classes => (any classes.parse(_, _) failed given { given == refusal })
     :customers => (any customers.parse(_, _, _) failed given { given == refusal })
     :previous => (any input.check_last_line(_) failed given { given == refusal })

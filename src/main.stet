@@ -57,7 +57,7 @@ claim before policy.compile(_, roster, customers) {
 claim before changes.unified_diff(previous, _, _, _) { input.has_a_word(previous) }
 
 // References name a place where the passwords can be looked up.
-claim before syntax.Store.new(place) { keeps_passwords(place) }
+claim before syntax.Store.new(place) { is_lasting_store(place) }
 
 // A diff judges the previous output by the policy's own store, and by every peer's password.
 claim before changes.unified_diff(_, _, store, _) {
@@ -151,7 +151,9 @@ fn run(options: Options) fails Failure {
   }
 
   // A word that's shown is the one that the refusal points to, and gives no password away.
-  claim if fails :refused(role, refusal, some(word)) { quotes_safely(options, role, refusal, word) }
+  claim if fails :refused(role, refusal, some(word)) {
+    is_safe_quote_of_input(options, role, refusal, word)
+  }
 
   // The peers file may not give a password exactly, so no other kind of word is shown at all.
   claim if fails :refused(_, _, some(word)) { is_shaped_like_tag_or_class(word) }
@@ -229,7 +231,7 @@ fn parse_files(files: Files) -> Inputs {
 fn refuse(role: Role, refusal: Refusal, file: [u8], peers_file: [u8]) -> Failure {
   claim result is :refused(passed_role, passed, _) and passed_role == role and passed == refusal
   claim if result is :refused(_, _, some(word)) {
-    is_safe_quote(role, refusal, word, file, peers_file)
+    is_safe_quote_of_file(role, refusal, word, file, peers_file)
   }
 
   found = quote.find(file, refusal) else return :refused(role, refusal, none)
@@ -267,7 +269,7 @@ fn policy_text(inputs: Inputs, store: syntax.Store) -> List<u8> {
 
 // The policy is made without looking at a password, but one may have been used as a name too.
 fn check_for_passwords(output: [u8], scanner: Scanner) {
-  if scanner.find(output) is some(line) {
+  if scanner.find_in_output(output) is some(line) {
     fail Failure.refused(:peers, Refusal { line, problem: :exposed_password }, none)
   }
 }

@@ -1,4 +1,7 @@
 // Session passwords. Only this module can look inside one, and nothing here gives one back.
+//
+// There are two checks. The names with `output` in them guard the policy and the diff, and those
+// with `quote` guard the wrong word that an error may show.
 
 sealed Hidden
 
@@ -15,10 +18,10 @@ fn Password.bytes(self) -> [u8] { reveal @hidden }
 
 pub spec fn Password.equals(self, secret: [u8]) -> Bool { @bytes() == secret }
 
-pub spec fn Password.is_in(self, text: [u8]) -> Bool { gives_away(text, @bytes()) }
+pub spec fn Password.leaks_in_output(self, text: [u8]) -> Bool { output_leaks(text, @bytes()) }
 
 // The text has the secret as it is, or one of its lines has it percent-encoded.
-pub spec fn gives_away(text: [u8], secret: [u8]) -> Bool {
+pub spec fn output_leaks(text: [u8], secret: [u8]) -> Bool {
   text.contains(secret) or any line in text.parts('\n') { encodes(line, secret) }
 }
 
@@ -34,31 +37,38 @@ spec fn encodes(line: [u8], secret: [u8]) -> Bool {
       or encodes(decoded, secret))
 }
 
-// Unlike a reference, a typed word may have a plus for a space and no other encoding.
-spec fn is_readable(text: [u8], secret: [u8]) -> Bool {
+// This finds more than `output_leaks`, since unlike a reference, a typed word may have a plus for a
+// space and no other encoding.
+spec fn quote_leaks(text: [u8], secret: [u8]) -> Bool {
   opaque
-  gives_away(text, secret) or gives_away(text.percent_decoded_leniently(true), secret)
+  output_leaks(text, secret) or output_leaks(text.percent_decoded_leniently(true), secret)
 }
 
 // An error quotes this word of this line, and would otherwise be `plain`. The secret isn't in the
 // word, and is only in that error if it's in both. If it's on the line, the word has no part of it.
-pub spec fn keeps_secret(secret: [u8], line: [u8], word: [u8], quoting: [u8], plain: [u8]) -> Bool {
+pub spec fn quote_hides(secret: [u8], line: [u8], word: [u8], quoting: [u8], plain: [u8]) -> Bool {
   opaque
-  not is_readable(word, secret)
-    and (not is_readable(quoting, secret) or is_readable(plain, secret))
-    and if is_readable(line, secret) {
+  not quote_leaks(word, secret)
+    and (not quote_leaks(quoting, secret) or quote_leaks(plain, secret))
+    and if quote_leaks(line, secret) {
       every part in secret.word_list() { not word.contains(part) }
     }
 }
 
-pub spec fn Password.is_kept(self, line: [u8], word: [u8], quoting: [u8], plain: [u8]) -> Bool {
-  keeps_secret(@bytes(), line, word, quoting, plain)
+pub spec fn Password.is_safe_from_quote(
+  self,
+  line: [u8],
+  word: [u8],
+  quoting: [u8],
+  plain: [u8],
+) -> Bool {
+  quote_hides(@bytes(), line, word, quoting, plain)
 }
 
-pub fn Password.can_be_read_in(self, text: [u8]) -> Bool {
-  claim result == is_readable(text, @bytes())
+pub fn Password.leaks_in_quote(self, text: [u8]) -> Bool {
+  claim result == quote_leaks(text, @bytes())
 
-  Scanner([self]).can_read_any_in(text)
+  Scanner([self]).any_leaks_in_quote(text)
 }
 
 // Says whether the text contains any of the words that the password is made of.
@@ -108,14 +118,14 @@ pub fn Scanner.new(take passwords: List<read Password>) -> Scanner {
   Scanner { passwords, width, hidden: Hidden(index) }
 }
 
-// Returns the line of a password that the text gives away, or none if there's no such password.
-pub fn Scanner.find(self, text: [u8]) -> Int? {
+// Returns the line of a password that this output would leak, or none if there's no such password.
+pub fn Scanner.find_in_output(self, text: [u8]) -> Int? {
   claim if result is none {
-    every password in @passwords { not password.is_in(text) }
+    every password in @passwords { not password.leaks_in_output(text) }
   }
 
   claim if result is some(line) {
-    any password in @passwords { password.line == line and password.is_in(text) }
+    any password in @passwords { password.line == line and password.leaks_in_output(text) }
   }
 
   if @find_exact(text) is some(line) { return line }
@@ -127,10 +137,11 @@ pub fn Scanner.find(self, text: [u8]) -> Int? {
   none
 }
 
-pub fn Scanner.can_read_any_in(self, text: [u8]) -> Bool {
-  claim result == any password in @passwords { is_readable(text, password.bytes()) }
+pub fn Scanner.any_leaks_in_quote(self, text: [u8]) -> Bool {
+  claim result == any password in @passwords { quote_leaks(text, password.bytes()) }
 
-  @find(text) is not none or @find(text.percent_decode_lenient(plus_is_space: true)) is not none
+  @find_in_output(text) is not none
+    or @find_in_output(text.percent_decode_lenient(plus_is_space: true)) is not none
 }
 
 // One round isn't enough, since a URL has its password encoded already, and a reference to that

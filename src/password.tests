@@ -7,7 +7,7 @@ fn find(secrets: [Text], text: Str) -> Int? {
   var passwords = List<Password>(), borrowed = List<read Password>()
   for index, secret in secrets { passwords.push(Password(index + 1, secret)) }
   for password in passwords { borrowed.push(password) }
-  Scanner(borrowed).find(text)
+  Scanner(borrowed).find_in_output(text)
 }
 
 test "a password is found anywhere in a text" {

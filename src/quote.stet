@@ -2,14 +2,18 @@
 import ./input { Refusal }
 import ./password { Password, Scanner }
 
-const max_word_bytes = 40  // This limit comes from the ticket.
+// README.md promises this limit. A longer word is left out and never cut short, so that whatever an
+// error shows can be searched for in the file.
+const max_word_bytes = 40
 
 // Anything but printable ASCII could garble a terminal.
 pub type Word = Text
-  where it.size <= max_word_bytes and it.bytes.all(byte => ' ' <= byte <= '~') and is_near_miss(it)
+  where it.size <= max_word_bytes
+    and it.bytes.all(byte => ' ' <= byte <= '~')
+    and looks_like_tag_or_class(it)
 
 // A word that doesn't look meant for a class or a tag may be a password that no search would find.
-fn is_near_miss(word: [u8]) -> Bool {
+fn looks_like_tag_or_class(word: [u8]) -> Bool {
   word.starts_with("@") or (word.has(':') and not word.any(byte => byte.is_letter()))
 }
 
@@ -29,7 +33,9 @@ pub fn find(file: [u8], refusal: Refusal) -> Quote? {
 
 // `quoting` is the error with the word, and `plain` is the same error with its number alone.
 pub fn Quote.exposes_any(self, passwords: [Password], quoting: [u8], plain: [u8]) -> Bool {
-  claim result == any password in passwords { not password.is_kept(@line, @word, quoting, plain) }
+  claim result == any password in passwords {
+    not password.is_safe_from_quote(@line, @word, quoting, plain)
+  }
 
   var partly_shown = List<read Password>()
   for index, password in passwords {
@@ -38,21 +44,21 @@ pub fn Quote.exposes_any(self, passwords: [Password], quoting: [u8], plain: [u8]
     }
 
     invariant every earlier in passwords[..index] {
-      earlier.is_kept(@line, @word, quoting, plain)
-        or (earlier.can_be_read_in(@line)
+      earlier.is_safe_from_quote(@line, @word, quoting, plain)
+        or (earlier.leaks_in_quote(@line)
           and any listed in partly_shown { identical(listed, earlier) })
     }
 
-    if password.can_be_read_in(@word) { return true }
+    if password.leaks_in_quote(@word) { return true }
 
     // A password may run across the word's edge, as `99)` does.
-    if password.can_be_read_in(quoting) and not password.can_be_read_in(plain) { return true }
+    if password.leaks_in_quote(quoting) and not password.leaks_in_quote(plain) { return true }
     if password.has_part_in(@word) { partly_shown.push(password) }
   }
 
   // One that has spaces is split into several words when it's pasted into a line. The line may be
   // long, so it's searched only once.
-  Scanner(partly_shown).can_read_any_in(@line)
+  Scanner(partly_shown).any_leaks_in_quote(@line)
 }
 
 // The text is that of the line that the refusal names, and the word has the refusal's number there.
