@@ -100,14 +100,21 @@ pub fn passwords_in(file: [u8]) -> List<Password> {
 
   var passwords = List<Password>()
   for line in input.lines(file) {
-    keyword = line.words()[0]
-    value = line.text[keyword.size..].trim()
+    (keyword, value) = cut_setting(line)
     if keyword == "password" and not value.is_empty() {
       passwords.push(Password(line.number, value))
     }
   }
 
   passwords
+}
+
+// Returns the line's first word, and all the rest as its value, since a password may have spaces.
+fn cut_setting(line: Line) -> ([u8], [u8]) {
+  claim result.0 == line.keyword() and result.1 == value_of(line)
+
+  keyword = line.text.words().first() else panic("a line isn't blank")
+  (keyword, line.text[keyword.size..].trim())
 }
 
 fn parse_peer(peer_line: Line, settings: [Line], regions: Set<Text>) -> Peer {
@@ -131,10 +138,10 @@ fn parse_peer(peer_line: Line, settings: [Line], regions: Set<Text>) -> Peer {
   for at, line in settings {
     invariant every earlier in settings[..at] { seen.has(earlier.keyword()) and draft.has(earlier) }
 
-    keyword = line.words()[0]
+    (keyword, _) = cut_setting(line)
     if seen.has(keyword) { fail line.refusal(:repeated_setting) }
     seen.add(keyword)
-    draft.set(line, keyword, regions)
+    draft.set(line, regions)
   }
 
   Peer {
@@ -158,16 +165,15 @@ type Draft {
   password: Password? = none,
 }
 
-fn Draft.set(edit self, line: Line, keyword: [u8], regions: Set<Text>) {
-  proved require keyword == line.keyword()
+fn Draft.set(edit self, line: Line, regions: Set<Text>) {
   claim if succeeds { @has(line) }
   claim if @region is some(region) { regions.has(region) or @region == old @region }
   claim if fails refusal { refusal.line == line.number }
   claim every other: Line {
-    if other.keyword() != keyword and (old self).has(other) { @has(other) }
+    if other.keyword() != line.keyword() and (old self).has(other) { @has(other) }
   }
 
-  value = line.text[keyword.size..].trim()
+  (keyword, value) = cut_setting(line)
   match keyword {
     "address" => @address = parse_address(value) else fail line.refusal(:bad_address)
     "as" => @as_number = input.parse_as_number(value) else fail line.refusal(:bad_as_number)
