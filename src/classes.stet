@@ -19,7 +19,7 @@ pub fn parse(file: [u8], published: Scheme) -> Classes {
       refusal.line == listed[i].number
         and has_mistake(listed, i, published)
         and (every j in 0..i { not has_mistake(listed, j, published) })
-        and points_to_word(refusal, listed[i].after_name(), published)
+        and points_to_word(refusal, listed[i], listed[i].after_name(), published)
     }
   }
 
@@ -41,20 +41,20 @@ pub fn parse(file: [u8], published: Scheme) -> Classes {
   Classes { tags }
 }
 
-// `words` follow the class's name, so they begin at the line's third.
+// `words` are all those after the class's name.
 fn parse_definition(line: Line, words: [[u8]], published: Scheme) -> Set<Tag> {
   claim succeeds == is_definition(words, published)
   claim if fails refusal {
-    refusal.line == line.number and points_to_word(refusal, words, published)
+    refusal.line == line.number and points_to_word(refusal, line, words, published)
   }
 
   claim if succeeds { defines(words, result, published) }
 
   match words {
     ["all"] => all_except(Set(), published)
-    ["all", "except", _, ..] => all_except(parse_tags(line, 5, words[2..], published), published)
+    ["all", "except", _, ..] => all_except(parse_tags(line, words[2..], published), published)
     ["all", ..] => fail line.refusal(:expected_class)
-    else => parse_tags(line, 3, words, published)
+    else => parse_tags(line, words, published)
   }
 }
 
@@ -66,10 +66,11 @@ fn all_except(excepted: Set<Tag>, published: Scheme) -> Set<Tag> {
   Set.of(published.meanings.keys()).difference(excepted)
 }
 
-fn parse_tags(line: Line, first_number: Int, words: [[u8]], published: Scheme) -> Set<Tag> {
+// `words` go on to the end of the line.
+fn parse_tags(line: Line, words: [[u8]], published: Scheme) -> Set<Tag> {
   claim succeeds == are_published(words, published)
   claim if fails refusal {
-    refusal.line == line.number and is_at_first_wrong(refusal, first_number, words, published)
+    refusal.line == line.number and is_at_first_wrong(refusal, line, words, published)
   }
 
   claim if succeeds {
@@ -77,9 +78,7 @@ fn parse_tags(line: Line, first_number: Int, words: [[u8]], published: Scheme) -
   }
 
   var tags = Set<Tag>()
-  for index, word in words {
-    tags.add(published.parse_tag(line, first_number + index, word))
-  }
+  for index in 0..words.size { tags.add(published.parse_tag(line, words[index..])) }
 
   tags
 }
@@ -121,24 +120,18 @@ spec fn has_mistake(lines: [Line], index: Int, published: Scheme) -> Bool {
 
 // A refusal about a word is at the first wrong tag among these, which follow `class NAME`. No other
 // refusal has a word.
-spec fn points_to_word(refusal: Refusal, words: [[u8]], published: Scheme) -> Bool {
+spec fn points_to_word(refusal: Refusal, line: Line, words: [[u8]], published: Scheme) -> Bool {
   opaque
-  if not input.is_about_word(refusal.problem) { return refusal.word is none }
+  if not input.is_about_word(refusal.problem) { return refusal.word_number is none }
   match words {
-    ["all", "except", ..] => is_at_first_wrong(refusal, 5, words[2..], published)
+    ["all", "except", ..] => is_at_first_wrong(refusal, line, words[2..], published)
     ["all", ..] => false
-    else => is_at_first_wrong(refusal, 3, words, published)
+    else => is_at_first_wrong(refusal, line, words, published)
   }
 }
 
-spec fn is_at_first_wrong(
-  refusal: Refusal,
-  first_number: Int,
-  words: [[u8]],
-  published: Scheme,
-) -> Bool {
-  number = refusal.word else return false
-  index = number - first_number
+spec fn is_at_first_wrong(refusal: Refusal, line: Line, words: [[u8]], published: Scheme) -> Bool {
+  index = line.index_among(words, refusal) else return false
   0 <= index < words.size
     and are_published(words[..index], published)
     and not is_published(words[index], published)

@@ -26,7 +26,7 @@ test "there may be no classes, and `all` may be no tags" {
   expect parse("class a all", scheme.parse("")).tags["a"].is_empty()
 }
 
-table Mistake    | line: Str                    | problem: Problem | word: Int? {
+table Mistake    | line: Str                    | problem: Problem | word_number: Int? {
   no_keyword     | "b 1:1"                      | :expected_class  | none
   only_keyword   | "class"                      | :expected_class  | none
   no_name        | "class 1:1 1:2"              | :bad_name        | none
@@ -46,5 +46,5 @@ table Mistake    | line: Str                    | problem: Problem | word: Int? 
 test "a mistake is refused with its line, and a wrong tag with its word's number" {
   mistake = each(Mistake.all)
   expect parse_with_three_tags("class a 1:1\n{mistake.line}") fails refusal
-    and refusal == Refusal { line: 2, problem: mistake.problem, word: mistake.word }
+    and refusal == Refusal { line: 2, problem: mistake.problem, word_number: mistake.word_number }
 }

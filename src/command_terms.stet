@@ -149,7 +149,7 @@ spec fn wording_of(failure: Failure) -> List<u8> {
   words = match failure {
     :refused(role, refusal, word) =>
       "line {refusal.line} of {role.title}: {refusal.problem.message}"
-        + ending_of(refusal.word, word)
+        + ending_of(refusal.word_number, word)
     :no_peers => "the peers file lists no peers"
     :no_customers => "the customers file lists no customers"
     :no_previous => "the previous output is empty"

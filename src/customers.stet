@@ -25,9 +25,9 @@ pub fn parse(file: [u8], published: Scheme, take defined: Classes) -> Customers 
         and (every j in 0..i { not has_mistake(listed, j, published, defined) })
         and (refusal.problem is not :bad_tag or has_bad_tag(listed[i]))
         and if input.is_about_word(refusal.problem) {
-          is_at_first_wrong(refusal, listed[i].after_name(), published, defined)
+          is_at_first_wrong(refusal, listed[i], listed[i].after_name(), published, defined)
         } else {
-          refusal.word is none
+          refusal.word_number is none
         }
     }
   }
@@ -52,27 +52,27 @@ pub fn parse(file: [u8], published: Scheme, take defined: Classes) -> Customers 
   Customers { allowed, classes: defined }
 }
 
-// `words` follow the customer's name, so they begin at the line's third.
+// `words` are all those after the customer's name.
 fn parse_allowance(line: Line, words: [[u8]], published: Scheme, defined: Classes) -> Allowance {
   claim fails == any word in words { not is_known(word, published, defined) }
   claim if fails refusal {
     refusal.line == line.number
       and (refusal.problem is not :bad_tag or any word in words { is_bad_tag(word) })
       and input.is_about_word(refusal.problem)
-      and is_at_first_wrong(refusal, words, published, defined)
+      and is_at_first_wrong(refusal, line, words, published, defined)
   }
 
   claim if succeeds { lists(words, result) }
 
   var tags = Set<Tag>(), joined = Set<Name>()
   for index, word in words {
-    number = 3 + index
-    if word.strip_prefix("@") is some(rest) {
-      class = input.parse_name(rest) else fail line.refusal_at(number, :unknown_class)
-      if not defined.tags.has(class) { fail line.refusal_at(number, :unknown_class) }
+    rest = words[index..]
+    if word.strip_prefix("@") is some(name) {
+      class = input.parse_name(name) else fail line.refusal_at(rest, :unknown_class)
+      if not defined.tags.has(class) { fail line.refusal_at(rest, :unknown_class) }
       joined.add(class)
     } else {
-      tags.add(published.parse_tag(line, number, word))
+      tags.add(published.parse_tag(line, rest))
     }
   }
 
@@ -116,13 +116,13 @@ spec fn has_mistake(lines: [Line], index: Int, published: Scheme, defined: Class
 // says what's wrong with it.
 spec fn is_at_first_wrong(
   refusal: Refusal,
+  line: Line,
   words: [[u8]],
   published: Scheme,
   defined: Classes,
 ) -> Bool {
   opaque
-  number = refusal.word else return false
-  index = number - 3
+  index = line.index_among(words, refusal) else return false
   0 <= index < words.size
     and (every word in words[..index] { is_known(word, published, defined) })
     and not is_known(words[index], published, defined)

@@ -24,7 +24,7 @@ test "a customer is in just the classes on its line, even if one has its name" {
   expect allowed["b"].tags.keys() == [Tag { high: 1, low: 2 }]
 }
 
-table Mistake | line: Str                | problem: Problem   | word: Int? {
+table Mistake | line: Str                | problem: Problem   | word_number: Int? {
   no_keyword  | "b 1:1"                  | :expected_customer | none
   no_name     | "customer 1:1 1:2"       | :bad_name          | none
   same_name   | "customer a 1:2"         | :repeated_customer | none
@@ -45,5 +45,5 @@ table Mistake | line: Str                | problem: Problem   | word: Int? {
 test "a mistake is refused with its line, and a wrong tag or class with its word's number" {
   mistake = each(Mistake.all)
   expect allowed_by("customer a 1:1\n{mistake.line}") fails refusal
-    and refusal == Refusal { line: 2, problem: mistake.problem, word: mistake.word }
+    and refusal == Refusal { line: 2, problem: mistake.problem, word_number: mistake.word_number }
 }

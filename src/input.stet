@@ -33,8 +33,8 @@ pub table Problem   | message: LogLine {
 }
 
 // A refusal has no room for text from the input, since a password may be on any line by mistake.
-// `word` is the number of a wrong tag or class among the line's words, counted from 1.
-pub data Refusal { line: Int, problem: Problem, word: Int? = none }
+// `word_number` is that of a wrong tag or class among the line's words, counted from 1.
+pub data Refusal { line: Int, problem: Problem, word_number: Int? = none }
 
 // These are the problems whose errors point to a word.
 pub spec fn is_about_word(problem: Problem) -> Bool {
@@ -166,8 +166,15 @@ pub spec fn Line.after_name(self) -> [[u8]] {
 
 pub fn Line.refusal(self, problem: Problem) -> Refusal { Refusal { line: @number, problem } }
 
-pub fn Line.refusal_at(self, word: Int, problem: Problem) -> Refusal {
-  Refusal { line: @number, problem, word }
+// Points to the first word of `rest`, which goes on to the end of the line.
+pub fn Line.refusal_at(self, rest: [[u8]], problem: Problem) -> Refusal {
+  Refusal { line: @number, problem, word_number: @words().size - rest.size + 1 }
+}
+
+// Where the word that the refusal points to is among `last_words`, which end the line.
+pub spec fn Line.index_among(self, last_words: [[u8]], refusal: Refusal) -> Int? {
+  words_before = @text.word_list().size - last_words.size
+  (try refusal.word_number) - 1 - words_before
 }
 
 // A name can't hold a space, a quote or a brace, so it can't change the shape of a stanza.

@@ -340,7 +340,7 @@ fn refusal_message(role: Role, refusal: Refusal, word: quote.Word?) -> LogLine {
   claim "communities: " + result == wording_of(:refused(role, refusal, word))
 
   mistake: LogLine = "line {refusal.line} of {role.title}: {refusal.problem.message}"
-  number = refusal.word else return mistake
+  number = refusal.word_number else return mistake
   shown = word else return "{mistake} (word {number})"
 
   // The word can't be passed alone, since unquoted_line escapes a `{"` at the start of its text.

@@ -45,8 +45,11 @@ table Mistake     | lines: Str                                   | problem: Prob
 
 test "a mistake is refused with its line" {
   mistake = each(Mistake.all)
-  expect parse_in_europe(first_peer + mistake.lines) fails Refusal { line: 5, problem, word: none }
-    and problem == mistake.problem
+  expect parse_in_europe(first_peer + mistake.lines) fails Refusal {
+    line: 5,
+    problem,
+    word_number: none,
+  } and problem == mistake.problem
 }
 
 test "a wrong value is refused at its own line" {
@@ -55,14 +58,17 @@ test "a wrong value is refused at its own line" {
     ("as 1 2", Problem.bad_as_number),
     ("region eurpoe", Problem.unknown_region),
   )
-  expect parse_in_europe("peer ams\n{setting}") fails Refusal { line: 2, problem, word: none }
-    and problem == expected
+  expect parse_in_europe("peer ams\n{setting}") fails Refusal {
+    line: 2,
+    problem,
+    word_number: none,
+  } and problem == expected
 }
 
 test "a setting has to belong to a peer" {
   expect parse_in_europe("password hunter2\n" + first_peer) fails Refusal {
     line: 1,
     problem: :expected_peer,
-    word: none,
+    word_number: none,
   }
 }

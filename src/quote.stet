@@ -24,7 +24,7 @@ pub data Quote { word: Word, line: [u8] }
 pub fn find(file: [u8], refusal: Refusal) -> Quote? {
   claim if result is some(found) { is_from(file, refusal, found.line, found.word) }
 
-  number = try refusal.word
+  number = try refusal.word_number
   lines = input.lines(file)
   line = lines.first_where(line => line.number == refusal.line) else panic("it's this file's line")
   word = line.words()[number - 1]
@@ -64,7 +64,7 @@ pub fn Quote.exposes_any(self, passwords: [Password], quoting: [u8], plain: [u8]
 // The text is that of the line that the refusal names, and the word has the refusal's number there.
 pub spec fn is_from(file: [u8], refusal: Refusal, text: [u8], word: [u8]) -> Bool {
   opaque
-  refusal.word is some(number)
+  refusal.word_number is some(number)
     and (any line in input.lines(file) { line.number == refusal.line and line.text == text })
     and 1 <= number <= text.word_list().size
     and text.word_list()[number - 1] == word

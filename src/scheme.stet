@@ -32,9 +32,9 @@ pub fn parse(file: [u8]) -> Scheme {
   // A bad tag is its line's first word, and no other refusal points to a word.
   claim if fails refusal {
     if input.is_about_word(refusal.problem) {
-      refusal.problem is :bad_tag and refusal.word == 1
+      refusal.problem is :bad_tag and refusal.word_number == 1
     } else {
-      refusal.word is none
+      refusal.word_number is none
     }
   }
 
@@ -54,7 +54,7 @@ pub fn parse(file: [u8]) -> Scheme {
     words = line.words()
     if words[0] == "regions" { continue }
 
-    defined = tag.parse(words[0]) else fail line.refusal_at(1, :bad_tag)
+    defined = tag.parse(words[0]) else fail line.refusal_at(words, :bad_tag)
     meaning = parse_meaning(line, words[1..])
     if meaning.scope is :region(name) and not regions.has(name) {
       fail line.refusal(:unknown_region)
@@ -79,7 +79,7 @@ fn parse_regions(lines: [Line]) -> Set<Text> {
 
   claim if fails refusal {
     refusal.problem is :bad_name
-      and refusal.word is none
+      and refusal.word_number is none
       and any line in lines { refusal.line == line.number and has_bad_region(line) }
   }
 
@@ -100,7 +100,7 @@ fn parse_meaning(line: Line, words: [[u8]]) -> Meaning {
   claim if fails refusal {
     refusal.line == line.number
       and not input.is_about_word(refusal.problem)
-      and refusal.word is none
+      and refusal.word_number is none
   }
 
   match words {
@@ -126,10 +126,11 @@ fn parse_scope(line: Line, words: [[u8]]) -> Scope {
   }
 }
 
-// Reads a tag that a line of another file gives to a class or a customer.
-pub fn Scheme.parse_tag(self, line: Line, word_number: Int, word: [u8]) -> Tag {
-  granted = tag.parse(word) else fail line.refusal_at(word_number, :bad_tag)
-  if not @meanings.has(granted) { fail line.refusal_at(word_number, :unknown_tag) }
+// Reads a tag that a line of another file gives to a class or a customer. It's the first word of
+// `rest`, which goes on to the end of the line.
+pub fn Scheme.parse_tag(self, line: Line, rest: [[u8]]) -> Tag {
+  granted = tag.parse(rest[0]) else fail line.refusal_at(rest, :bad_tag)
+  if not @meanings.has(granted) { fail line.refusal_at(rest, :unknown_tag) }
   granted
 }
 

@@ -19,7 +19,7 @@ test "every count of prepends from 1 to 16 is read" {
   expect meaning_of("prepend {times}").action == :prepend(times)
 }
 
-table Mistake       | line: Str                            | problem: Problem | word: Int? {
+table Mistake       | line: Str                            | problem: Problem | word_number: Int? {
   large_tag         | "65536:1 discard"                    | :bad_tag         | 1
   no_tag            | "discard"                            | :bad_tag         | 1
   same_tag          | "01:01 prepend 1"                    | :repeated_tag    | none
@@ -39,5 +39,5 @@ table Mistake       | line: Str                            | problem: Problem | 
 test "a mistake is refused with its line, and a wrong tag with its word's number" {
   mistake = each(Mistake.all)
   expect parse("regions europe\n1:1 discard\n\n{mistake.line}\n") fails refusal
-    and refusal == Refusal { line: 4, problem: mistake.problem, word: mistake.word }
+    and refusal == Refusal { line: 4, problem: mistake.problem, word_number: mistake.word_number }
 }
