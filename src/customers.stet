@@ -23,7 +23,6 @@ pub fn parse(file: [u8], published: Scheme, take defined: Classes) -> Customers 
       refusal.line == listed[i].number
         and has_mistake(listed, i, published, defined)
         and (every j in 0..i { not has_mistake(listed, j, published, defined) })
-        and (refusal.problem is not :bad_tag or has_bad_tag(listed[i]))
         and if input.is_about_word(refusal.problem) {
           is_at_first_wrong(refusal, listed[i], listed[i].after_name(), published, defined)
         } else {
@@ -57,7 +56,6 @@ fn parse_allowance(line: Line, words: [[u8]], published: Scheme, defined: Classe
   claim fails == any word in words { not is_known(word, published, defined) }
   claim if fails refusal {
     refusal.line == line.number
-      and (refusal.problem is not :bad_tag or any word in words { is_bad_tag(word) })
       and input.is_about_word(refusal.problem)
       and is_at_first_wrong(refusal, line, words, published, defined)
   }
@@ -139,9 +137,3 @@ spec fn is_known(word: [u8], published: Scheme, defined: Classes) -> Bool {
 }
 
 spec fn names_class(word: [u8], class: [u8]) -> Bool { word is ['@', ..] and word[1..] == class }
-
-pub spec fn has_bad_tag(line: Line) -> Bool {
-  any word in line.after_name() { is_bad_tag(word) }
-}
-
-spec fn is_bad_tag(word: [u8]) -> Bool { word is not ['@', ..] and tag.parse(word) is none }
