@@ -17,8 +17,8 @@ spec fn looks_for_all_passwords(scanner: Scanner, roster: Roster) -> Bool {
 
 spec fn hides_peers_file(output: [u8]) -> Bool {
   any cli.read<Options>(_, _, _, _, _) returned options {
-    any input.lines(file) returned lines {
-      was_read(options.peers, file) and hides_password_lines(output, lines)
+    any io.read(path, _) returned file {
+      path == options.peers.path() and hides_password_lines(output, input.lines(file))
     }
   }
 }
@@ -39,37 +39,62 @@ proof fn no_password_is_overlooked(output: [u8], roster: Roster, lines: [input.L
   claim hides_password_lines(output, lines)
 }
 
-// The text is the policy for the files that the command line names.
+// The text is the policy for the files that the command line names. The claims on `parse_files` and
+// `policy_text` say what those two make of them, in the terms below.
 spec fn is_the_policy(text: [u8]) -> Bool {
   any cli.read<Options>(_, _, _, _, _) returned options {
-    any scheme.parse(scheme_file) returned published {
-      any peers.parse(peers_file, _) returned roster {
-        any customers.parse(customers_file, _, defined) returned listed {
-          was_read(options.scheme, scheme_file)
-            and was_read(options.peers, peers_file)
-            and are_the_classes(defined, options, published)
-            and was_read(options.customers, customers_file)
-            and syntax.has_stanza_for_each(text, roster)
-            and syntax.routes_strictly(text, published, roster, listed)
-            and any policy.compile(given_scheme, given_roster, given_customers) returned compiled {
-              identical(given_scheme, published)
-                and identical(given_roster, roster)
-                and identical(given_customers, listed)
-                and any syntax.Store.new(_) returned store { syntax.spells(text, compiled, store) }
-            }
-        }
+    any parse_files(files) returned inputs {
+      any policy_text(given, store) returned written {
+        are_the_named_files(files, options)
+          and identical(given, inputs)
+          and (any syntax.Store.new(_) returned made { made == store })
+          and text == written
       }
     }
   }
 }
 
-// The classes are those of the file that --classes names. Without that option there are none.
-spec fn are_the_classes(defined: classes.Classes, options: Options, published: Scheme) -> Bool {
-  any classes.parse(contents, given) returned parsed {
-    identical(parsed, defined)
-      and identical(given, published)
-      and if options.classes is some(file) { was_read(file, contents) } else { contents.size == 0 }
-  }
+// These are the files that the options name. Without --classes, there are no classes.
+spec fn are_the_named_files(files: Files, options: Options) -> Bool {
+  was_read(options.scheme, files.scheme)
+    and was_read(options.peers, files.peers)
+    and was_read(options.customers, files.customers)
+    and if options.classes is some(file) {
+      was_read(file, files.classes)
+    } else {
+      files.classes.size == 0
+    }
+}
+
+// Each input is what its file's reader gave, and the customers' classes are the classes file's.
+spec fn are_parsed_from(inputs: Inputs, files: Files) -> Bool {
+  (any scheme.parse(file) returned published {
+    file == files.scheme and identical(published, inputs.published)
+  })
+    and (any peers.parse(file, _) returned roster {
+      file == files.peers and identical(roster, inputs.roster)
+    })
+    and any customers.parse(file, _, defined) returned listed {
+      file == files.customers
+        and identical(listed, inputs.customers)
+        and any classes.parse(contents, given) returned parsed {
+          contents == files.classes
+            and identical(given, inputs.published)
+            and identical(parsed, defined)
+        }
+    }
+}
+
+// The text spells what these inputs compile to, and keeps the promises that a router relies on.
+spec fn is_policy_for(text: [u8], inputs: Inputs, store: syntax.Store) -> Bool {
+  syntax.has_stanza_for_each(text, inputs.roster)
+    and syntax.routes_strictly(text, inputs.published, inputs.roster, inputs.customers)
+    and any policy.compile(published, roster, listed) returned compiled {
+      identical(published, inputs.published)
+        and identical(roster, inputs.roster)
+        and identical(listed, inputs.customers)
+        and syntax.spells(text, compiled, store)
+    }
 }
 
 // A password can be looked up at this place later. It's the one that --store names, or else the
@@ -117,14 +142,16 @@ spec fn is_the_help(output: [u8]) -> Bool {
 
 spec fn is_safe_destination(path: Path) -> Bool {
   any cli.read<Options>(_, _, _, _, _) returned options {
-    options.out is some(out)
-      and path == out.path()
-      and io.is_same_file(path, options.scheme.path()) returned false
-      and io.is_same_file(path, options.peers.path()) returned false
-      and io.is_same_file(path, options.customers.path()) returned false
-      and if options.classes is some(file) { io.is_same_file(path, file.path()) returned false }
-      and if options.store is some(place) { spares_store(path, path_of(place)) }
+    options.out is some(out) and path == out.path() and spares_named_files(path, options)
   }
+}
+
+spec fn spares_named_files(out: Path, options: Options) -> Bool {
+  io.is_same_file(out, options.scheme.path()) returned false
+    and io.is_same_file(out, options.peers.path()) returned false
+    and io.is_same_file(out, options.customers.path()) returned false
+    and if options.classes is some(file) { io.is_same_file(out, file.path()) returned false }
+    and if options.store is some(place) { spares_store(out, path_of(place)) }
 }
 
 // The system has said that the store is another file, or couldn't look it up, or has said that

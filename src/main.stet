@@ -176,6 +176,11 @@ fn run(options: Options) fails Failure {
 data Files { scheme: List<u8>, peers: List<u8>, classes: List<u8>, customers: List<u8> }
 
 fn read_files(options: Options) -> Files {
+  claim if succeeds { are_the_named_files(result, options) }
+  claim if succeeds {
+    every io.read(_, _) returned file { input.is_whole(file) }
+  }
+
   Files {
     scheme: read_input(:scheme, options.scheme.path()),
     peers: read_input(:peers, options.peers.path()),
@@ -204,6 +209,9 @@ fn read_previous(path: Path) -> List<u8> {
 data Inputs { published: Scheme, roster: Roster, customers: Customers }
 
 fn parse_files(files: Files) -> Inputs {
+  claim if succeeds { are_parsed_from(result, files) }
+  claim if fails :refused(role, refusal, _) { was_given(role, refusal) }
+
   published = scheme.parse(files.scheme) catch e {
     fail refuse(:scheme, e, files.scheme, files.peers)
   }
@@ -242,9 +250,13 @@ fn refuse(role: Role, refusal: Refusal, file: [u8], peers_file: [u8]) -> Failure
 }
 
 fn choose_store(options: Options, roster: Roster) -> syntax.Store {
-  if options.store is some(place) { return syntax.Store(place.text()) }
-  if roster.has_passwords() and not can_be_read_later(options.peers) { fail Failure.no_store }
-  syntax.Store(options.peers.text())
+  claim if fails failure { failure is :no_store | :unreadable(_, _) }
+
+  if options.store is none and roster.has_passwords() and not can_be_read_later(options.peers) {
+    fail Failure.no_store
+  }
+
+  syntax.Store(options.store?.text() else options.peers.text())
 }
 
 // A pipe is gone after this run, and a name such as /dev/stdin means another file to each process.
@@ -259,6 +271,8 @@ fn can_be_read_later(peers_file: cli.File) -> Bool {
 }
 
 fn policy_text(inputs: Inputs, store: syntax.Store) -> List<u8> {
+  claim is_policy_for(result, inputs, store)
+
   compiled = policy.compile(inputs.published, inputs.roster, inputs.customers)
   text = syntax.write(compiled, store).into_bytes()
   proof syntax.text_keeps_promises(
@@ -275,6 +289,8 @@ fn check_for_passwords(output: [u8], scanner: Scanner) {
 }
 
 fn deliver(output: [u8], options: Options) {
+  claim if fails Failure(failure) { failure is :would_overwrite(_) | :would_overwrite_store }
+
   out = options.out else return io.write_stdout(output)
   check_destination(out.path(), options)
   io.save(out.path(), output)
@@ -282,13 +298,22 @@ fn deliver(output: [u8], options: Options) {
 
 // The peers file or the store may be the only copy of the passwords.
 fn check_destination(out: Path, options: Options) {
+  claim if succeeds { spares_named_files(out, options) }
+
+  // So the claims about the files that were read still hold at the save.
+  claim io.read never called
+
   inputs: List<(Role, cli.File?)> = [
     (:peers, options.peers),
     (:scheme, options.scheme),
     (:customers, options.customers),
     (:classes, options.classes),
   ]
-  for (role, named) in inputs {
+  for index, (role, named) in inputs {
+    invariant every i in 0..index {
+      if inputs[i].1 is some(file) { io.is_same_file(out, file.path()) returned false }
+    }
+
     if named is some(file) and io.is_same_file(out, file.path()) {
       fail Failure.would_overwrite(role)
     }
