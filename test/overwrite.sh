@@ -2,8 +2,8 @@
 # Gives the built program, $PROGRAM, an --out that's the file of each other option, with both named
 # in every way. It runs in an empty folder.
 set -eu
+. "$(dirname "$0")/helpers.sh"
 
-example="$(dirname "$0")/../example"
 cp "$example"/* .
 echo 'ams-1 tulip-Example-41' > store.txt
 mkdir folder
@@ -13,17 +13,13 @@ ln -s folder linked_folder
 save() {
   scheme=scheme.txt peers=peers.txt classes=classes.txt customers=customers.txt store=store.txt
   eval "$1=\$2"
-  code=0
   "$PROGRAM" --scheme "$scheme" --peers "$peers" --classes "$classes" --customers "$customers" \
-    --store="$store" --out "$3" > out 2>&1 || code=$?
+    --store="$store" --out "$3"
 }
 
-# Expects the last run to have had this exit code, and to have printed just this.
-expect() {
-  if [ "$code" != "$1" ] || [ "$(cat out)" != "$2" ]; then
-    echo "expected $1 and '$2', but got $code and '$(cat out)'"
-    exit 1
-  fi
+expect_saved() {
+  expect_exit 0 save "$@"
+  [ ! -s out ] && [ ! -s err ] || fail "$*: expected nothing to be printed, but got: $(cat out err)"
 }
 
 for title in scheme 'peers file' 'classes file' 'customers file' store; do
@@ -37,8 +33,7 @@ for title in scheme 'peers file' 'classes file' 'customers file' store; do
     hard folder/./link linked_folder/link chain
   for given in "$@"; do
     for out in "$@"; do
-      save "$option" "$given" "$out"
-      expect 2 "communities: --out would overwrite the $title"
+      expect_error 2 "--out would overwrite the $title" save "$option" "$given" "$out"
       cmp before "$given"
       cmp before "$out"
     done
@@ -50,22 +45,16 @@ ln -s loop loop
 ln -s gone dangling
 for place in store.txt vault:bgp - . folder loop dangling store.txt/x "$(printf '%0300d' 1)"; do
   echo 'the old policy' > saved.conf
-  save store "$place" saved.conf
-  expect 0 ''
+  expect_saved store "$place" saved.conf
   sed "s|peers.txt#|$place#|" policy.conf | cmp - saved.conf
 done
 
-save store new.conf new.conf
-expect 0 ''
+expect_saved store new.conf new.conf
 
 # Other errors come first.
-save store peers.txt peers.txt
-expect 2 'communities: --out would overwrite the peers file'
+expect_error 2 '--out would overwrite the peers file' save store peers.txt peers.txt
 for place in folder folder/link; do
-  save store "$place" folder
-  expect 3 "communities: can't write the output: it's a folder"
+  expect_error 3 "can't write the output: it's a folder" save store "$place" folder
 done
-save store '' store.txt
-expect 2 "communities: --store: can't be empty (see --help)"
-save customers /dev/null store.txt
-expect 1 'communities: the customers file lists no customers'
+expect_error 2 "--store: can't be empty (see --help)" save store '' store.txt
+expect_error 1 'the customers file lists no customers' save customers /dev/null store.txt

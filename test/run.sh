@@ -1,25 +1,9 @@
 #!/bin/sh
 # Tests the output and exit codes of the built program, $PROGRAM. It runs in an empty folder.
 set -eu
+. "$(dirname "$0")/helpers.sh"
 
-# Runs a command, saves what it prints in the files out and err, and checks its exit code.
-expect_exit() {
-  expected_code=$1
-  shift
-  code=0
-  "$@" > out 2> err || code=$?
-  if [ "$code" != "$expected_code" ]; then
-    echo "$*: expected exit code $expected_code, but got $code: $(cat err)"
-    exit 1
-  fi
-}
-
-expect_text() {
-  grep -qF -- "$2" "$1" || { echo "expected '$2' in $1, but got: $(cat "$1")"; exit 1; }
-}
-
-cp "$(dirname "$0")"/../example/* .
-inputs='--scheme scheme.txt --peers peers.txt --customers customers.txt'
+cp "$example"/* .
 
 expect_exit 0 "$PROGRAM" $inputs
 diff policy.conf out
@@ -31,24 +15,20 @@ diff policy.conf out
 
 # A pipe or a descriptor is no place to look a password up later, so those need --store.
 others='--scheme scheme.txt --customers customers.txt'
-needs_store="communities: --store is needed, since the peers don't come from a named file"
+needs_store="--store is needed, since the peers don't come from a named file"
 for descriptor in /dev/stdin /dev/fd/0; do
-  cat peers.txt | expect_exit 2 "$PROGRAM" $others --peers $descriptor
-  expect_text err "$needs_store"
-  expect_exit 2 "$PROGRAM" $others --peers $descriptor < peers.txt
-  expect_text err "$needs_store"
+  cat peers.txt | expect_error 2 "$needs_store" "$PROGRAM" $others --peers $descriptor
+  expect_error 2 "$needs_store" "$PROGRAM" $others --peers $descriptor < peers.txt
 done
 
 mkfifo pipe
 timeout 60 sh -c 'cat peers.txt > pipe' &
-expect_exit 2 "$PROGRAM" $others --peers pipe
-expect_text err "$needs_store"
+expect_error 2 "$needs_store" "$PROGRAM" $others --peers pipe
 wait
 
 # An export that failed leaves an empty pipe, which is refused before --store is asked for.
-true | expect_exit 1 "$PROGRAM" --scheme scheme.txt --peers /dev/fd/3 --customers /dev/stdin \
-  3< peers.txt
-expect_text err 'the customers file lists no customers'
+true | expect_error 1 'the customers file lists no customers' \
+  "$PROGRAM" --scheme scheme.txt --peers /dev/fd/3 --customers /dev/stdin 3< peers.txt
 
 # With no passwords there are no references.
 grep -v password peers.txt | expect_exit 0 "$PROGRAM" $others --peers /dev/stdin
@@ -76,5 +56,4 @@ expect_text err 'line 8 of the scheme'
 expect_exit 0 "$PROGRAM" --help
 expect_text out usage
 
-expect_exit 3 sh -c '"$PROGRAM" --help > /dev/full'
-expect_text err "communities: can't write the output: the disk is full"
+expect_error 3 "can't write the output: the disk is full" sh -c '"$PROGRAM" --help > /dev/full'
