@@ -34,7 +34,7 @@
 - Any `@` word among a customer's tags that names no class is refused as a class that isn't defined,
   even a bare `@`, and even without `--classes`.
 - A class may share a customer's name, which doesn't make that customer a member.
-- A scope may name an AS that no peer has. The scheme may have no tags.
+- The scheme may have no tags.
 - A hold time is 0, or from 3 to 65535. An AS number or a prefix limit is from 1 to 4294967295.
 - Leading zeros are dropped, so 064500:02 is 64500:2. Names are case-sensitive. Addresses are
   written in their standard form, and ::ffff:192.0.2.1 is 192.0.2.1.
@@ -45,9 +45,8 @@
   tag or class, since any line may hold a misplaced password.
 - A wrong word gives a password away if it contains one, if showing it would spell one that the
   error otherwise lacks, such as `99)`, or if it contains one word of a password that's on its line.
-  A password doesn't count if it's only elsewhere on the line, or is one of the error's fixed words
-  or numbers. The passwords are the values of all the peers file's `password` lines, even if that
-  file has mistakes, and not those in a comment or after a misspelled `password`.
+  A password that's only elsewhere on the line doesn't hide it. The passwords are the values of all
+  the peers file's `password` lines, and not those in a comment or after a misspelled `password`.
 
 ### The policy
 - Of two prepends the longer one wins, and they aren't added up.
@@ -59,17 +58,14 @@
   name. Anything but letters, digits and `-._~/:@` in that place is percent-encoded, byte by byte.
 - Peers with passwords need `--store` if their path isn't a regular file, or is typed as /dev/stdin,
   or begins with /dev/fd/ or /proc/.
-- A password that's also ordinary text of the output, such as a peer's name or AS number, stops the
-  run until one of them is changed. So does one that a diff's own marks would spell, such as
-  `+peer`, since rule 1 outranks rule 7. A percent-encoded password counts, even with `+` for a
-  space, so one in `--store` or in the peers file's path stops the run too.
+- A password stops the run even if only a diff's own marks would spell it, as with `+peer`, since
+  rule 1 outranks rule 7. It also does if it's percent-encoded in `--store` or in the peers file's
+  path, even with `+` for a space.
 - `--out` is compared with the store last, after the inputs, and only if it's a regular file. The
   store is never read, and an address such as `file:secrets.txt` is just taken as a path.
 
 ### Diffs
-- Changing a password doesn't change the output, so a diff doesn't show it.
-- A diff exits with 0 even if there are changes. It needs the previous output to exist, and can't be
-  combined with `--out`.
+- A diff exits with 0 even if there are changes. It needs the previous output to exist.
 - In the previous output, CR LF is taken for LF, and a CR inside a line isn't refused. It counts as
   empty if it has only ASCII white space, after any byte-order mark, and that's checked before its
   last line's ending.
