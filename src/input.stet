@@ -77,7 +77,6 @@ pub fn lines(file: [u8]) -> List<Line> {
     }
 
     text = line.trim()
-    prove line == texts[index]
     if not text.is_empty() and not text.starts_with("#") {
       found.push(Line { number: index + 1, text })
     }

@@ -74,15 +74,14 @@ pub fn parse(file: [u8], regions: Set<Text>) -> Roster {
   lines = input.lines(file)
   var roster = Roster {}, start = 0
   while start < lines.size {
+    // The roster has just the peers of the lines that are done.
     invariant start <= lines.size and is_read_from(roster.peers, lines[..start])
 
     peer_line = lines[start]
     rest = lines[start + 1..]
     settings = rest[..rest.find_where(line => line.words()[0] == "peer") else rest.size]
-    prove every i in 0..settings.size { settings[i].number == lines[start + 1 + i].number }
     peer = parse_peer(peer_line, settings, regions)
     proof one_more_peer(roster.peers, lines[..start], peer, peer_line, settings)
-    prove identical(lines[..start + 1 + settings.size], lines[..start] + [peer_line] + settings)
     roster.add(peer, peer_line)
     start += 1 + settings.size
   }

@@ -9,7 +9,6 @@ pub proof fn policy_passes(text: [u8], compiled: Policy, store: Store) {
 
   lines_have_the_rows(text)
   stanzas_pass(compiled.blocks, compiled.stanzas, store)
-  prove every i in 0..lines.size { rows_in(lines[..i]) == rows_of(text)[..i] }
 }
 
 spec fn all_pass(rows: [Row], store: Store) -> Bool {

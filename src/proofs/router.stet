@@ -95,8 +95,6 @@ proof fn one_peer_row(stanza: Stanza, store: Store) {
   claim rows.size > 0 and rows[0] == peer_row(stanza.peer.name)
   claim every row in rows[1..] { not is_peer_row(row) }
   claim rows.filter(row => is_peer_row(row)) == [peer_row(stanza.peer.name)]
-
-  prove rows[1..].filter(row => is_peer_row(row)).size == 0
 }
 
 proof fn router_follows_rules(

@@ -89,7 +89,7 @@ proof fn one_more_stanza(text: [u8], blocks: [Block], stanzas: [Stanza], store: 
   rows = policy_rows(blocks, stanzas[..stanzas.size - 1], store)
   stanza_has_rows(last, store)
   if stanzas.size > 1 {
-    one_more_line(text, rows, "", [])
+    one_more_line(text, rows, "", [])  // the blank line between two stanzas
     rows_join(text + "\n", rows + [[]], stanza_text(last, store), stanza_rows(last, store))
   } else {
     rows_join(text, rows, stanza_text(last, store), stanza_rows(last, store))
@@ -109,7 +109,7 @@ proof fn stanza_has_rows(stanza: Stanza, store: Store) {
 
   one_line("", first_row)
   text1 = line_of("", first_row)
-  more_lines(text1, [first_row], "  ", settings)
+  more_lines(text1, [first_row], "  ", settings)  // the settings
   text2 = text1 + indented("  ", settings)
 
   // Each line is added in turn, so the steps follow the stanza from the top.
@@ -118,7 +118,7 @@ proof fn stanza_has_rows(stanza: Stanza, store: Store) {
   more_lines(text3, [first_row] + settings + [export], "    ", rules)
   text4 = text3 + indented("    ", rules)
   rows4 = [first_row] + settings + [export] + rules
-  one_more_line(text4, rows4, "    ", ["otherwise", "announce"])
+  one_more_line(text4, rows4, "    ", ["otherwise", "announce"])  // the last rule
   text5 = text4 + line_of("    ", ["otherwise", "announce"])
   rows5 = rows4 + [["otherwise", "announce"]]
 
